@@ -1,0 +1,42 @@
+// What the facility records: tests, repairs and imaging sessions.
+//
+// Every time here is a reading of the facility's wall clock, held as if that clock showed UTC.
+import json { Json }
+
+pub type Kind = lamp | lens | filter | detector
+
+// Two microscopes may each have a lens called "40x", so the microscope is part of its identity.
+pub data Part { microscope: Text, kind: Kind, name: Text }
+
+// A void test or repair was entered by mistake, and counts for nothing.
+pub type Outcome = pass | fail | void
+
+// A look at a reference slide through one part of each kind, in the order of `Kind.all`.
+pub data Test { id: Text, at: Moment, parts: List<Part>, outcome: Outcome }
+  where parts.size == 4
+
+pub data Repair { id: Text, at: Moment, parts: List<Part>, is_void: Bool = false }
+
+// A session may use several parts of one kind, such as a filter for each channel.
+pub data Session {
+  id: Text,
+  owner: Text,
+  start: Moment,
+  end: Moment,
+  parts: List<Part>,
+  pictures: List<Text>,
+} where start < end and parts.size > 0
+
+pub data Records {
+  tests: List<Test> = [],
+  repairs: List<Repair> = [],
+  sessions: List<Session> = [],
+}
+
+pub Records is Json
+
+pub fn Part.label(self) -> Text { "{@kind.name} {@name}" }
+
+pub fn Test.microscope(self) -> Str { @parts[0].microscope }
+
+pub fn Session.microscope(self) -> Str { @parts[0].microscope }

@@ -1,0 +1,129 @@
+// Reads the facility's CSV sheets of tests, repairs and sessions.
+import csv
+import unicode
+import ./records { Kind, Outcome, Part, Repair, Session, Test }
+import ./wall_clock
+
+pub data BadSheet { line: Int, problem: Text }
+
+pub fn read_tests(text: Str, now: Moment) -> List<Test> {
+  read_rows(text, ["time", "result"], row => {
+    for kind in Kind.all {
+      if row.names(kind).size != 1 { fail row.problem("a test uses exactly one {kind.name}") }
+    }
+
+    outcome = Outcome.from_name(row.required("result").lower_ascii())
+      else fail row.problem("the result has to be pass, fail or void")
+    Test { id: row.required("id"), at: row.time("time", now), parts: row.parts(), outcome }
+  })
+}
+
+pub fn read_repairs(text: Str, now: Moment) -> List<Repair> {
+  read_rows(text, ["time"], row => {
+    parts = row.parts()
+    if parts.is_empty() { fail row.problem("a repair has to name a part") }
+    is_void = match row.cell("void").lower_ascii() {
+      "yes" => true
+      "no" | "" => false
+      else => fail row.problem("void has to be yes, no or blank")
+    }
+
+    Repair { id: row.required("id"), at: row.time("time", now), parts, is_void }
+  })
+}
+
+pub fn read_sessions(text: Str, now: Moment) -> List<Session> {
+  read_rows(text, ["owner", "start", "end", "pictures"], row => {
+    // A part that was left out would never be checked, so the session could be cleared wrongly.
+    for kind in Kind.all {
+      if row.names(kind).is_empty() { fail row.problem("the {kind.name} is blank") }
+    }
+
+    (start, end) = (row.time("start", now), row.time("end", now))
+    if end <= start { fail row.problem("a session has to end after it starts") }
+    Session {
+      id: row.required("id"),
+      owner: row.required("owner"),
+      start,
+      end,
+      parts: row.parts(),
+      pictures: Set.of(row.list("pictures")).keys(),
+    }
+  })
+}
+
+type Row { line: Int, columns: [Text], cells: [Text] }
+
+// Every sheet has an id, a microscope and a column for each kind of part, besides its own columns.
+fn read_rows<T: Owned>(
+  text: Str,
+  own_columns: [Str],
+  read_row: fn(Row) -> T fails BadSheet,
+) -> List<T> {
+  var records = List<T>()
+  {
+    var reader = csv.named_reader(text, ',')
+    reader.rename_columns(name => unicode.name_key(name))
+    for column in ["id", "microscope", "lamp", "lens", "filter", "detector"] + own_columns {
+      if not reader.names.has(column) {
+        fail BadSheet { line: 1, problem: "there's no column called {column}" }
+      }
+    }
+
+    while reader.next() {
+      // Spreadsheets export their empty rows as a line of commas.
+      if reader.row.all(cell => cell.is_blank()) { continue }
+      records.push(read_row(Row { line: reader.line, columns: reader.names, cells: reader.row }))
+    }
+  } catch csv.ParseError(e) {
+    fail BadSheet { line: e.line, problem: "{e.kind.message()}" }
+  }
+
+  records
+}
+
+fn Row.problem(self, problem: Str) -> BadSheet { BadSheet { line: @line, problem } }
+
+// An optional column that the sheet lacks reads as blank.
+fn Row.cell(self, column: Str) -> Str {
+  position = @columns.find_where(name => name == column) else return ""
+  cell = unicode.trim(@cells[position])
+  if cell.chars.any(c => c is '\n' | '\t' or c.is_unsafe_to_print()) {
+    fail @problem("there's a control character under {column}")
+  }
+
+  cell
+}
+
+fn Row.required(self, column: Str) -> Str {
+  cell = @cell(column)
+  if cell.is_empty() { fail @problem("the {column} is blank") }
+  cell
+}
+
+fn Row.list(self, column: Str) -> List<Text> {
+  @cell(column).split(';').map(item => Text(unicode.trim(item))).filter(item => not item.is_empty())
+}
+
+// A pass with a mistyped year could clear sessions that nothing has checked yet.
+fn Row.time(self, column: Str, now: Moment) -> Moment {
+  at = wall_clock.parse(@required(column))
+    else fail @problem("the {column} has to look like 2027-01-04 09:30")
+  if at > now {
+    fail @problem("the {column} is in the future, since it's now {wall_clock.format(now)}")
+  }
+
+  at
+}
+
+// Case is ignored, so that a repair of "GFP" isn't missed by the tests of "gfp".
+fn Row.names(self, kind: Kind) -> List<Text> {
+  var names = @list(kind.name).map(name => unicode.name_key(name)).sorted()
+  names.dedup()
+  names
+}
+
+fn Row.parts(self) -> List<Part> {
+  microscope = unicode.name_key(@required("microscope"))
+  Kind.all.flat_map(kind => @names(kind).map(name => Part { microscope, kind, name }))
+}

@@ -1,0 +1,90 @@
+const test_columns = "id,microscope,time,lamp,lens,filter,detector,result\n"
+const repair_columns = "id,microscope,time,lamp,lens,filter,detector,void\n"
+const session_columns = "id,microscope,owner,start,end,lamp,lens,filter,detector,pictures\n"
+
+fn at(text: Str) -> Moment { wall_clock.parse(text) else panic("that's a time") }
+
+fn now() -> Moment { at("2027-01-08 12:00") }
+
+fn labels(parts: [Part]) -> Text { parts.map(part => part.label()).join(", ") }
+
+test "columns are found by name, and case, spaces, empty rows and other columns are ignored" {
+  text = "Result, ID ,note,Microscope,time,detector,filter,lens,lamp\r\n,,,,,,,,\r\n"
+    + "FAIL,T1,\"dim,\nvery\",North,2027-01-08 12:00,Cam, GFP ,40x,LED\r\n"
+  [only] = read_tests(text, now()) else panic("there's one test")
+  expect only.id == "T1" and only.at == now() and only.outcome == :fail
+  expect only.microscope() == "north"
+  expect labels(only.parts) == "lamp led, lens 40x, filter gfp, detector cam"
+}
+
+test "a repair names just the parts that were worked on" {
+  text =
+    repair_columns + "R1,north,2027-01-04 09:00,,40x;20x,,,\nR2,north,2027-01-04 09:00,led,,,,yes"
+  expect read_repairs(text, now()).map(repair => (labels(repair.parts), repair.is_void))
+    == [("lens 20x, lens 40x", false), ("lamp led", true)]
+}
+
+test "a session may use several parts of a kind, and repeats count once" {
+  row = "S1,north,Ana,2027-01-04 09:00,2027-01-04 11:00,led,40x,rfp;GFP;gfp,cam,b.tif; A.tif;b.tif;"
+  [only] = read_sessions(session_columns + row, now()) else panic("there's one session")
+  expect labels(only.parts) == "lamp led, lens 40x, filter gfp, filter rfp, detector cam"
+  expect only.pictures == ["b.tif", "A.tif"]
+}
+
+test "a bad test is refused, with its line" {
+  (row, problem) = each(
+    (",n,2027-01-04 09:00,a,b,c,d,pass", "the id is blank"),
+    ("T,,2027-01-04 09:00,a,b,c,d,pass", "the microscope is blank"),
+    ("T,n,4 Jan,a,b,c,d,pass", "the time has to look like 2027-01-04 09:30"),
+    (
+      "T,n,2027-01-08 12:01,a,b,c,d,pass",
+      "the time is in the future, since it's now 2027-01-08 12:00",
+    ),
+    ("T,n,2027-01-04 09:00,a,,c,d,pass", "a test uses exactly one lens"),
+    ("T,n,2027-01-04 09:00,a,b,c;e,d,pass", "a test uses exactly one filter"),
+    ("T,n,2027-01-04 09:00,a,b,c,d,ok", "the result has to be pass, fail or void"),
+    ("\"T\n1\",n,2027-01-04 09:00,a,b,c,d,pass", "there's a control character under id"),
+  )
+  expect read_tests(test_columns + row, now()) fails BadSheet { line: 2, problem }
+}
+
+test "a bad repair or session is refused" {
+  expect read_repairs(repair_columns + "R,n,2027-01-04 09:00,,;,,,", now()) fails BadSheet {
+    line: 2,
+    problem: "a repair has to name a part",
+  }
+
+  expect read_repairs(repair_columns + "R,n,2027-01-04 09:00,a,,,,maybe", now()) fails BadSheet {
+    line: 2,
+    problem: "void has to be yes, no or blank",
+  }
+
+  expect read_sessions(
+    session_columns + "S,n,Ana,2027-01-04 09:00,2027-01-04 09:00,a,b,c,d,",
+    now(),
+  ) fails BadSheet { line: 2, problem: "a session has to end after it starts" }
+  expect read_sessions(
+    session_columns + "S,n,Ana,2027-01-04 09:00,2027-01-04 10:00,a,b,c,,",
+    now(),
+  ) fails BadSheet { line: 2, problem: "the detector is blank" }
+}
+
+test "a sheet of the wrong shape is refused" {
+  expect read_tests("", now()) fails BadSheet { line: 1, problem: "there's no column called id" }
+  expect read_tests(repair_columns, now()) fails BadSheet {
+    line: 1,
+    problem: "there's no column called result",
+  }
+
+  expect read_tests(test_columns + "T1,north", now()) fails BadSheet { line: 2, .. }
+}
+
+test "a damaged sheet is read or refused, and never panics" (position: u16, byte: u8) {
+  row = "S1,n,Ana,2027-01-04 09:00,2027-01-04 11:00,led,40x,rfp;gfp,cam,a.tif\n"
+  var sheet = copy (session_columns + row).bytes
+  sheet[Int(position) % sheet.size] = byte
+  _ = read_sessions(sheet.utf8_lossy(), now()) catch BadSheet(bad) {
+    expect bad.line >= 1
+    return
+  }
+}
