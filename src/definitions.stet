@@ -1,0 +1,38 @@
+// The terms that the claims use, defined on the plain records. None of this runs.
+import ./records { Part, Repair, Test }
+
+pub spec fn passed_at(tests: [Test], part: Part, at: Moment) -> Bool {
+  any check in tests { check.outcome is :pass and check.at == at and check.parts.has(part) }
+}
+
+pub spec fn repaired_at(repairs: [Repair], part: Part, at: Moment) -> Bool {
+  any repair in repairs { not repair.is_void and repair.at == at and repair.parts.has(part) }
+}
+
+pub spec fn repaired_between(repairs: [Repair], part: Part, from: Moment, until: Moment) -> Bool {
+  any at: Moment { repaired_at(repairs, part, at) and from <= at <= until }
+}
+
+// The part passed at that time or later, and no repair could be the reason.
+pub spec fn is_ruled_out(tests: [Test], repairs: [Repair], part: Part, at: Moment) -> Bool {
+  any later: Moment {
+    passed_at(tests, part, later) and later >= at and not repaired_between(repairs, part, at, later)
+  }
+}
+
+// What really happened to a part, which the program never sees: it broke, and may have been fixed.
+pub data Fault { part: Part, broke: Moment, fixed: Moment? }
+
+// Only a recorded repair ends a fault, and the part passes no test while it lasts.
+pub spec fn is_possible(tests: [Test], repairs: [Repair], fault: Fault) -> Bool {
+  (fault.fixed is not some(end) or repaired_at(repairs, fault.part, end)) and every at: Moment {
+    if passed_at(tests, fault.part, at) {
+      at < fault.broke or (fault.fixed is some(end) and at >= end)
+    }
+  }
+}
+
+pub spec fn spoils_test(fault: Fault, check: Test) -> Bool {
+  check.parts.has(fault.part) and fault.broke <= check.at
+    and (fault.fixed is not some(end) or check.at <= end)
+}

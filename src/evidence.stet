@@ -1,0 +1,107 @@
+// Narrows each failed test down to the parts that could explain it.
+//
+// A test fails when one of its parts is broken, and a broken part stays broken until it's repaired.
+// So a pass vouches for a part back to its last repair, but says nothing about what came later.
+import ./definitions { Fault, is_possible, is_ruled_out, passed_at, repaired_at, spoils_test }
+import ./records { Part, Repair, Test }
+import ./timelines { Event, Timelines }
+
+pub type Evidence {
+  pub readonly tests: [Test],
+  pub readonly repairs: [Repair],
+  pub readonly pass_times: Timelines,
+  pub readonly repair_times: Timelines,
+}
+  claim every part: Part, at: Moment { @pass_times.has(part, at) == passed_at(@tests, part, at) }
+  claim every part: Part, at: Moment {
+    @repair_times.has(part, at) == repaired_at(@repairs, part, at)
+  }
+
+// A part that could explain a failed test, with the events around that test that bound its fault.
+pub data Suspect { part: Part, last_pass: Moment?, last_repair: Moment?, next_repair: Moment? }
+
+// A failed test. If it has no suspects, it contradicts the other records.
+pub data Failure { check: Test, suspects: List<Suspect> }
+
+pub fn Failure.is_contradictory(self) -> Bool { @suspects.is_empty() }
+
+pub fn Failure.accuses(self, part: Part) -> Bool { @suspects.any(suspect => suspect.part == part) }
+
+pub fn Evidence.of(tests: [Test], repairs: [Repair]) -> Evidence {
+  claim result.tests == tests and result.repairs == repairs
+
+  passes = tests
+    .filter(check => check.outcome is :pass)
+    .flat_map(check => check.parts.map(part => Event { part, at: check.at }))
+  mends = repairs
+    .filter(repair => not repair.is_void)
+    .flat_map(repair => repair.parts.map(part => Event { part, at: repair.at }))
+  Evidence { tests, repairs, pass_times: Timelines.of(passes), repair_times: Timelines.of(mends) }
+}
+
+// The suspects are exactly the test's parts that nothing rules out.
+pub spec fn is_diagnosis(tests: [Test], repairs: [Repair], failure: Failure) -> Bool {
+  every part: Part {
+    (any suspect in failure.suspects { suspect.part == part })
+      == (failure.check.parts.has(part)
+        and not is_ruled_out(tests, repairs, part, failure.check.at))
+  }
+}
+
+// Returns every failed test, oldest first.
+pub fn Evidence.failures(self) -> List<Failure> {
+  claim every check in @tests {
+    if check.outcome is :fail { result.any(failure => failure.check == check) }
+  }
+
+  claim every failure in result {
+    @tests.has(failure.check)
+      and failure.check.outcome is :fail
+      and is_diagnosis(@tests, @repairs, failure)
+  }
+
+  @tests
+    .filter(check => check.outcome is :fail)
+    .sorted_by(check => (check.at, check.id[..]))
+    .map(check => @diagnose(check))
+}
+
+fn Evidence.diagnose(self, check: Test) -> Failure {
+  claim result.check == check and is_diagnosis(@tests, @repairs, result)
+
+  suspects =
+    check.parts.filter(part => not @rules_out(part, check.at)).map(part => @suspect(part, check.at))
+  Failure { check, suspects }
+}
+
+// The part that really made a test fail is always among its suspects.
+pub proof fn the_culprit_is_listed(
+  tests: [Test],
+  repairs: [Repair],
+  failure: Failure,
+  fault: Fault,
+) {
+  require is_diagnosis(tests, repairs, failure)
+  require is_possible(tests, repairs, fault) and spoils_test(fault, failure.check)
+
+  claim any suspect in failure.suspects { suspect.part == fault.part }
+}
+
+fn Evidence.rules_out(self, part: Part, failed: Moment) -> Bool {
+  claim result == is_ruled_out(@tests, @repairs, part, failed)
+
+  passed = @pass_times.first_from(part, failed) else return false
+  not @repair_times.has_between(part, failed, passed)
+}
+
+// A repair at the very time of the test may have come after it, so it counts as the next one.
+fn Evidence.suspect(self, part: Part, failed: Moment) -> Suspect {
+  claim result.part == part
+
+  Suspect {
+    part,
+    last_pass: @pass_times.last_until(part, failed - 1us),
+    last_repair: @repair_times.last_until(part, failed - 1us),
+    next_repair: @repair_times.first_from(part, failed),
+  }
+}

@@ -1,0 +1,27 @@
+// Short ways to write records in tests. A combination such as "abaa" gives the names of the lamp,
+// lens, filter and detector, one letter each, and times are hours from the start of 2027.
+import time
+import ./records { Kind, Outcome, Part, Repair, Test }
+
+pub fn hour(number: Int) -> Moment {
+  (time.parse("2027-01-01T00:00:00Z") else panic("that's a time")) + 1h * number
+}
+
+pub fn part_named(kind: Kind, name: Str) -> Part { Part { microscope: "north", kind, name } }
+
+pub fn parts_of(combination: Str) -> List<Part> {
+  Kind.all.map(kind => part_named(kind, combination[Int(kind)..Int(kind) + 1]))
+}
+
+pub fn tested(at: Int, combination: Str, outcome: Outcome) -> Test {
+  id = "{outcome.name}-{combination}-{at}"
+  Test { id, at: hour(at), parts: parts_of(combination), outcome }
+}
+
+pub fn passed(at: Int, combination: Str) -> Test { tested(at, combination, :pass) }
+
+pub fn failed(at: Int, combination: Str) -> Test { tested(at, combination, :fail) }
+
+pub fn repaired(at: Int, kind: Kind, name: Str) -> Repair {
+  Repair { id: "{kind.name}-{name}-{at}", at: hour(at), parts: [part_named(kind, name)] }
+}
