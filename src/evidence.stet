@@ -27,6 +27,11 @@ pub fn Failure.is_contradictory(self) -> Bool { @suspects.is_empty() }
 
 pub fn Failure.accuses(self, part: Part) -> Bool { @suspects.any(suspect => suspect.part == part) }
 
+// If no part can explain a failure, any of them may be flickering, so all four are blamed.
+pub fn Failure.blames(self, part: Part) -> Bool {
+  @check.parts.has(part) and (@is_contradictory() or @accuses(part))
+}
+
 pub fn Evidence.of(tests: [Test], repairs: [Repair]) -> Evidence {
   claim result.tests == tests and result.repairs == repairs
 

@@ -1,7 +1,7 @@
 // Short ways to write records in tests. A combination such as "abaa" gives the names of the lamp,
 // lens, filter and detector, one letter each, and times are hours from the start of 2027.
 import time
-import ./records { Kind, Outcome, Part, Repair, Test }
+import ./records { Kind, Outcome, Part, Repair, Session, Test }
 
 pub fn hour(number: Int) -> Moment {
   (time.parse("2027-01-01T00:00:00Z") else panic("that's a time")) + 1h * number
@@ -24,4 +24,10 @@ pub fn failed(at: Int, combination: Str) -> Test { tested(at, combination, :fail
 
 pub fn repaired(at: Int, kind: Kind, name: Str) -> Repair {
   Repair { id: "{kind.name}-{name}-{at}", at: hour(at), parts: [part_named(kind, name)] }
+}
+
+pub fn imaged(start: Int, end: Int, combination: Str, owner: Str = "Ana") -> Session {
+  id = "{combination}-{start}"
+  parts = parts_of(combination)
+  Session { id, owner, start: hour(start), end: hour(end), parts, pictures: ["{id}.tif"] }
 }

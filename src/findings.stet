@@ -1,0 +1,147 @@
+// Decides whether each session's pictures can be trusted.
+import ./definitions {
+  Fault, blames, is_blamed_at, is_doubted, is_possible, is_shielded, is_vouched_for, repaired_at,
+  spoils_session, spoils_test,
+}
+import ./evidence { Evidence, Failure, is_diagnosis }
+import ./records { Part, Repair, Session, Test }
+import ./timelines { Event, Timelines }
+
+pub table Status | label: Str {
+  unverified     | "unverified"
+  cleared        | "cleared"
+  in_doubt       | "in doubt"
+}
+
+// What the tests say about one part during one session.
+pub type Standing =
+  | vouched_for
+  | doubted(failed: Moment)
+  | awaiting_test
+  | no_earlier_pass
+  | repaired_since_pass(at: Moment)
+
+pub type Findings {
+  pub readonly evidence: Evidence,
+  pub readonly failures: List<Failure>,
+  blame_times: Timelines,
+}
+  claim every part: Part, at: Moment {
+    @blame_times.has(part, at) == is_blamed_at(@evidence.tests, @evidence.repairs, part, at)
+  }
+
+pub fn Findings.of(tests: [Test], repairs: [Repair]) -> Findings {
+  claim result.evidence.tests == tests and result.evidence.repairs == repairs
+
+  evidence = Evidence.of(tests, repairs)
+  failures = evidence.failures()
+  events = blame_events(failures)
+  prove every failure in failures {
+    every part: Part {
+      failure.blames(part) == blames(tests, repairs, failure.check, part)
+    }
+  } by {
+    blames_as_defined(tests, repairs, failure)
+  }
+
+  Findings { evidence, failures, blame_times: Timelines.of(events) }
+}
+
+fn blame_events(failures: [Failure]) -> List<Event> {
+  claim every part: Part, at: Moment {
+    result.has(Event { part, at })
+      == any failure in failures { failure.check.at == at and failure.blames(part) }
+  }
+
+  failures.flat_map(failure => {
+    failure.check.parts
+      .filter(part => failure.blames(part))
+      .map(part => Event { part, at: failure.check.at })
+  })
+}
+
+proof fn blames_as_defined(tests: [Test], repairs: [Repair], failure: Failure) {
+  require is_diagnosis(tests, repairs, failure)
+
+  claim every part: Part {
+    failure.blames(part) == blames(tests, repairs, failure.check, part)
+  }
+}
+
+pub fn Findings.status(self, session: Session) -> Status {
+  spec tests = @evidence.tests
+  spec repairs = @evidence.repairs
+  claim (result is :in_doubt)
+    == any part in session.parts { is_doubted(tests, repairs, part, session) }
+  claim (result is :cleared) == every part in session.parts {
+    is_vouched_for(tests, repairs, part, session) and not is_doubted(tests, repairs, part, session)
+  }
+
+  if session.parts.any(part => @standing(part, session) is :doubted(_)) { return :in_doubt }
+  if session.parts.all(part => @standing(part, session) is :vouched_for) {
+    :cleared
+  } else {
+    :unverified
+  }
+}
+
+pub fn Findings.standing(self, part: Part, session: Session) -> Standing {
+  claim (result is :doubted(_)) == is_doubted(@evidence.tests, @evidence.repairs, part, session)
+  claim if result is not :doubted(_) {
+    (result is :vouched_for) == is_vouched_for(@evidence.tests, @evidence.repairs, part, session)
+  }
+
+  if @doubting_failure(part, session) is some(failed) { return :doubted(failed) }
+  before = @evidence.pass_times.last_until(part, session.start) else return :no_earlier_pass
+  after = @evidence.pass_times.first_from(part, session.end)
+  if @evidence.repair_times.first_from(part, before) is some(repaired)
+      and (after is not some(passed) or repaired <= passed) {
+    return :repaired_since_pass(repaired)
+  }
+
+  if after is none { :awaiting_test } else { :vouched_for }
+}
+
+// Only the nearest failure on each side matters, since what shields the session from that one also
+// shields it from those beyond.
+fn Findings.doubting_failure(self, part: Part, session: Session) -> Moment? {
+  claim (result is not none) == is_doubted(@evidence.tests, @evidence.repairs, part, session)
+
+  if @blame_times.last_until(part, session.start) is some(failed)
+      and not @has_pass_or_repair(part, failed + 1us, session.start) {
+    return failed
+  }
+
+  failed = try @blame_times.first_from(part, session.start)
+  if @has_pass_or_repair(part, session.end, failed - 1us) { none } else { failed }
+}
+
+fn Findings.has_pass_or_repair(self, part: Part, from: Moment, until: Moment) -> Bool {
+  @evidence.pass_times.has_between(part, from, until)
+    or @evidence.repair_times.has_between(part, from, until)
+}
+
+// Pictures that were taken through a broken part are never cleared.
+pub proof fn spoiled_is_never_cleared(findings: Findings, session: Session, fault: Fault) {
+  require is_possible(findings.evidence.tests, findings.evidence.repairs, fault)
+  require spoils_session(fault, session)
+
+  claim findings.status(session) is not :cleared
+}
+
+// Once that fault has made a test fail, they're in doubt, unless a repair that didn't cure the
+// fault hides the link.
+pub proof fn spoiled_is_in_doubt(findings: Findings, session: Session, fault: Fault, check: Test) {
+  require is_possible(findings.evidence.tests, findings.evidence.repairs, fault)
+  require spoils_session(fault, session)
+  require findings.evidence.tests.has(check)
+    and check.outcome is :fail
+    and spoils_test(fault, check)
+  require every at: Moment {
+    if repaired_at(findings.evidence.repairs, fault.part, at) {
+      at <= fault.broke or (fault.fixed is some(end) and at >= end)
+    }
+  }
+
+  claim findings.status(session) is :in_doubt
+}
