@@ -27,10 +27,11 @@ pub data Session {
   pictures: List<Text>,
 } where start < end and parts.size > 0
 
+// Each record is kept under its id.
 pub data Records {
-  tests: List<Test> = [],
-  repairs: List<Repair> = [],
-  sessions: List<Session> = [],
+  tests: Map<Text, Test> = Map(),
+  repairs: Map<Text, Repair> = Map(),
+  sessions: Map<Text, Session> = Map(),
 }
 
 pub Records is Json
