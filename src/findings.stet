@@ -102,6 +102,13 @@ pub fn Findings.standing(self, part: Part, session: Session) -> Standing {
   if after is none { :awaiting_test } else { :vouched_for }
 }
 
+// Returns the failed test behind a standing of `:doubted(failed)`.
+pub fn Findings.failure_blaming(self, part: Part, failed: Moment) -> read Failure {
+  first = @failures.partition_point(failure => failure.check.at < failed)
+  @failures[first..].first_where(failure => failure.blames(part))
+    else panic("a part is only doubted because of a failed test")
+}
+
 // Only the nearest failure on each side matters, since what shields the session from that one also
 // shields it from those beyond.
 fn Findings.doubting_failure(self, part: Part, session: Session) -> Moment? {
