@@ -2,11 +2,15 @@
 import ./records { Part, Repair, Session, Test }
 
 pub spec fn passed_at(tests: [Test], part: Part, at: Moment) -> Bool {
-  any check in tests { check.outcome is :pass and check.at == at and check.parts.has(part) }
+  any check in tests {
+    check.outcome is :pass and check.at == at and check.parts.has(part)
+  }
 }
 
 pub spec fn repaired_at(repairs: [Repair], part: Part, at: Moment) -> Bool {
-  any repair in repairs { not repair.is_void and repair.at == at and repair.parts.has(part) }
+  any repair in repairs {
+    not repair.is_void and repair.at == at and repair.parts.has(part)
+  }
 }
 
 pub spec fn repaired_between(repairs: [Repair], part: Part, from: Moment, until: Moment) -> Bool {
@@ -23,24 +27,35 @@ pub spec fn is_ruled_out(tests: [Test], repairs: [Repair], part: Part, at: Momen
 // The part passed both before and after the session, with no repair in between.
 pub spec fn is_vouched_for(tests: [Test], repairs: [Repair], part: Part, session: Session) -> Bool {
   any before: Moment, after: Moment {
-    passed_at(tests, part, before) and before <= session.start
-      and passed_at(tests, part, after) and after >= session.end
+    passed_at(tests, part, before)
+      and before <= session.start
+      and passed_at(tests, part, after)
+      and after >= session.end
       and not repaired_between(repairs, part, before, after)
   }
 }
 
 // The part is a suspect in this failed test, or was used in it and the test is contradictory.
 pub spec fn blames(tests: [Test], repairs: [Repair], check: Test, part: Part) -> Bool {
-  check.parts.has(part) and (not is_ruled_out(tests, repairs, part, check.at)
-    or every other in check.parts { is_ruled_out(tests, repairs, other, check.at) })
+  check.parts.has(part)
+    and (not is_ruled_out(tests, repairs, part, check.at)
+      or every other in check.parts { is_ruled_out(tests, repairs, other, check.at) })
 }
 
 pub spec fn is_blamed_at(tests: [Test], repairs: [Repair], part: Part, at: Moment) -> Bool {
-  any check in tests { check.outcome is :fail and check.at == at and blames(tests, repairs, check, part) }
+  any check in tests {
+    check.outcome is :fail and check.at == at and blames(tests, repairs, check, part)
+  }
 }
 
 // A pass or a repair of the part lies between the session and the failure.
-pub spec fn is_shielded(tests: [Test], repairs: [Repair], part: Part, session: Session, failed: Moment) -> Bool {
+pub spec fn is_shielded(
+  tests: [Test],
+  repairs: [Repair],
+  part: Part,
+  session: Session,
+  failed: Moment,
+) -> Bool {
   any at: Moment {
     (passed_at(tests, part, at) or repaired_at(repairs, part, at))
       and (session.end <= at < failed or failed < at <= session.start)
@@ -49,7 +64,8 @@ pub spec fn is_shielded(tests: [Test], repairs: [Repair], part: Part, session: S
 
 pub spec fn is_doubted(tests: [Test], repairs: [Repair], part: Part, session: Session) -> Bool {
   any failed: Moment {
-    is_blamed_at(tests, repairs, part, failed) and not is_shielded(tests, repairs, part, session, failed)
+    is_blamed_at(tests, repairs, part, failed)
+      and not is_shielded(tests, repairs, part, session, failed)
   }
 }
 
@@ -66,11 +82,13 @@ pub spec fn is_possible(tests: [Test], repairs: [Repair], fault: Fault) -> Bool 
 }
 
 pub spec fn spoils_test(fault: Fault, check: Test) -> Bool {
-  check.parts.has(fault.part) and fault.broke <= check.at
+  check.parts.has(fault.part)
+    and fault.broke <= check.at
     and (fault.fixed is not some(end) or check.at <= end)
 }
 
 pub spec fn spoils_session(fault: Fault, session: Session) -> Bool {
-  session.parts.has(fault.part) and fault.broke < session.end
+  session.parts.has(fault.part)
+    and fault.broke < session.end
     and (fault.fixed is not some(end) or session.start < end)
 }

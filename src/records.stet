@@ -12,8 +12,7 @@ pub data Part { microscope: Text, kind: Kind, name: Text }
 pub type Outcome = pass | fail | void
 
 // A look at a reference slide through one part of each kind, in the order of `Kind.all`.
-pub data Test { id: Text, at: Moment, parts: List<Part>, outcome: Outcome }
-  where parts.size == 4
+pub data Test { id: Text, at: Moment, parts: List<Part>, outcome: Outcome } where parts.size == 4
 
 pub data Repair { id: Text, at: Moment, parts: List<Part>, is_void: Bool = false }
 
@@ -41,3 +40,18 @@ pub fn Part.label(self) -> Text { "{@kind.name} {@name}" }
 pub fn Test.microscope(self) -> Str { @parts[0].microscope }
 
 pub fn Session.microscope(self) -> Str { @parts[0].microscope }
+
+// Returns every part that a record names, apart from the void ones.
+pub fn Records.parts(self) -> Set<Part> {
+  var parts = Set<Part>()
+  for _, check in @tests {
+    if check.outcome is not :void { parts.extend(check.parts) }
+  }
+
+  for _, repair in @repairs {
+    if not repair.is_void { parts.extend(repair.parts) }
+  }
+
+  for _, session in @sessions { parts.extend(session.parts) }
+  parts
+}

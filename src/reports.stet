@@ -1,0 +1,73 @@
+// What each command prints.
+import ./findings { Findings, Status }
+import ./intake { Tallies, Tally }
+import ./notices { Notice }
+import ./records { Part, Records, Session }
+import ./wording { entry, failure_entry, labels, section, session_entry, session_title }
+
+pub fn status(records: Records, findings: Findings) -> Text {
+  sessions = records.sessions.values().sorted_by(session => (session.start, session.id[..]))
+  by_status = sessions.group_by(session => findings.status(session))
+  counts = Status.all.map(status => "{by_status.get(status)?.size else 0} {status.label}")
+  var text = "Sessions: {counts.join(", ")}\n"
+  text += section("Failed tests", findings.failures.map(failure => failure_entry(failure)))
+  for status in [Status.in_doubt, Status.unverified] {
+    listed = by_status.get(status) else continue
+    entries = listed.map(session => session_entry(session, findings))
+    text += section("Sessions {status.label}", entries)
+  }
+
+  text
+}
+
+pub fn intake_summary(tallies: Tallies) -> Text {
+  tally_line("Tests", tallies.tests)
+    + tally_line("Repairs", tallies.repairs)
+    + tally_line("Sessions", tallies.sessions)
+}
+
+fn tally_line(heading: Str, tally: Tally) -> Text {
+  amended = if tally.amended > 0 { ", {tally.amended} amended" } else { "" }
+  known = if tally.known > 0 { ", {tally.known} already saved" } else { "" }
+  "{heading}: {tally.new} new{amended}{known}\n"
+}
+
+// A misspelled name would hide a repair or a failure from the real part, and shows up here.
+pub fn new_parts(known: Set<Part>, records: Records) -> Text {
+  parts = records.parts()
+    .filter(part => not known.has(part))
+    .keys()
+    .sorted_by(part => (part.microscope[..], Int(part.kind), part.name[..]))
+  entries = parts
+    .group_by(part => part.microscope)
+    .map((microscope, own) => entry("{microscope}: {labels(own)}", []))
+  section("Microscopes with parts not seen before", entries)
+}
+
+pub fn changed_failures(before: Findings, now: Findings) -> Text {
+  known = Map.of(before.failures, failure => (failure.check.id, failure))
+  changed = now.failures.filter(failure => known.get(failure.check.id) != failure)
+  section("Failed tests, new or changed", changed.map(failure => failure_entry(failure)))
+}
+
+pub fn changed_sessions(
+  notices: [Notice],
+  sessions: Map<Text, Session>,
+  findings: Findings,
+) -> Text {
+  var text = ""
+  for status in [Status.in_doubt, Status.unverified, Status.cleared] {
+    entries = notices.filter(notice => notice.now == status).map(notice => {
+      session = sessions[notice.subject.session_id]
+      if status is :cleared {
+        entry(session_title(session), [])
+      } else {
+        session_entry(session, findings)
+      }
+    })
+
+    text += section("Sessions newly {status.label}", entries)
+  }
+
+  text
+}
