@@ -2,9 +2,10 @@
 import io
 import json { Json }
 import ./notices { Told }
+import ./outbox
 import ./records { Records }
 
-pub data History { records: Records, told: Told }
+pub data History { records: Records, told: Told, last_message: Size = 0 }
 
 pub History is Json { is_saved = true }
 
@@ -19,7 +20,23 @@ pub fn load(folder: Path) -> History? {
   json.decode_saved<History>(saved) catch e { fail Damaged { reason: "{e}" } }
 }
 
-// The caller holds the folder's lock from its `load` until this returns.
-pub fn save(folder: Path, history: History) {
-  io.save("{folder}/history.json", json.encode(history))
+// The history as one run has changed it, with the messages that tell owners of the changes.
+pub data Change { history: History, messages: List<Text> }
+
+// Saves all of a change or none of it, and takes turns with other runs. If a run was cut short, the
+// next one releases any messages that it had committed.
+pub fn commit<E>(folder: Path, change: fn(History) -> Change fails E) {
+  io.make_folders(folder)
+  _lock = io.lock("{folder}/")
+  mail: Path = "{folder}/outbox"
+  saved = load(folder) else History.new()
+
+  // The last run may have been killed before it made its save durable.
+  io.sync(folder)
+  outbox.settle(mail, saved.last_message)
+
+  Change { history, messages } = change(saved)
+  last_message = outbox.draft(mail, saved.last_message, messages)
+  io.save("{folder}/history.json", json.encode(History { ..history, last_message }))
+  outbox.settle(mail, last_message)
 }

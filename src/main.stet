@@ -87,11 +87,19 @@ fn add(folder: Path, options: Add) -> Text {
     return "{preview.report}\nThis was a dry run, so nothing was saved.\n"
   }
 
-  io.make_folders(folder)
-  _lock = io.lock("{folder}/")
-  updated = update.apply(history.load(folder) else History.new(), batch, options.amend)
-  history.save(folder, updated.history)
-  updated.report
+  var report = ""
+  history.commit(folder, saved => {
+    updated = update.apply(saved, batch, options.amend)
+    report = updated.report
+    if not updated.change.messages.is_empty() {
+      count = updated.change.messages.size.with_noun("message", "messages")
+      report += "\nWrote {count} to {folder}/outbox.\n"
+    }
+
+    updated.change
+  })
+
+  report
 }
 
 fn read_sheets<T: Owned>(files: [cli.File], read: fn(Str) -> List<T> fails BadSheet) -> List<T> {

@@ -1,5 +1,8 @@
 // These tests run the real main on a simulated machine.
-import server/scenarios { CommandResult, read_file, run_command, write_file }
+import server/scenarios {
+  CommandResult, check_all_or_nothing, check_concurrent, main_host, read_file, run_command,
+  write_file,
+}
 
 const test_columns = "id,microscope,time,lamp,lens,filter,detector,result\n"
 
@@ -60,6 +63,8 @@ test "a second run narrows the failure down, and reports only what changed" with
       Sessions newly cleared (1):
         S2 by Ben on north, 2020-01-07 13:00 to 2020-01-07 14:00
 
+      Wrote 1 message to microscope-history/outbox.
+
       """
     expect output_of(first_run)
       == "Tests: 0 new, 3 already saved\nRepairs: 0 new\nSessions: 0 new, 2 already saved\n"
@@ -107,4 +112,72 @@ test "a missing or damaged file is reported, and a damaged history is left alone
     expect result.exit_code == 2 and result.stderr.starts_with("doubt: history.json is damaged: ")
     expect read_file("lab/history.json") == "["
   })
+}
+
+fn message(number: Int) -> Text? {
+  read_file("microscope-history/outbox/{number.zero_pad(6)}.txt")
+}
+
+fn remove_file(path: Str) {
+  main_host().edit_disk(disk => { _ = disk.files.swap_remove(path) })
+}
+
+test "each owner gets a message for a change, and none comes back once it's sent" with scenarios {
+  with_tool(() => {
+    _ = output_of(first_run)
+    expect message(1) is some(first) and first.starts_with("To: Ana\n")
+    expect message(2) is some(second) and second.contains("S2 was unverified, and is now in doubt.")
+    for number in 1..=2 { remove_file("microscope-history/outbox/00000{number}.txt") }
+    for command in [first_run, second_run, second_run] { _ = output_of(command) }
+    expect message(each(1, 2, 4)) is none
+    expect message(3) == """
+      To: Ben
+      Subject: 1 session has changed status
+
+      S2 was in doubt, and is now cleared. Every part passed before and after it.
+        S2 by Ben on north, 2020-01-07 13:00 to 2020-01-07 14:00
+          pictures: eye.tif
+
+      """
+  })
+}
+
+test "an older history doesn't overwrite messages that are still waiting" with scenarios {
+  with_tool(() => {
+    _ = output_of(first_run)
+    waiting = message(1)
+    remove_file("microscope-history/history.json")
+    _ = output_of("{first_run} --tests second.csv")
+    expect message(1) == waiting and message(4) is not none
+  })
+}
+
+test "the drafts of a run that saved nothing are never released" with scenarios {
+  with_tool(() => {
+    _ = output_of(first_run)
+    for number in 3..=4 {
+      write_file("microscope-history/outbox/.00000{number}.draft", "stale")
+    }
+
+    _ = output_of(second_run)
+    _ = output_of("add --tests void.csv --amend")
+    expect message(each(3, 4)) is some(text) and text.starts_with("To: ")
+  })
+}
+
+test "whatever fails in the first run, it saves all or nothing and tells each owner once"
+    with scenarios {
+  with_tool(() => check_all_or_nothing(first_run, reads: ["status"]))
+}
+
+test "whatever fails in a later run, it saves all or nothing and tells each owner once"
+    with scenarios {
+  with_tool(() => {
+    _ = output_of(first_run)
+    check_all_or_nothing(second_run, reads: ["status"])
+  })
+}
+
+test "two runs at once act as if one ran after the other" with scenarios {
+  with_tool(() => check_concurrent(first_run, each(first_run, second_run, "status")))
 }

@@ -1,10 +1,11 @@
 // One run of `add`, apart from its reading and saving.
 import ./findings { Findings }
-import ./history { History }
+import ./history { Change, History }
 import ./intake { Batch }
+import ./messages
 import ./reports
 
-pub data Update { history: History, report: Text }
+pub data Update { change: Change, report: Text }
 
 pub fn apply(take history: History, batch: Batch, may_amend: Bool) -> Update {
   known_parts = history.records.parts()
@@ -20,5 +21,6 @@ pub fn apply(take history: History, batch: Batch, may_amend: Bool) -> Update {
     + reports.new_parts(known_parts, history.records)
     + reports.changed_failures(before, findings)
     + reports.changed_sessions(notices, history.records.sessions, findings)
-  Update { history, report }
+  letters = messages.compose(notices, history.records.sessions, findings)
+  Update { change: Change { history, messages: letters }, report }
 }
