@@ -181,3 +181,19 @@ test "whatever fails in a later run, it saves all or nothing and tells each owne
 test "two runs at once act as if one ran after the other" with scenarios {
   with_tool(() => check_concurrent(first_run, each(first_run, second_run, "status")))
 }
+
+test "both commands suggest a test, or say that none would help" with scenarios {
+  with_tool(() => {
+    suggestion = """
+      Next tests (1):
+        north: lamp led, lens 40x, filter rfp, detector pmt
+          a pass would rule out lamp led, lens 40x for T3
+          that would leave filter gfp, detector cam
+      """
+    expect output_of(first_run).contains(suggestion) and output_of("status").contains(suggestion)
+
+    write_file("south.csv", test_columns + "T9,south,2020-01-08 08:00,led,40x,gfp,cam,fail")
+    expect output_of("add --tests south.csv")
+      .contains("  south: no test of the known parts is likely to narrow down T9\n")
+  })
+}

@@ -2,6 +2,7 @@
 import ./findings { Findings, Status }
 import ./intake { Tallies, Tally }
 import ./notices { Notice }
+import ./planner { Advice }
 import ./records { Part, Records, Session }
 import ./wording { entry, failure_entry, labels, section, session_entry, session_title }
 
@@ -17,7 +18,30 @@ pub fn status(records: Records, findings: Findings) -> Text {
     text += section("Sessions {status.label}", entries)
   }
 
-  text
+  text + next_tests(records.parts(), findings)
+}
+
+pub fn next_tests(parts: Set<Part>, findings: Findings) -> Text {
+  section("Next tests", planner.advise(findings, parts.keys()).map(advice => advice_entry(advice)))
+}
+
+fn advice_entry(advice: Advice) -> Text {
+  check = advice.failure.check
+  plan = advice.plan
+    else return entry(
+      "{check.microscope()}: no test of the known parts is likely to narrow down {check.id}",
+      [
+        "the likeliest suspects: {labels(advice.likeliest)}",
+        "swap in a spare, or repair one of them, and test again",
+      ],
+    )
+
+  left =
+    advice.failure.suspects.map(suspect => suspect.part).filter(part => not plan.on_trial.has(part))
+  entry("{check.microscope()}: {labels(plan.combination)}", [
+    "a pass would rule out {labels(plan.on_trial)} for {check.id}",
+    "that would leave {labels(left)}",
+  ])
 }
 
 pub fn intake_summary(tallies: Tallies) -> Text {
@@ -33,9 +57,8 @@ fn tally_line(heading: Str, tally: Tally) -> Text {
 }
 
 // A misspelled name would hide a repair or a failure from the real part, and shows up here.
-pub fn new_parts(known: Set<Part>, records: Records) -> Text {
-  parts = records.parts()
-    .filter(part => not known.has(part))
+pub fn new_parts(known: Set<Part>, now: Set<Part>) -> Text {
+  parts = now.difference(known)
     .keys()
     .sorted_by(part => (part.microscope[..], Int(part.kind), part.name[..]))
   entries = parts

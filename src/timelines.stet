@@ -64,3 +64,5 @@ pub fn Timelines.has_between(self, part: Part, from: Moment, until: Moment) -> B
 
   @first_from(part, from) is some(first) and first <= until
 }
+
+pub fn Timelines.last(self, part: Part) -> Moment? { @times.get(part)?.last() }

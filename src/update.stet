@@ -17,10 +17,12 @@ pub fn apply(take history: History, batch: Batch, may_amend: Bool) -> Update {
   findings = Findings.of(tests, repairs)
   notices = history.told.catch_up(history.records.sessions, findings)
 
+  parts = history.records.parts()
   report = reports.intake_summary(tallies)
-    + reports.new_parts(known_parts, history.records)
+    + reports.new_parts(known_parts, parts)
     + reports.changed_failures(before, findings)
     + reports.changed_sessions(notices, history.records.sessions, findings)
+    + reports.next_tests(parts, findings)
   letters = messages.compose(notices, history.records.sessions, findings)
   Update { change: Change { history, messages: letters }, report }
 }

@@ -1,0 +1,71 @@
+import ./records { Outcome, Repair, Test }
+import ./samples { failed, part_named, passed, repaired, tested }
+
+fn advice_for(tests: [Test], repairs: [Repair] = []) -> List<Advice> {
+  advise(Findings.of(tests, repairs), Set.of(tests.flat_map(check => check.parts)).keys())
+}
+
+fn letters(parts: [Part]) -> Text { parts.map(part => part.name).join("") }
+
+fn suggested(tests: [Test], repairs: [Repair] = []) -> List<Text> {
+  advice_for(tests, repairs)
+    .map(advice => advice.plan.map(plan => letters(plan.combination)) else "stuck")
+}
+
+test "four suspects are split in half, with the spares that passed last" {
+  expect suggested([passed(1, "bbbb"), passed(2, "cccc"), failed(3, "aaaa")]) == ["aacc"]
+}
+
+test "the suspects that two failures share are split, and the rest are tried too" {
+  expect suggested([passed(1, "bbbb"), failed(3, "aaaa"), failed(4, "aabb")]) == ["abbb"]
+}
+
+test "nothing is suggested once a failure is settled, or all of its suspects are repaired" {
+  expect suggested([failed(3, "aaaa"), passed(4, each("abaa", "aaaa"))]).is_empty()
+  repairs = [repaired(5, :lamp, "a"), repaired(5, :lens, "a")]
+  expect suggested([failed(3, "aaaa"), passed(4, "bbaa")], repairs).is_empty()
+}
+
+test "a part that's known to be broken isn't used until it's repaired" {
+  only_spare = [failed(1, "baaa"), passed(2, "aaaa"), failed(3, "aaaa")]
+  expect suggested(only_spare) == ["stuck"]
+  expect suggested(only_spare, [repaired(4, :lamp, "b")]) == ["baaa"]
+}
+
+test "with no spare parts, only a repair lets the same test say more" {
+  expect suggested([failed(3, "aaaa")]) == ["stuck"]
+  expect suggested([failed(3, "aaaa")], [repaired(4, :lens, "a")]) == ["aaaa"]
+}
+
+test "each microscope gets its own advice, from its own parts" {
+  var south = failed(3, "aaaa")
+  south.parts = south.parts.map(part => Part { ..part, microscope: "south" })
+  expect suggested([passed(1, "bbbb"), failed(2, "aaaa"), south]) == ["aabb", "stuck"]
+}
+
+// Runs each suggested test on a microscope whose broken parts are known only to this function.
+fn follow_advice(broken: [Part], most_tests: Int) -> List<Test> {
+  var tests: List<Test> = [passed(1, "bbbb"), passed(2, "cccc"), failed(3, "aaaa")]
+  for run in 0..=most_tests {
+    plan = advice_for(tests).first()?.plan else return tests
+    outcome: Outcome = if plan.combination.any(part => broken.has(part)) { :fail } else { :pass }
+    tests.push(tested(4 + run, letters(plan.combination), outcome))
+  }
+
+  panic("the advice didn't end")
+}
+
+test "following the advice pins every failure on the one broken part" {
+  culprit = part_named(each(Kind.all), "a")
+  for failure in Findings.of(follow_advice([culprit], 4), []).failures {
+    expect failure.suspects.map(suspect => suspect.part) == [culprit]
+  }
+}
+
+// The worst case is two broken lamps, since the spare that's tried first fails too.
+test "following the advice ends, and leaves only broken parts, when two are broken" {
+  broken = [part_named(each(Kind.all), "a"), part_named(each(Kind.all), each("a", "c"))]
+  for failure in Findings.of(follow_advice(broken, 13), []).failures {
+    expect failure.suspects.all(suspect => broken.has(suspect.part))
+  }
+}
