@@ -6,6 +6,7 @@ import zone
 import ./findings { Findings }
 import ./history { Damaged, History }
 import ./intake { Batch, Conflict }
+import ./records { Records }
 import ./reports
 import ./sheets { BadSheet }
 import ./update
@@ -17,8 +18,10 @@ data Options {
 }
 
 type Command =
-  | add(Add)  // add CSV sheets to the history, and report what changed
-  | status    // list every failed test, and every session that isn't cleared
+  | add(Add)            // add CSV sheets to the history, and report what changed
+  | status              // list every failed test, and every session that isn't cleared
+  | session(id: Text)   // show one session's status, and the reasons for it
+  | pictures(Pictures)  // list the pictures in doubt, one on each line
 
 data Add {
   tests: List<cli.File>,    // id, microscope, time, lamp, lens, filter, detector, result
@@ -29,11 +32,17 @@ data Add {
   dry_run: Bool,  // print the report, but save nothing
 }
 
+data Pictures {
+  owner: Text?,  // only this person's
+}
+
 Options is cli.Cli { folder as "--data DIR", command as "COMMAND" }
 
 Add is cli.Cli {
   tests as "--tests FILE", repairs as "--repairs FILE", sessions as "--sessions FILE"
 }
+
+Pictures is cli.Cli { owner as "--owner NAME" }
 
 // The input was understood, and is wrong.
 type Refused { message: Text }
@@ -64,13 +73,29 @@ fn complain(exit_code: u8, message: Str) -> u8 {
 fn run(folder: Path, command: Command) -> Text {
   match command {
     :add(options) => add(folder, options)
-    :status => {
-      saved = history.load(folder)
-        else fail Refused { message: "there's no history in {folder} yet" }
-      (tests, repairs) = (saved.records.tests.values(), saved.records.repairs.values())
-      reports.status(saved.records, Findings.of(tests, repairs))
-    }
+    :status => inspect(folder, (records, findings) => reports.status(records, findings))
+    :session(id) => inspect(folder, (records, findings) => {
+      session = records.sessions.get(id) else fail Refused { message: "there's no session {id}" }
+      reports.one_session(session, findings)
+    })
+    :pictures(options) => inspect(folder, (records, findings) => {
+      sessions = records.sessions.values()
+        .filter(session => options.owner is not some(name) or session.is_owned_by(name))
+
+      // An empty list for a misspelled name would read as good news.
+      if sessions.is_empty() and options.owner is some(name) {
+        fail Refused { message: "no session belongs to {name}" }
+      }
+
+      reports.pictures_in_doubt(sessions, findings)
+    })
   }
+}
+
+fn inspect<E>(folder: Path, report: fn(Records, Findings) -> Text fails E) -> Text {
+  saved = history.load(folder) else fail Refused { message: "there's no history in {folder} yet" }
+  (tests, repairs) = (saved.records.tests.values(), saved.records.repairs.values())
+  report(saved.records, Findings.of(tests, repairs))
 }
 
 fn add(folder: Path, options: Add) -> Text {

@@ -197,3 +197,17 @@ test "both commands suggest a test, or say that none would help" with scenarios 
       .contains("  south: no test of the known parts is likely to narrow down T9\n")
   })
 }
+
+test "an owner can look up a session, and list the pictures in doubt" with scenarios {
+  with_tool(() => {
+    _ = output_of(first_run)
+    expect output_of("pictures") == "S1\tAna\tfin1.tif\nS1\tAna\tfin2.tif\nS2\tBen\teye.tif\n"
+    expect output_of("pictures --owner ben") == "S2\tBen\teye.tif\n"
+    _ = output_of(second_run)
+    expect output_of("pictures --owner Ben") == ""
+    expect output_of("session S2").starts_with("S2 is cleared.\n  S2 by Ben on north")
+    expect output_of("session S1").contains("lens 40x: the only suspect in failed test T3")
+    expect run_command("pictures --owner Bem") == refusal(1, "no session belongs to Bem")
+    expect run_command("session S3") == refusal(1, "there's no session S3")
+  })
+}

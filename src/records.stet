@@ -2,6 +2,7 @@
 //
 // Every time here is a reading of the facility's wall clock, held as if that clock showed UTC.
 import json { Json }
+import unicode
 
 pub type Kind = lamp | lens | filter | detector
 
@@ -40,6 +41,10 @@ pub fn Part.label(self) -> Text { "{@kind.name} {@name}" }
 pub fn Test.microscope(self) -> Str { @parts[0].microscope }
 
 pub fn Session.microscope(self) -> Str { @parts[0].microscope }
+
+pub fn Session.is_owned_by(self, name: Str) -> Bool {
+  unicode.name_key(@owner) == unicode.name_key(name)
+}
 
 // Returns every part that a record names, apart from the void ones.
 pub fn Records.parts(self) -> Set<Part> {

@@ -21,6 +21,21 @@ pub fn status(records: Records, findings: Findings) -> Text {
   text + next_tests(records.parts(), findings)
 }
 
+pub fn one_session(session: Session, findings: Findings) -> Text {
+  "{session.id} is {findings.status(session).label}.\n{session_entry(session, findings)}"
+}
+
+// Each line has a session, its owner and a picture, with tabs between them.
+pub fn pictures_in_doubt(sessions: [Session], findings: Findings) -> Text {
+  sessions
+    .filter(session => findings.status(session) is :in_doubt)
+    .sorted_by(session => (session.start, session.id[..]))
+    .flat_map(
+      session => session.pictures.map(picture => "{session.id}\t{session.owner}\t{picture}\n")
+    )
+    .join("")
+}
+
 pub fn next_tests(parts: Set<Part>, findings: Findings) -> Text {
   section("Next tests", planner.advise(findings, parts.keys()).map(advice => advice_entry(advice)))
 }
