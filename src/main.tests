@@ -211,3 +211,16 @@ test "an owner can look up a session, and list the pictures in doubt" with scena
     expect run_command("session S3") == refusal(1, "there's no session S3")
   })
 }
+
+test "a saved test whose parts aren't one combination counts as damage" with scenarios {
+  with_tool(() => {
+    _ = output_of(first_run)
+    saved = read_file("microscope-history/history.json") else panic("it was saved")
+    damage = each(`"south","kind":"detector"`, `"north","kind":"lens"`)
+    write_file(
+      "microscope-history/history.json",
+      saved.replace(`"north","kind":"detector"`, damage),
+    )
+    expect run_command("status").stderr.starts_with("doubt: history.json is damaged: ")
+  })
+}

@@ -13,7 +13,14 @@ pub data Part { microscope: Text, kind: Kind, name: Text }
 pub type Outcome = pass | fail | void
 
 // A look at a reference slide through one part of each kind, in the order of `Kind.all`.
-pub data Test { id: Text, at: Moment, parts: List<Part>, outcome: Outcome } where parts.size == 4
+pub data Test { id: Text, at: Moment, parts: List<Part>, outcome: Outcome }
+  where parts.size == 4 and is_combination(parts)
+
+fn is_combination(parts: [Part]) -> Bool {
+  every at, part in parts {
+    Int(part.kind) == at and part.microscope == parts[0].microscope
+  }
+}
 
 pub data Repair { id: Text, at: Moment, parts: List<Part>, is_void: Bool = false }
 
