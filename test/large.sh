@@ -1,0 +1,44 @@
+#!/bin/sh
+# Runs ten years of a large facility through each command: 10 microscopes, each with 4 tests and
+# 2 sessions a day. Once a month a lens breaks for a few days, and the last fault is never repaired.
+set -eu
+
+awk 'BEGIN {
+  print "id,microscope,time,lamp,lens,filter,detector,result" > "tests.csv"
+  print "id,microscope,time,lamp,lens,filter,detector" > "repairs.csv"
+  print "id,microscope,owner,start,end,lamp,lens,filter,detector,pictures" > "sessions.csv"
+  for (year = 2010; year < 2020; year++) for (month = 1; month <= 12; month++)
+  for (day = 1; day <= 28; day++) for (scope = 0; scope < 10; scope++) {
+    date = sprintf("%d-%02d-%02d", year, month, day)
+    broken = day >= 26 ? month % 4 : -1
+    for (n = 0; n < 4; n++)
+      printf "T%d,m%d,%s 08:00,l%d,x%d,f%d,d%d,%s\n", ++tests, scope, date,
+        n % 2, n, (n + day) % 4, int(n / 2), (n == broken ? "fail" : "pass") > "tests.csv"
+    for (n = 0; n < 2; n++) {
+      id = ++sessions
+      printf "S%d,m%d,owner%d,%s 1%d:00,%s 1%d:30,l0,x%d,f0;f1,d1,%d-a.tif;%d-b.tif\n", id, scope,
+        id % 199, date, n, date, n, (day + n) % 4, id, id > "sessions.csv"
+    }
+    if (day == 28 && date != "2019-12-28")
+      printf "R%d,m%d,%s 18:00,,x%d,,\n", ++repairs, scope, date, broken > "repairs.csv"
+  }
+}'
+
+expect_line() { grep -qxF -- "$1" out || { echo "expected the line '$1'"; head out; exit 1; }; }
+add() { "$PROGRAM" add --tests tests.csv --repairs repairs.csv --sessions sessions.csv > out; }
+
+add
+expect_line 'Tests: 134400 new'
+expect_line 'Failed tests, new or changed (3600):'
+add
+expect_line 'Sessions: 0 new, 67200 already saved'
+[ "$(ls microscope-history/outbox | wc -l)" -eq 199 ]
+
+# A lens last passes on day 25, and two sessions use it between then and its repair on day 28.
+# The very last failure also leaves a filter unchecked, which adds two sessions on each microscope.
+"$PROGRAM" status > out
+expect_line 'Sessions in doubt (2420):'
+"$PROGRAM" pictures > out
+[ "$(wc -l < out)" -eq 4840 ]
+"$PROGRAM" session S1 > out
+expect_line 'S1 is cleared.'
