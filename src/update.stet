@@ -1,13 +1,28 @@
 // One run of `add`, apart from its reading and saving.
+import ./definitions { is_doubted, is_vouched_for }
 import ./findings { Findings }
 import ./history { Change, History }
 import ./intake { Batch }
 import ./messages
+import ./notices { Subject }
 import ./reports
 
 pub data Update { change: Change, report: Text }
 
+// What each owner was told last is what the rules say of all the records, old and new.
+spec fn is_up_to_date(history: History) -> Bool {
+  (tests, repairs) = (history.records.tests.values(), history.records.repairs.values())
+  every session_id, session in history.records.sessions {
+    told = history.told.last(Subject { session_id, owner: session.owner })
+    has_doubt = any part in session.parts { is_doubted(tests, repairs, part, session) }
+    is_covered = every part in session.parts { is_vouched_for(tests, repairs, part, session) }
+    (told is :in_doubt) == has_doubt and (told is :cleared) == (is_covered and not has_doubt)
+  }
+}
+
 pub fn apply(take history: History, batch: Batch, may_amend: Bool) -> Update {
+  claim if succeeds { is_up_to_date(result.change.history) }
+
   known_parts = history.records.parts()
   (old_tests, old_repairs) = (history.records.tests.values(), history.records.repairs.values())
   before = Findings.of(old_tests, old_repairs)
@@ -15,14 +30,14 @@ pub fn apply(take history: History, batch: Batch, may_amend: Bool) -> Update {
   tallies = intake.add_batch(edit history.records, batch, may_amend)
   (tests, repairs) = (history.records.tests.values(), history.records.repairs.values())
   findings = Findings.of(tests, repairs)
-  notices = history.told.catch_up(history.records.sessions, findings)
+  news = history.told.catch_up(history.records.sessions, findings)
 
   parts = history.records.parts()
   report = reports.intake_summary(tallies)
     + reports.new_parts(known_parts, parts)
     + reports.changed_failures(before, findings)
-    + reports.changed_sessions(notices, history.records.sessions, findings)
+    + reports.changed_sessions(news, history.records.sessions, findings)
     + reports.next_tests(parts, findings)
-  letters = messages.compose(notices, history.records.sessions, findings)
+  letters = messages.compose(news, history.records.sessions, findings)
   Update { change: Change { history, messages: letters }, report }
 }
