@@ -1,7 +1,7 @@
 // Decides whether each session's pictures can be trusted.
 import ./definitions {
-  Fault, blames, is_blamed_at, is_doubted, is_possible, is_ruled_out, is_shielded, is_vouched_for,
-  repaired_at, spoils_session, spoils_test,
+  Fault, blames, is_blamed_at, is_doubted, is_possible, is_shielded, is_vouched_for, repaired_at,
+  spoils_session, spoils_test,
 }
 import ./evidence { Evidence, Failure, is_diagnosis }
 import ./records { Part, Repair, Session, Test }
@@ -152,10 +152,11 @@ pub proof fn spoiled_is_in_doubt(findings: Findings, session: Session, fault: Fa
 
   claim findings.status(session) is :in_doubt
 
-  // The test blames the part, and nothing lies between that test and the session.
   (tests, repairs) = (findings.evidence.tests, findings.evidence.repairs)
-  prove not is_ruled_out(tests, repairs, fault.part, check.at)
+
+  // The part can't pass before it's fixed, so the failed test blames it.
   prove is_blamed_at(tests, repairs, fault.part, check.at)
+
+  // The fault spans both the test and the session, so no pass or repair lies between them.
   prove not is_shielded(tests, repairs, fault.part, session, check.at)
-  prove is_doubted(tests, repairs, fault.part, session)
 }
