@@ -23,3 +23,24 @@
 6. A suggested test can always tell us something that we don't know yet.
 
 ## Other rules
+- A part that was repaired after a failed test stays a suspect in that test for good, since no later
+  pass can say what state it was in.
+- A failure reaches back no further than a part's last repair. Sessions before that repair which no
+  pass covers stay unverified.
+- Tests at the same time are one round, so a pass rules out a part of a failure at that same time.
+- A pass at the very start or end of a session counts as before or after it. One during it doesn't.
+- A repair at the same time as a test may have come on either side of it, so a pass at that time
+  clears nothing for the repaired part, and a failure casts doubt both ways.
+- A new session starts as unverified, and its owner isn't told that. Every later change is told,
+  including one back to unverified. A change in the reasons alone isn't.
+- If a session's owner is corrected, the new owner is told of any status other than unverified. The
+  old owner hears no more.
+- The names of microscopes and parts ignore case, and are printed in lower case. Ids and owners are
+  exact, except that `pictures --owner` ignores case.
+- Tests, repairs and sessions each have their own ids. Records can be corrected, but not removed.
+- A time in the future is refused, by the computer's own time zone. Times have no zone, so the hour
+  that repeats when the clocks go back is taken as written.
+- A session has to end after it starts, and to name at least one part of each kind.
+- A suggestion may combine any parts that were ever recorded on that microscope. It prefers spares
+  that aren't suspects, and then those that passed most recently.
+- No test is suggested that would have to fail, or that uses all of a failure's likeliest suspects.
