@@ -53,6 +53,12 @@ pub spec fn is_diagnosis(tests: [Test], repairs: [Repair], failure: Failure) -> 
   }
 }
 
+pub spec fn is_oldest_first(failures: [Failure]) -> Bool {
+  every later in 0..failures.size {
+    every earlier in 0..later { failures[earlier].check.at <= failures[later].check.at }
+  }
+}
+
 // Returns every failed test, oldest first.
 pub fn Evidence.failures(self) -> List<Failure> {
   claim every check in @tests {
@@ -64,6 +70,9 @@ pub fn Evidence.failures(self) -> List<Failure> {
       and failure.check.outcome is :fail
       and is_diagnosis(@tests, @repairs, failure)
   }
+
+  claim result.size == @tests.count(check => check.outcome is :fail)
+  claim is_oldest_first(result)
 
   @tests
     .filter(check => check.outcome is :fail)

@@ -3,7 +3,7 @@ import ./definitions {
   Fault, blames, is_blamed_at, is_doubted, is_possible, is_shielded, is_vouched_for, repaired_at,
   spoils_session, spoils_test,
 }
-import ./evidence { Evidence, Failure, is_diagnosis }
+import ./evidence { Evidence, Failure, is_diagnosis, is_oldest_first }
 import ./records { Part, Repair, Session, Test }
 import ./timelines { Event, Timelines }
 
@@ -26,6 +26,17 @@ pub type Findings {
   pub readonly failures: List<Failure>,
   blame_times: Timelines,
 }
+  // The list that the reports print has every failed test, with its suspects, and nothing else.
+  claim every check in @evidence.tests {
+    if check.outcome is :fail { @failures.any(failure => failure.check == check) }
+  }
+  claim every failure in @failures {
+    @evidence.tests.has(failure.check)
+      and failure.check.outcome is :fail
+      and is_diagnosis(@evidence.tests, @evidence.repairs, failure)
+  }
+  claim @failures.size == @evidence.tests.count(check => check.outcome is :fail)
+  claim is_oldest_first(@failures)
   claim every part: Part, at: Moment {
     @blame_times.has(part, at) == is_blamed_at(@evidence.tests, @evidence.repairs, part, at)
   }
@@ -91,6 +102,8 @@ pub fn Findings.standing(self, part: Part, session: Session) -> Standing {
     (result is :vouched_for) == is_vouched_for(@evidence.tests, @evidence.repairs, part, session)
   }
 
+  claim if result is :doubted(failed) { @is_reason_for_doubt(part, session, failed) }
+
   if @doubting_failure(part, session) is some(failed) { return :doubted(failed) }
   before = @evidence.pass_times.last_until(part, session.start) else return :no_earlier_pass
   after = @evidence.pass_times.first_from(part, session.end)
@@ -102,9 +115,28 @@ pub fn Findings.standing(self, part: Part, session: Session) -> Standing {
   if after is none { :awaiting_test } else { :vouched_for }
 }
 
+// A test that failed at that time blames the part, and nothing shields the session from it.
+spec fn Findings.is_reason_for_doubt(self, part: Part, session: Session, failed: Moment) -> Bool {
+  is_blamed_at(@evidence.tests, @evidence.repairs, part, failed)
+    and not is_shielded(@evidence.tests, @evidence.repairs, part, session, failed)
+}
+
 // Returns the failed test behind a standing of `:doubted(failed)`.
 pub fn Findings.failure_blaming(self, part: Part, failed: Moment) -> read Failure {
+  proved require is_blamed_at(@evidence.tests, @evidence.repairs, part, failed)
+  claim @failures.has(result) and result.check.at == failed and result.blames(part)
+
+  prove every failure in @failures {
+    failure.blames(part) == blames(@evidence.tests, @evidence.repairs, failure.check, part)
+  } by {
+    blames_as_defined(@evidence.tests, @evidence.repairs, failure)
+  }
+
+  prove any failure in @failures { failure.check.at == failed and failure.blames(part) }
   first = @failures.partition_point(failure => failure.check.at < failed)
+  prove every at in 0..@failures.size { (at < first) == (@failures[at].check.at < failed) }
+  spec wanted = @failures.find_where(failure => failure.check.at == failed and failure.blames(part))
+  prove wanted is some(at) and at >= first and @failures[first..][at - first].blames(part)
   @failures[first..].first_where(failure => failure.blames(part))
     else panic("a part is only doubted because of a failed test")
 }
@@ -113,6 +145,7 @@ pub fn Findings.failure_blaming(self, part: Part, failed: Moment) -> read Failur
 // shields it from those beyond.
 fn Findings.doubting_failure(self, part: Part, session: Session) -> Moment? {
   claim (result is not none) == is_doubted(@evidence.tests, @evidence.repairs, part, session)
+  claim if result is some(failed) { @is_reason_for_doubt(part, session, failed) }
 
   if @blame_times.last_until(part, session.start) is some(failed)
       and not @has_pass_or_repair(part, failed + 1us, session.start) {
