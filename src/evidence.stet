@@ -44,9 +44,36 @@ pub fn Evidence.of(tests: [Test], repairs: [Repair]) -> Evidence {
   Evidence { tests, repairs, pass_times: Timelines.of(passes), repair_times: Timelines.of(mends) }
 }
 
-// The suspects are exactly the test's parts that nothing rules out.
+// The dates are the part's last pass and repair before the failure, and its first repair since.
+spec fn is_dated(tests: [Test], repairs: [Repair], suspect: Suspect, failed: Moment) -> Bool {
+  Suspect { part, last_pass, last_repair, next_repair } = suspect
+  are_on_record = (last_pass is not some(at) or (passed_at(tests, part, at) and at < failed))
+    and (last_repair is not some(at) or (repaired_at(repairs, part, at) and at < failed))
+    and (next_repair is not some(at) or (repaired_at(repairs, part, at) and at >= failed))
+  has_nearest_pass = every at: Moment {
+    if passed_at(tests, part, at) and at < failed { last_pass is some(last) and at <= last }
+  }
+
+  has_nearest_repairs = every at: Moment {
+    if repaired_at(repairs, part, at) {
+      if at < failed {
+        last_repair is some(last) and at <= last
+      } else {
+        next_repair is some(next) and next <= at
+      }
+    }
+  }
+
+  are_on_record and has_nearest_pass and has_nearest_repairs
+}
+
+// The suspects are exactly the test's parts that nothing rules out, each with its dates.
 pub spec fn is_diagnosis(tests: [Test], repairs: [Repair], failure: Failure) -> Bool {
-  every part: Part {
+  are_dated = every suspect in failure.suspects {
+    is_dated(tests, repairs, suspect, failure.check.at)
+  }
+
+  are_dated and every part: Part {
     (any suspect in failure.suspects { suspect.part == part })
       == (failure.check.parts.has(part)
         and not is_ruled_out(tests, repairs, part, failure.check.at))
@@ -88,7 +115,7 @@ fn Evidence.diagnose(self, check: Test) -> Failure {
   Failure { check, suspects }
 }
 
-// The part that really made a test fail is always among its suspects.
+// The part that really made a test fail is always among its suspects, and its dates don't mislead.
 pub proof fn the_culprit_is_listed(
   tests: [Test],
   repairs: [Repair],
@@ -99,6 +126,14 @@ pub proof fn the_culprit_is_listed(
   require is_possible(tests, repairs, fault) and spoils_test(fault, failure.check)
 
   claim any suspect in failure.suspects { suspect.part == fault.part }
+
+  // It broke after it was last known good, and if no repair is given, it's broken still.
+  claim every suspect in failure.suspects {
+    if suspect.part == fault.part {
+      (suspect.last_pass is not some(passed) or passed < fault.broke)
+        and (suspect.next_repair is not none or fault.fixed is none)
+    }
+  }
 }
 
 fn Evidence.rules_out(self, part: Part, failed: Moment) -> Bool {
@@ -110,12 +145,12 @@ fn Evidence.rules_out(self, part: Part, failed: Moment) -> Bool {
 
 // A repair at the very time of the test may have come after it, so it counts as the next one.
 fn Evidence.suspect(self, part: Part, failed: Moment) -> Suspect {
-  claim result.part == part
+  claim result.part == part and is_dated(@tests, @repairs, result, failed)
 
   Suspect {
     part,
-    last_pass: @pass_times.last_until(part, failed - 1us),
-    last_repair: @repair_times.last_until(part, failed - 1us),
+    last_pass: @pass_times.last_before(part, failed),
+    last_repair: @repair_times.last_before(part, failed),
     next_repair: @repair_times.first_from(part, failed),
   }
 }

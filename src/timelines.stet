@@ -58,6 +58,17 @@ pub fn Timelines.last_until(self, part: Part, until: Moment) -> Moment? {
   moments.get(moments.partition_point(at => at <= until) - 1)
 }
 
+// Returns the part's last event before `end`, and not at it.
+pub fn Timelines.last_before(self, part: Part, end: Moment) -> Moment? {
+  claim if result is some(last) { @has(part, last) and last < end }
+  claim every at: Moment {
+    if @has(part, at) and at < end { result is some(last) and last >= at }
+  }
+
+  moments = try @times.get(part)
+  moments.get(moments.partition_point(at => at < end) - 1)
+}
+
 // Both ends are included.
 pub fn Timelines.has_between(self, part: Part, from: Moment, until: Moment) -> Bool {
   claim result == any at: Moment { @has(part, at) and from <= at <= until }

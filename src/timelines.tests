@@ -17,5 +17,6 @@ test "lookups agree with a search of the plain list" (
   (part, start, end) = (part_of(kind), moment(from), moment(until))
   expect timelines.first_from(part, start) == own.filter(at => at >= start).min()
   expect timelines.last_until(part, end) == own.filter(at => at <= end).max()
+  expect timelines.last_before(part, end) == own.filter(at => at < end).max()
   expect timelines.has_between(part, start, end) == own.any(at => start <= at <= end)
 }
