@@ -11,19 +11,54 @@ pub type Conflict = given_twice(noun: Text, id: Text) | differs_from_saved(noun:
 pub data Tally { new: Int, amended: Int, known: Int }
 pub data Tallies { tests: Tally, repairs: Tally, sessions: Tally }
 
+pub spec fn holds_batch(records: Records, batch: Batch) -> Bool {
+  (every check in batch.tests { records.tests.get(check.id) == check })
+    and (every repair in batch.repairs { records.repairs.get(repair.id) == repair })
+    and (every session in batch.sessions { records.sessions.get(session.id) == session })
+}
+
+// Under an id that the batch doesn't name, no record is added, changed or dropped.
+pub spec fn leaves_the_rest(was: Records, now: Records, batch: Batch) -> Bool {
+  every id: Text {
+    (now.tests.get(id) == was.tests.get(id) or batch.tests.any(check => check.id == id))
+      and (now.repairs.get(id) == was.repairs.get(id)
+        or batch.repairs.any(repair => repair.id == id))
+      and (now.sessions.get(id) == was.sessions.get(id)
+        or batch.sessions.any(session => session.id == id))
+  }
+}
+
+pub spec fn keeps_all(was: Records, now: Records) -> Bool {
+  (every id, check in was.tests { now.tests.get(id) == check })
+    and (every id, repair in was.repairs { now.repairs.get(id) == repair })
+    and (every id, session in was.sessions { now.sessions.get(id) == session })
+}
+
+// No id is given in two ways, and no record differs from its saved version without leave.
+pub spec fn is_acceptable(saved: Records, batch: Batch, may_amend: Bool) -> Bool {
+  has_no_conflict(saved.tests, batch.tests, may_amend, check => check.id)
+    and has_no_conflict(saved.repairs, batch.repairs, may_amend, repair => repair.id)
+    and has_no_conflict(saved.sessions, batch.sessions, may_amend, session => session.id)
+}
+
+spec fn has_no_conflict<T: Equal + Copy + Owned>(
+  saved: Map<Text, T>,
+  given: [T],
+  may_amend: Bool,
+  id_of: fn(T) -> Text,
+) -> Bool {
+  every record in given {
+    (may_amend or not saved.has(id_of(record)) or saved.get(id_of(record)) == record)
+      and every other in given { id_of(other) != id_of(record) or other == record }
+  }
+}
+
 // After a failure, `saved` may hold part of the batch, and has to be thrown away.
 pub fn add_batch(edit saved: Records, batch: Batch, may_amend: Bool) -> Tallies {
-  claim if succeeds {
-    (every check in batch.tests { saved.tests.get(check.id) == check })
-      and (every repair in batch.repairs { saved.repairs.get(repair.id) == repair })
-      and (every session in batch.sessions { saved.sessions.get(session.id) == session })
-  }
-
-  claim if not may_amend {
-    (every id, check in old saved.tests { saved.tests.get(id) == check })
-      and (every id, repair in old saved.repairs { saved.repairs.get(id) == repair })
-      and (every id, session in old saved.sessions { saved.sessions.get(id) == session })
-  }
+  claim succeeds == is_acceptable(old saved, batch, may_amend)
+  claim if succeeds { holds_batch(saved, batch) }
+  claim leaves_the_rest(old saved, saved, batch)
+  claim if not may_amend { keeps_all(old saved, saved) }
 
   Tallies {
     tests: merge(edit saved.tests, batch.tests, "test", may_amend, check => check.id),
@@ -45,8 +80,31 @@ fn merge<T: Equal + Copy + Owned>(
   may_amend: Bool,
   id_of: fn(T) -> Text,
 ) -> Tally {
+  claim succeeds == has_no_conflict(old saved, incoming, may_amend, id_of)
+  claim if succeeds {
+    every record in incoming { saved.get(id_of(record)) == record }
+  }
+
+  claim every id: Text {
+    saved.get(id) == (old saved).get(id) or incoming.any(record => id_of(record) == id)
+  }
+
+  claim if not may_amend {
+    every id, record in old saved { saved.get(id) == record }
+  }
+
   var tally = Tally { new: 0, amended: 0, known: 0 }, seen = Set<Text>()
-  for record in incoming {
+  for done, record in incoming {
+    invariant every id: Text {
+      seen.has(id) == incoming[..done].any(taken => id_of(taken) == id)
+    }
+
+    invariant every id: Text { seen.has(id) or saved.get(id) == (old saved).get(id) }
+    invariant every taken in incoming[..done] { saved.get(id_of(taken)) == taken }
+    invariant if not may_amend {
+      every id, kept in old saved { saved.get(id) == kept }
+    }
+
     id = id_of(record)
     if seen.has(id) {
       if saved.get(id) != record { fail Conflict.given_twice(noun, id) }

@@ -2,7 +2,7 @@
 import ./definitions { is_doubted, is_vouched_for }
 import ./findings { Findings }
 import ./history { Change, History }
-import ./intake { Batch }
+import ./intake { Batch, holds_batch, is_acceptable, keeps_all, leaves_the_rest }
 import ./messages
 import ./notices { Subject }
 import ./reports
@@ -21,6 +21,17 @@ spec fn is_up_to_date(history: History) -> Bool {
 }
 
 pub fn apply(take history: History, batch: Batch, may_amend: Bool) -> Update {
+  // A run is only refused for a conflict. Otherwise it adds what it was given, and nothing else.
+  claim succeeds == is_acceptable(old history.records, batch, may_amend)
+  claim if succeeds { holds_batch(result.change.history.records, batch) }
+  claim if succeeds {
+    leaves_the_rest(old history.records, result.change.history.records, batch)
+  }
+
+  claim if succeeds and not may_amend {
+    keeps_all(old history.records, result.change.history.records)
+  }
+
   claim if succeeds { is_up_to_date(result.change.history) }
 
   known_parts = history.records.parts()
