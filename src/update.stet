@@ -4,10 +4,11 @@ import ./findings { Findings }
 import ./history { Change, History }
 import ./intake { Batch, holds_batch, is_acceptable, keeps_all, leaves_the_rest }
 import ./messages
-import ./notices { Subject }
+import ./notices { Notice, Subject, is_news }
 import ./reports
 
-pub data Update { change: Change, report: Text }
+// The change's messages are `notices`, put into words.
+pub data Update { change: Change, notices: List<Notice>, report: Text }
 
 // What each owner was told last is what the rules say of all the records, old and new.
 spec fn is_up_to_date(history: History) -> Bool {
@@ -32,7 +33,16 @@ pub fn apply(take history: History, batch: Batch, may_amend: Bool) -> Update {
     keeps_all(old history.records, result.change.history.records)
   }
 
+  // The notices take each owner from what they were told before the run to the present status.
   claim if succeeds { is_up_to_date(result.change.history) }
+  claim if succeeds {
+    is_news(
+      old history.told,
+      result.change.history.told,
+      result.change.history.records.sessions,
+      result.notices,
+    )
+  }
 
   known_parts = history.records.parts()
   (old_tests, old_repairs) = (history.records.tests.values(), history.records.repairs.values())
@@ -50,5 +60,5 @@ pub fn apply(take history: History, batch: Batch, may_amend: Bool) -> Update {
     + reports.changed_sessions(news, history.records.sessions, findings)
     + reports.next_tests(parts, findings)
   letters = messages.compose(news, history.records.sessions, findings)
-  Update { change: Change { history, messages: letters }, report }
+  Update { change: Change { history, messages: letters }, notices: news, report }
 }

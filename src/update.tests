@@ -89,7 +89,7 @@ fn model_of(history: History) -> Model {
 test "messages and reports follow the model's changes, each exactly once" (steps: Steps) {
   var history = History.new(), statuses = Map<Text, Text>()
   for step in steps {
-    Update { change, report } = apply(history, batch_of(step), true)
+    Update { change, notices: _, report } = apply(history, batch_of(step), true)
     history = change.history
     model = model_of(history)
     var expected = List<Text>()
