@@ -3,7 +3,7 @@ import ./definitions { is_doubted, is_vouched_for }
 import ./findings { Findings }
 import ./history { Change, History }
 import ./intake { Batch, holds_batch, is_acceptable, keeps_all, leaves_the_rest }
-import ./messages
+import ./messages { tells }
 import ./notices { Notice, Subject, is_news }
 import ./reports
 
@@ -42,6 +42,16 @@ pub fn apply(take history: History, batch: Batch, may_amend: Bool) -> Update {
       result.change.history.records.sessions,
       result.notices,
     )
+  }
+
+  claim if succeeds {
+    every notice in result.notices {
+      any message in result.change.messages { tells(message, notice) }
+    }
+  }
+
+  claim if succeeds {
+    result.change.messages.size == result.notices.group_by(notice => notice.subject.owner).size
   }
 
   known_parts = history.records.parts()
