@@ -20,12 +20,35 @@ pub fn load(folder: Path) -> History? {
   json.decode_saved<History>(saved) catch e { fail Damaged { reason: "{e}" } }
 }
 
+fn save(folder: Path, history: History) {
+  claim if succeeds { io.save returned _ }
+
+  io.save("{folder}/history.json", json.encode(history))
+}
+
+// Nothing that's remembered is left out of the file.
+pub proof fn a_history_reads_back(history: History) {
+  claim json.decode_saved<History>(json.encode(history)) == history
+}
+
 // The history as one run has changed it, with the messages that tell owners of the changes.
 pub data Change { history: History, messages: List<Text> }
 
 // Saves all of a change or none of it, and takes turns with other runs. If a run was cut short, the
 // next one releases any messages that it had committed.
 pub fn commit<E>(folder: Path, change: fn(History) -> Change fails E) {
+  claim before load(_) { io.lock returned _ }
+  claim if succeeds { save returned _ }
+
+  // The drafts are only ever settled by the number that the saved history has.
+  claim before outbox.settle(_, number) {
+    if save called {
+      last save(_, saved) returned _ and number == saved.last_message
+    } else {
+      last load returned loaded and number == (loaded?.last_message else 0)
+    }
+  }
+
   io.make_folders(folder)
   _lock = io.lock("{folder}/")
   mail: Path = "{folder}/outbox"
@@ -37,6 +60,6 @@ pub fn commit<E>(folder: Path, change: fn(History) -> Change fails E) {
 
   Change { history, messages } = change(saved)
   last_message = outbox.draft(mail, saved.last_message, messages)
-  io.save("{folder}/history.json", json.encode(History { ..history, last_message }))
+  save(folder, History { ..history, last_message })
   outbox.settle(mail, last_message)
 }

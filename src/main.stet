@@ -6,6 +6,7 @@ import zone
 import ./findings { Findings }
 import ./history { Damaged, History }
 import ./intake { Batch, Conflict }
+import ./outbox
 import ./records { Records }
 import ./reports
 import ./sheets { BadSheet }
@@ -47,6 +48,23 @@ Pictures is cli.Cli { owner as "--owner NAME" }
 // The input was understood, and is wrong.
 type Refused { message: Text }
 
+claim never uses files except [files.read, history.commit]
+
+// Whatever the command, a history is only saved as `update.apply` left it, and only after the
+// messages that go with it have been drafted.
+claim before history.save(_, now) {
+  last update.apply returned updated
+    and identical(now.records, updated.change.history.records)
+    and identical(now.told, updated.change.history.told)
+    and last outbox.draft(_, _, messages) returned number
+    and messages == updated.change.messages
+    and number == now.last_message
+}
+
+claim before update.apply(was, _, _) {
+  last history.load returned loaded and identical(was, loaded else History.new())
+}
+
 fn main() -> u8 {
   options = cli.read<Options>("doubt") catch e { return cli.report(e) }
   folder: Path = if options.folder is some(named) { named.path() } else { "microscope-history" }
@@ -71,6 +89,8 @@ fn complain(exit_code: u8, message: Str) -> u8 {
 }
 
 fn run(folder: Path, command: Command) -> Text {
+  claim if command is not :add(_) { history.commit never called }
+
   match command {
     :add(options) => add(folder, options)
     :status => inspect(folder, (records, findings) => reports.status(records, findings))
@@ -99,6 +119,9 @@ fn inspect<E>(folder: Path, report: fn(Records, Findings) -> Text fails E) -> Te
 }
 
 fn add(folder: Path, options: Add) -> Text {
+  claim if options.dry_run { history.commit never called }
+  claim before update.apply(_, _, may_amend) { may_amend == options.amend }
+
   clock = zone.local(system.time_zone()).to_local(Clock.now())
   now = clock.date.at(clock.time)
   batch = Batch {
