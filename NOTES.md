@@ -34,7 +34,8 @@
 - A new session starts as unverified, and its owner isn't told that. Every later change is told,
   including one back to unverified. A change in the reasons alone isn't.
 - If a session's owner is corrected, the new owner is told of any status other than unverified. The
-  old owner hears no more.
+  old owner hears no more. If it's given back to them, they're told only if its status isn't what
+  they last heard. The run's report goes by the session's own status, whoever owns it.
 - The names of microscopes and parts ignore case, and are printed in lower case. Ids and owners are
   exact, except that `pictures --owner` ignores case.
 - Tests, repairs and sessions each have their own ids. Records can be corrected, but not removed.

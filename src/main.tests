@@ -224,3 +224,21 @@ test "a saved test whose parts aren't one combination counts as damage" with sce
     expect run_command("status").stderr.starts_with("doubt: history.json is damaged: ")
   })
 }
+
+test "a run reports a session's own change of status, whatever its corrected owner was told"
+    with scenarios {
+  with_tool(() => {
+    _ = output_of("{first_run} --tests second.csv")
+    expect newly_after_correction("Ben", "40x").is_empty()
+    expect newly_after_correction("Ben", "20x") == ["cleared (1):"]
+    expect newly_after_correction("Ana", "40x") == ["in doubt (1):"]
+    expect newly_after_correction("Cy", "10x") == ["unverified (1):"]
+  })
+}
+
+// Corrects S1's owner and lens, and returns how each "Sessions newly" heading ends.
+fn newly_after_correction(owner: Str, lens: Str) -> List<Text> {
+  write_file("corrected.csv", first_sessions.replace("Ana", owner).replace("40x", lens))
+  report = output_of("add --sessions corrected.csv --amend")
+  report.lines().filter_map(line => Text(try line.strip_prefix("Sessions newly ")))
+}

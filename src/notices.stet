@@ -17,6 +17,16 @@ pub fn Told.new() -> Told { Told {} }
 // Every session starts out unverified, which isn't news.
 pub fn Told.last(self, subject: Subject) -> Status { @statuses.get(subject) else :unverified }
 
+// Returns what each session's present owner was told last. Between runs, that's its status.
+pub fn Told.by_session(self, sessions: Map<Text, Session>) -> Map<Text, Status> {
+  var statuses = Map<Text, Status>()
+  for session_id, session in sessions {
+    statuses[session_id] = @last(Subject { session_id, owner: session.owner })
+  }
+
+  statuses
+}
+
 pub spec fn is_on_record(sessions: Map<Text, Session>, subject: Subject) -> Bool {
   sessions.get(subject.session_id) is some(session) and session.owner == subject.owner
 }

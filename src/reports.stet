@@ -1,7 +1,6 @@
 // What each command prints.
 import ./findings { Findings, Status }
 import ./intake { Tallies, Tally }
-import ./notices { Notice }
 import ./planner { Advice }
 import ./records { Part, Records, Session }
 import ./wording { entry, failure_entry, labels, section, session_entry, session_title }
@@ -88,15 +87,18 @@ pub fn changed_failures(before: Findings, now: Findings) -> Text {
   section("Failed tests, new or changed", changed.map(failure => failure_entry(failure)))
 }
 
+// This can't go by the notices, since a corrected owner starts from what they were told themselves.
 pub fn changed_sessions(
-  notices: [Notice],
+  was: Map<Text, Status>,
+  now: Map<Text, Status>,
   sessions: Map<Text, Session>,
   findings: Findings,
 ) -> Text {
+  changed = now.keys().filter(id => now[id] != (was.get(id) else :unverified))
   var text = ""
   for status in [Status.in_doubt, Status.unverified, Status.cleared] {
-    entries = notices.filter(notice => notice.now == status).map(notice => {
-      session = sessions[notice.subject.session_id]
+    entries = changed.filter(id => now[id] == status).map(id => {
+      session = sessions[id]
       if status is :cleared {
         entry(session_title(session), [])
       } else {

@@ -57,17 +57,19 @@ pub fn apply(take history: History, batch: Batch, may_amend: Bool) -> Update {
   known_parts = history.records.parts()
   (old_tests, old_repairs) = (history.records.tests.values(), history.records.repairs.values())
   before = Findings.of(old_tests, old_repairs)
+  old_statuses = history.told.by_session(history.records.sessions)
 
   tallies = intake.add_batch(edit history.records, batch, may_amend)
   (tests, repairs) = (history.records.tests.values(), history.records.repairs.values())
   findings = Findings.of(tests, repairs)
   news = history.told.catch_up(history.records.sessions, findings)
+  statuses = history.told.by_session(history.records.sessions)
 
   parts = history.records.parts()
   report = reports.intake_summary(tallies)
     + reports.new_parts(known_parts, parts)
     + reports.changed_failures(before, findings)
-    + reports.changed_sessions(news, history.records.sessions, findings)
+    + reports.changed_sessions(old_statuses, statuses, history.records.sessions, findings)
     + reports.next_tests(parts, findings)
   letters = messages.compose(news, history.records.sessions, findings)
   Update { change: Change { history, messages: letters }, notices: news, report }
