@@ -1,0 +1,102 @@
+// A slow, plain model of the rules, which keeps its own records and shares no logic with the
+// program.
+import ./records { Part, Repair, Session, Test }
+
+// What one run of `add` is given.
+pub data Run {
+  tests: List<Test> = [],
+  repairs: List<Repair> = [],
+  sessions: List<Session> = [],
+  may_amend: Bool = true,
+}
+
+pub data Model {
+  tests: List<Test> = [],
+  repairs: List<Repair> = [],
+  sessions: List<Session> = [],
+  heard: Map<(Text, Text), Text> = Map(),  // The last status that each owner had of each session.
+}
+
+// Returns none if the run is refused.
+pub fn Model.after(self, run: Run) -> Model? {
+  var next = Model {
+    tests: try merged(@tests, run.tests, run.may_amend, check => check.id),
+    repairs: try merged(@repairs, run.repairs, run.may_amend, repair => repair.id),
+    sessions: try merged(@sessions, run.sessions, run.may_amend, session => session.id),
+    heard: @heard,
+  }
+
+  for session in copy next.sessions {
+    next.heard[(session.owner, session.id)] = next.status(session)
+  }
+
+  next
+}
+
+fn merged<T: Equal + Copy + Owned>(
+  saved: [T],
+  given: [T],
+  may_amend: Bool,
+  id_of: fn(T) -> Text,
+) -> List<T>? {
+  var records = copy saved
+  for record in given {
+    rivals = if may_amend { copy given } else { given + saved }
+    if rivals.any(other => id_of(other) == id_of(record) and other != record) { return none }
+    match records.find_where(other => id_of(other) == id_of(record)) {
+      some(at) => records[at] = record
+      none => records.push(record)
+    }
+  }
+
+  records
+}
+
+pub fn Model.last_heard(self, session: Session) -> Text {
+  Text(@heard.get((session.owner, session.id)) else "unverified")
+}
+
+pub fn Model.failed_tests(self) -> List<Test> {
+  @tests.filter(check => check.outcome is :fail).sorted_by(check => (check.at, check.id))
+}
+
+pub fn Model.passes(self, part: Part) -> List<Moment> {
+  @tests.filter(check => check.outcome is :pass and check.parts.has(part)).map(check => check.at)
+}
+
+pub fn Model.mends(self, part: Part) -> List<Moment> {
+  @repairs.filter(repair => not repair.is_void and repair.parts.has(part)).map(repair => repair.at)
+}
+
+fn Model.is_untouched(self, part: Part, from: Moment, until: Moment) -> Bool {
+  not @mends(part).any(at => from <= at <= until)
+}
+
+pub fn Model.suspects(self, check: Test) -> List<Part> {
+  check.parts.filter(
+    part => not @passes(part).any(at => at >= check.at and @is_untouched(part, check.at, at))
+  )
+}
+
+// Returns the failed tests that put the session in doubt through this part.
+pub fn Model.doubts(self, part: Part, session: Session) -> List<Test> {
+  @tests.filter(check => check.outcome is :fail and check.parts.has(part)).filter(check => {
+    suspects = @suspects(check)
+    is_apart = (@passes(part) + @mends(part)).any(
+      at => session.end <= at < check.at or check.at < at <= session.start
+    )
+    (suspects.is_empty() or suspects.has(part)) and not is_apart
+  })
+}
+
+pub fn Model.is_covered(self, part: Part, session: Session) -> Bool {
+  passes = @passes(part)
+  passes.any(before => passes.any(after => {
+    before <= session.start and session.end <= after and @is_untouched(part, before, after)
+  }))
+}
+
+pub fn Model.status(self, session: Session) -> Text {
+  if session.parts.any(part => not @doubts(part, session).is_empty()) { return "in doubt" }
+  if session.parts.all(part => @is_covered(part, session)) { "cleared" } else { "unverified" }
+}

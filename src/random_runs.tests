@@ -1,0 +1,197 @@
+// Random histories, as the runs that would build them. Records come in any order of time, and with
+// two parts of each kind and a few hours, they often overlap and tie.
+import random { Rng }
+import ./model { Model, Run }
+import ./records { Kind, Outcome, Part, Repair, Session, Test }
+import ./samples { hour, imaged, repaired, tested }
+
+pub type Hour = Int where 0 <= it <= 7
+pub type Combination = Int where 0 <= it <= 15
+pub type Length = Int where 1 <= it <= 3
+
+pub type Step =
+  | pass(Hour, Combination)
+  | pass_everything(Hour)
+  | fail(Hour, Combination)
+  | void_failure(Hour, Combination)
+  | repair(Hour, Kind)
+  | session(Hour, Length, Combination)
+
+pub type Steps = List<Step> where it.size <= 16
+
+pub fn letters(combination: Combination) -> Text {
+  (combination + 16).to_radix(2, 5)[1..].replace("0", "a").replace("1", "b")
+}
+
+// One owner on one microscope, a step in each run. If these fail, they shrink to a short example.
+pub fn simple_runs(steps: [Step]) -> List<Run> { steps.map(step => run_of(step)) }
+
+fn run_of(step: Step) -> Run {
+  match step {
+    :pass(at, used) => Run { tests: [tested(at, letters(used), :pass)] }
+    :pass_everything(at) => Run { tests: [tested(at, "aaaa", :pass), tested(at, "bbbb", :pass)] }
+    :fail(at, used) => Run { tests: [tested(at, letters(used), :fail)] }
+    :void_failure(at, used) => Run {
+      tests: [Test { ..tested(at, letters(used), :fail), outcome: :void }],
+    }
+    :repair(at, kind) => Run { repairs: [repaired(at, kind, "a")] }
+    :session(at, length, used) => Run { sessions: [imaged(at, at + length, letters(used))] }
+  }
+}
+
+// Two of them differ only in case, and one's name begins another's.
+pub const owners: List<Text> = ["Ana", "ana", "Anabel", "Ben"]
+
+// Several owners on two microscopes whose parts have the same names. A run mixes new, repeated and
+// corrected records of every kind, and some runs have to be refused.
+pub fn busy_runs(seed: u64) -> List<Run> {
+  var dice = Dice { rng: random.new(seed), trouble: if seed % 2 == 0 { 0.2 } else { 0.7 } }
+  var saved = Model {}, runs = List<Run>()
+  for _ in 0..10 {
+    run = dice.run(saved)
+    if saved.after(run) is some(next) { saved = next }
+    runs.push(run)
+  }
+
+  runs
+}
+
+type Dice {
+  rng: Rng,
+  trouble: F64,  // How likely a new test is not to pass.
+}
+
+fn Dice.run(edit self, saved: Model) -> Run {
+  var run = Run { may_amend: @rng.chance(0.7) }
+
+  // Each kind is numbered from 0, so a test, a repair and a session may have the same id.
+  var checks = List.filled_by(@rng.below(4), _ => @check(""))
+  if @rng.chance(0.5) { checks += @clean_round() }
+  for count, check in checks {
+    run.tests.push(Test { ..check, id: "{saved.tests.size + count}" })
+  }
+
+  for count in 0..@pick([0, 0, 1, 2]) { run.repairs.push(@repair("{saved.repairs.size + count}")) }
+  for count in 0..@rng.below(3) { run.sessions.push(@session("{saved.sessions.size + count}")) }
+
+  odds_of_change = if run.may_amend { 0.6 } else { 0.15 }
+  for check in @rng.sample(saved.tests, 1) {
+    run.tests.push(if @rng.chance(odds_of_change) { @corrected_test(check) } else { check })
+  }
+
+  for repair in @rng.sample(saved.repairs, 1) {
+    run.repairs.push(Repair { ..repair, is_void: repair.is_void != @rng.chance(odds_of_change) })
+  }
+
+  for session in @rng.sample(saved.sessions, 1) {
+    for _ in 0..@pick([1, 1, 1, 1, 1, 2]) {
+      run.sessions.push(
+        if @rng.chance(odds_of_change) { @corrected_session(session) } else { session }
+      )
+    }
+  }
+
+  run
+}
+
+fn Dice.pick<T: Copy>(edit self, choices: [T]) -> T { choices[@rng.below(choices.size)] }
+
+fn Dice.time(edit self) -> Moment { hour(@rng.below(10)) }
+
+fn Dice.combination(edit self) -> List<Part> {
+  microscope = Text(@pick(["north", "north", "south"]))
+  Kind.all.map(kind => Part { microscope, kind, name: @pick(["a", "b"]) })
+}
+
+fn spare_for(part: Part) -> Part {
+  Part { ..part, name: if part.name == "a" { "b" } else { "a" } }
+}
+
+// Every part of a microscope passes, often first or last thing, or few sessions would be cleared.
+fn Dice.clean_round(edit self) -> List<Test> {
+  at = if @rng.chance(0.5) { hour(@pick([0, 11])) } else { @time() }
+  check = Test { id: "", at, parts: @combination(), outcome: :pass }
+  [check, Test { ..check, parts: check.parts.map(part => spare_for(part)) }]
+}
+
+fn Dice.check(edit self, id: Str) -> Test {
+  outcome = if @rng.chance(@trouble) { @pick([Outcome.fail, :fail, :void]) } else { Outcome.pass }
+  Test { id, at: @time(), parts: @combination(), outcome }
+}
+
+fn Dice.repair(edit self, id: Str) -> Repair {
+  parts = @rng.sample(@combination(), @pick([1, 1, 2])).sorted_by(part => Int(part.kind))
+  Repair { id, at: @time(), parts, is_void: @rng.chance(0.2) }
+}
+
+fn Dice.session(edit self, id: Str) -> Session {
+  start = @time()
+  var parts = @combination()
+  if @rng.chance(0.4) { parts.push(spare_for(@pick(parts))) }
+  Session {
+    id,
+    owner: @pick(owners),
+    start,
+    end: start + 1h * @pick([1, 1, 2, 3]),
+    parts: parts.sorted_by(part => (Int(part.kind), part.name)),
+    pictures: ["fin", "eye"][..@rng.below(3)].map(subject => "{subject}-{id}.tif"),
+  }
+}
+
+fn Dice.corrected_test(edit self, check: Test) -> Test {
+  if @rng.chance(0.5) { Test { ..check, outcome: @pick(Outcome.all) } } else { @check(check.id) }
+}
+
+fn Dice.corrected_session(edit self, session: Session) -> Session {
+  if @rng.chance(0.5) { Session { ..session, owner: @pick(owners) } } else { @session(session.id) }
+}
+
+test "the busy runs reach each case that they're meant to" {
+  var reached = Map<Text, Int>()
+  for seed in 0..20 {
+    var saved = Model {}
+    for run in busy_runs(u64(seed)) {
+      for name in cases_in(saved, run) { reached.increment(name) }
+      if saved.after(run) is some(next) { saved = next }
+    }
+  }
+
+  expect reached.keys().filter(name => reached[name] >= 3).sorted() == [
+    "a contradictory test",
+    "a void repair",
+    "cleared to in doubt",
+    "cleared to unverified",
+    "cleared with two parts of a kind",
+    "failures on both microscopes",
+    "in doubt to cleared",
+    "in doubt to unverified",
+    "news for several owners",
+    "refused with --amend",
+    "refused without --amend",
+    "unverified to cleared",
+    "unverified to in doubt",
+  ]
+}
+
+fn cases_in(saved: Model, run: Run) -> List<Text> {
+  now = saved.after(run)
+    else return ["refused {if run.may_amend { "with" } else { "without" }} --amend"]
+  changed = now.sessions.filter(session => saved.last_heard(session) != now.status(session))
+  failed = now.failed_tests()
+  var cases = changed.map(session => "{saved.last_heard(session)} to {now.status(session)}")
+  if Set.of(changed.map(session => session.owner)).size > 1 {
+    cases.push("news for several owners")
+  }
+
+  if changed.any(session => session.parts.size > 4 and now.status(session) == "cleared") {
+    cases.push("cleared with two parts of a kind")
+  }
+
+  if run.repairs.any(repair => repair.is_void) { cases.push("a void repair") }
+  if failed.any(check => now.suspects(check).is_empty()) { cases.push("a contradictory test") }
+  if Set.of(failed.map(check => check.parts[0].microscope)).size > 1 {
+    cases.push("failures on both microscopes")
+  }
+
+  cases
+}
