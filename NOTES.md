@@ -36,6 +36,10 @@
 - If a session's owner is corrected, the new owner is told of any status other than unverified. The
   old owner hears no more. If it's given back to them, they're told only if its status isn't what
   they last heard. The run's report goes by the session's own status, whoever owns it.
+- A run reports a failed test as changed if its row or its suspects changed, or a suspect's last
+  pass, last repair or next repair. That's so even if the date that changed isn't one that's printed.
+- If several failed tests put a session's part in doubt, the one that's named is the last up to the
+  session's start, or else the first after that. Of those at one time, it's the first by id.
 - The names of microscopes and parts ignore case, and are printed in lower case. Ids and owners are
   exact, except that `pictures --owner` ignores case.
 - Tests, repairs and sessions each have their own ids. Records can be corrected, but not removed.

@@ -56,6 +56,13 @@ pub fn Model.last_heard(self, session: Session) -> Text {
   Text(@heard.get((session.owner, session.id)) else "unverified")
 }
 
+pub fn Model.parts(self) -> List<Part> {
+  named = @tests.filter(check => check.outcome is not :void).flat_map(check => check.parts)
+    + @repairs.filter(repair => not repair.is_void).flat_map(repair => repair.parts)
+    + @sessions.flat_map(session => session.parts)
+  Set.of(named).keys()
+}
+
 pub fn Model.failed_tests(self) -> List<Test> {
   @tests.filter(check => check.outcome is :fail).sorted_by(check => (check.at, check.id))
 }

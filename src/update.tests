@@ -2,6 +2,7 @@
 // with a slow model that shares no code with the program.
 import ./intake { Conflict }
 import ./model { Model, Run }
+import ./model_texts { without_suggestions }
 import ./planner
 import ./random_runs { Step, Steps, busy_runs, letters, simple_runs }
 import ./records { Kind, Part, Test }
@@ -9,7 +10,7 @@ import ./samples { hour, tested }
 
 // Takes each run in both the program and the model, which have to refuse the same ones and hold
 // the same records. After one that's accepted, `inspect` gets the model from before and after it.
-fn replay(runs: [Run], inspect: fn(Model, Model, Update)) -> (History, Model) {
+fn replay(runs: [Run], inspect: fn(Model, Run, Model, Update)) -> (History, Model) {
   var history = History.new(), model = Model {}
   for run in runs {
     batch = Batch { tests: run.tests, repairs: run.repairs, sessions: run.sessions }
@@ -23,7 +24,7 @@ fn replay(runs: [Run], inspect: fn(Model, Model, Update)) -> (History, Model) {
     expect history.records.tests.values() == next.tests
     expect history.records.repairs.values() == next.repairs
     expect history.records.sessions.values() == next.sessions
-    inspect(model, next, updated)
+    inspect(model, run, next, updated)
     model = next
   }
 
@@ -31,7 +32,7 @@ fn replay(runs: [Run], inspect: fn(Model, Model, Update)) -> (History, Model) {
 }
 
 fn outcome_of(runs: [Run]) -> (History, Model) {
-  replay(runs, (_, _, _) => {})
+  replay(runs, (_, _, _, _) => {})
 }
 
 // Returns the model as it would be if this combination passed tomorrow.
@@ -46,45 +47,19 @@ test "messages and reports follow the model's changes, each exactly once" (
   steps: Steps,
   seed: u64,
 ) {
-  _ = replay(each(simple_runs(steps), busy_runs(seed)), (before, model, updated) => {
-    var expected = Map<Text, List<Text>>()
-    for session in model.sessions {
-      (id, heard, now) = (session.id, before.last_heard(session), model.status(session))
-      was = before.sessions.first_where(saved => saved.id == id).map(saved => before.status(saved))
-      is_listed = updated.report.split_text("\n\n").any(section => {
-        section.starts_with("Sessions newly {now} ") and section.contains("\n  {id} by ")
-      })
-
-      expect is_listed == ((was else "unverified") != now)
-      if heard != now {
-        expected.get_or_insert(session.owner, ["To: {session.owner}"])
-          .push("{id} was {heard}, and is now {now}")
-      }
-    }
-
-    told = updated.change.messages.map(message => {
-      message.lines()
-        .filter(line => line.starts_with("To: ") or line.contains(", and is now "))
-        .map(line => Text(line.cut('.').0))
-    })
-
-    expect told == expected.values()
+  _ = replay(each(simple_runs(steps), busy_runs(seed)), (before, run, now, updated) => {
+    expect without_suggestions(updated.report) == model_texts.run_report(before, run, now)
+    expect updated.change.messages == model_texts.messages(before, now)
   })
 }
 
-test "the status report lists every failed test, with the model's suspects" (
-  steps: Steps,
-  seed: u64,
-) {
+test "status, session and pictures print what the model says" (steps: Steps, seed: u64) {
   (history, model) = outcome_of(each(simple_runs(steps), busy_runs(seed)))
-  lines = reports.status(history.records, Findings.of(model.tests, model.repairs)).lines()
-  for check in model.failed_tests() {
-    at = lines.find_where(line => line.starts_with("  {check.id} on ")) else panic("it's listed")
-    suspects = model.suspects(check)
-    expect lines[at].ends_with(": contradictory") == suspects.is_empty()
-    for offset, part in suspects {
-      expect lines[at + 1 + offset].starts_with("    {part.kind.name} {part.name}: ")
-    }
+  findings = Findings.of(model.tests, model.repairs)
+  expect without_suggestions(reports.status(history.records, findings)) == model_texts.status(model)
+  expect reports.pictures_in_doubt(model.sessions, findings) == model_texts.pictures(model)
+  for session in model.sessions {
+    expect reports.one_session(session, findings) == model_texts.one_session(model, session)
   }
 }
 

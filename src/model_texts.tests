@@ -1,0 +1,191 @@
+// What the commands should print and send, worked out from the slow model alone. The suggested
+// tests are left out, since several may be equally good.
+import ./model { Model, Run }
+import ./records { Part, Session, Test }
+import ./samples { hour }
+
+pub fn without_suggestions(report: Str) -> Text {
+  (start, some(rest)) = report.cut_text("\nNext tests (") else return report
+  start + (rest.cut_text("\n\n").1.map(end => "\n{end}") else "")
+}
+
+pub fn run_report(before: Model, run: Run, now: Model) -> Text {
+  var text = tally("Tests", before.tests, run.tests, now.tests)
+    + tally("Repairs", before.repairs, run.repairs, now.repairs)
+    + tally("Sessions", before.sessions, run.sessions, now.sessions)
+    + listing("Microscopes with parts not seen before", new_parts(before, now))
+  changed = now.failed_tests().filter(
+    check => not before.tests.has(check)
+      or dated_suspects(before, check) != dated_suspects(now, check)
+  )
+  text += listing("Failed tests, new or changed", changed.map(check => failed_test(now, check)))
+  for status in ["in doubt", "unverified", "cleared"] {
+    entries = now.sessions
+      .filter(
+        session => now.status(session) == status and status_by_id(before, session.id) != status
+      )
+      .map(session => if status == "cleared" { title(session) } else { described(now, session) })
+    text += listing("Sessions newly {status}", entries)
+  }
+
+  text
+}
+
+pub fn messages(before: Model, now: Model) -> List<Text> {
+  news = now.sessions.filter(session => before.last_heard(session) != now.status(session))
+  Set.of(news.map(session => session.owner)).keys().map(owner => {
+    own = news.filter(session => session.owner == owner)
+    count = if own.size == 1 { "1 session has" } else { "{own.size} sessions have" }
+    changes = own.map(session => {
+      status = now.status(session)
+      "\n{session.id} was {before.last_heard(session)}, and is now {status}. {meaning(status)}\n"
+        + described(now, session)
+    })
+
+    "To: {owner}\nSubject: {count} changed status\n{changes.join("")}"
+  })
+}
+
+pub fn status(model: Model) -> Text {
+  [unverified, cleared, in_doubt] = ["unverified", "cleared", "in doubt"].map(
+    wanted => with_status(model, wanted)
+  ) else panic("there are three")
+  "Sessions: {unverified.size} unverified, {cleared.size} cleared, {in_doubt.size} in doubt\n"
+    + listing("Failed tests", model.failed_tests().map(check => failed_test(model, check)))
+    + listing("Sessions in doubt", in_doubt.map(session => described(model, session)))
+    + listing("Sessions unverified", unverified.map(session => described(model, session)))
+}
+
+pub fn one_session(model: Model, session: Session) -> Text {
+  "{session.id} is {model.status(session)}.\n{described(model, session)}"
+}
+
+pub fn pictures(model: Model, owner: Str? = none) -> Text {
+  var text = ""
+  for session in with_status(model, "in doubt") {
+    if owner is some(name) and name.lower_ascii() != session.owner.lower_ascii() { continue }
+    for picture in session.pictures { text += "{session.id}\t{session.owner}\t{picture}\n" }
+  }
+
+  text
+}
+
+// The random histories keep to whole hours of one day.
+pub fn clock(at: Moment) -> Text {
+  "2027-01-01 {((at - hour(0)).seconds() / 3600).zero_pad(2)}:00"
+}
+
+fn listing(heading: Str, entries: [Text]) -> Text {
+  if entries.is_empty() { "" } else { "\n{heading} ({entries.size}):\n{entries.join("")}" }
+}
+
+fn names(parts: [Part]) -> Text { parts.map(part => "{part.kind.name} {part.name}").join(", ") }
+
+fn tally<T: Equal + Copy>(heading: Str, saved: [T], given: [T], now: [T]) -> Text {
+  var text = "{heading}: {now.size - saved.size} new"
+  (amended, known) =
+    (saved.count(record => not now.has(record)), saved.count(record => given.has(record)))
+  if amended > 0 { text += ", {amended} amended" }
+  if known > 0 { text += ", {known} already saved" }
+  "{text}\n"
+}
+
+fn new_parts(before: Model, now: Model) -> List<Text> {
+  seen = before.parts()
+  unseen =
+    now.parts().filter(part => not seen.has(part)).sorted_by(part => (Int(part.kind), part.name))
+  ["north", "south"].filter_map(microscope => {
+    own = unseen.filter(part => part.microscope == microscope)
+    if own.is_empty() { none } else { "  {microscope}: {names(own)}\n" }
+  })
+}
+
+data Dated { part: Part, passed: Moment?, repaired_before: Moment?, repaired_since: Moment? }
+
+fn dated_suspects(model: Model, check: Test) -> List<Dated> {
+  model.suspects(check).map(part => Dated {
+    part,
+    passed: model.passes(part).filter(at => at < check.at).max(),
+    repaired_before: model.mends(part).filter(at => at < check.at).max(),
+    repaired_since: model.mends(part).filter(at => at >= check.at).min(),
+  })
+}
+
+fn failed_test(model: Model, check: Test) -> Text {
+  suspects = dated_suspects(model, check)
+  var text = "  {check.id} on {check.parts[0].microscope} at {clock(check.at)}: "
+  if suspects.is_empty() {
+    return "{text}contradictory\n    {names(check.parts)}: all passed then or later, with no repair\n"
+      + "    look for a bad slide, an unrecorded repair or a fault that comes and goes\n"
+  }
+
+  text += if suspects.size == 1 { "1 suspect\n" } else { "{suspects.size} suspects\n" }
+  for suspect in suspects {
+    var onset = "no earlier pass", ending = "not repaired"
+    if suspect.passed is some(at) { onset = "last known good at {clock(at)}" }
+    if suspect.repaired_before is some(at) and (suspect.passed else at) <= at {
+      onset = "not known good since its repair at {clock(at)}"
+    }
+
+    if suspect.repaired_since is some(at) { ending = "repaired at {clock(at)}" }
+    text += "    {names([suspect.part])}: {onset}; {ending}\n"
+  }
+
+  text
+}
+
+fn status_by_id(model: Model, id: Str) -> Text {
+  session = model.sessions.first_where(saved => saved.id == id) else return "unverified"
+  model.status(session)
+}
+
+fn with_status(model: Model, wanted: Str) -> List<Session> {
+  model.sessions
+    .filter(session => model.status(session) == wanted)
+    .sorted_by(session => (session.start, session.id))
+}
+
+table meaning(status: Str) -> Str {
+  "cleared"  => "Every part passed before and after it."
+  "in doubt" => "Don't rely on its pictures."
+  else       => "No failed test points to it, but the passes don't cover it."
+}
+
+fn title(session: Session) -> Text {
+  "  {session.id} by {session.owner} on {session.parts[0].microscope}, "
+    + "{clock(session.start)} to {clock(session.end)}\n"
+}
+
+fn described(model: Model, session: Session) -> Text {
+  var text = title(session)
+  for part in session.parts {
+    if (doubt(model, part, session) else gap(model, part, session)) is some(reason) {
+      text += "    {names([part])}: {reason}\n"
+    }
+  }
+
+  if not session.pictures.is_empty() { text += "    pictures: {session.pictures.join(", ")}\n" }
+  text
+}
+
+// Names the last failure up to the session's start, or else the first one after that.
+fn doubt(model: Model, part: Part, session: Session) -> Text? {
+  check = try model.doubts(part, session).min_by(
+    check => (check.at > session.start, (check.at - session.start).seconds().abs(), check.id)
+  )
+  match model.suspects(check) {
+    [] => "used in contradictory test {check.id}"
+    [_] => "the only suspect in failed test {check.id}"
+    else => "a suspect in failed test {check.id}"
+  }
+}
+
+// Says why the part's passes don't cover the session.
+fn gap(model: Model, part: Part, session: Session) -> Text? {
+  if model.is_covered(part, session) { return none }
+  passed = model.passes(part).filter(at => at <= session.start).max()
+    else return "no pass before the session"
+  repaired = model.mends(part).filter(at => at >= passed).min()
+    else return "waiting for a pass after the session"
+  "its repair at {clock(repaired)} leaves no pass on one side of the session"
+}
