@@ -3,6 +3,10 @@ import server/scenarios {
   CommandResult, check_all_or_nothing, check_concurrent, main_host, read_file, run_command,
   write_file,
 }
+import ./model { Model, Run }
+import ./model_texts { without_suggestions }
+import ./random_runs { busy_runs }
+import ./random_sheets
 
 const test_columns = "id,microscope,time,lamp,lens,filter,detector,result\n"
 
@@ -86,6 +90,8 @@ test "a second run narrows the failure down, and reports only what changed" with
 
 test "a refused run or a dry run saves nothing, and a correction needs --amend" with scenarios {
   with_tool(() => {
+    expect output_of("{first_run} --dry-run").contains("Sessions newly in doubt (2)")
+    expect read_file("microscope-history/history.json") is none and message(1) is none
     _ = output_of(first_run)
     saved = read_file("microscope-history/history.json")
     write_file("bad.csv", test_columns + "T9,north,soon,led,40x,gfp,cam,pass")
@@ -241,4 +247,49 @@ fn newly_after_correction(owner: Str, lens: Str) -> List<Text> {
   write_file("corrected.csv", first_sessions.replace("Ana", owner).replace("40x", lens))
   report = output_of("add --sessions corrected.csv --amend")
   report.lines().filter_map(line => Text(try line.strip_prefix("Sessions newly ")))
+}
+
+fn hand_in(given: Run) -> CommandResult {
+  write_file("t.csv", random_sheets.of_tests(given.tests))
+  write_file("r.csv", random_sheets.of_repairs(given.repairs))
+  write_file("s.csv", random_sheets.of_sessions(given.sessions))
+  run_command(
+    "add --tests t.csv --repairs r.csv --sessions s.csv {if given.may_amend { "--amend" } else { "" }}"
+  )
+}
+
+test "from the sheets to the outbox, every command agrees with the slow model" (seed: u64)
+    with scenarios {
+  with_tool(() => {
+    var saved = Model {}, mail = List<Text>()
+    for given in busy_runs(seed) {
+      result = hand_in(given)
+      now = saved.after(given) else {
+        expect (result.exit_code, result.stdout) == (1, "")
+        continue
+      }
+
+      news = model_texts.messages(saved, now)
+      var report = model_texts.run_report(saved, given, now)
+      if not news.is_empty() {
+        report += "\nWrote {news.size.with_noun("message", "messages")} to microscope-history/outbox.\n"
+      }
+
+      expect (result.exit_code, without_suggestions(result.stdout)) == (0, report)
+      mail += news
+      saved = now
+    }
+
+    for at, expected in mail { expect message(at + 1) == expected }
+    expect message(mail.size + 1) is none
+    expect without_suggestions(output_of("status")) == model_texts.status(saved)
+    expect output_of("pictures") == model_texts.pictures(saved)
+    for session in saved.sessions {
+      expect output_of("session {session.id}") == model_texts.one_session(saved, session)
+    }
+
+    for owner in Set.of(saved.sessions.map(session => session.owner)) {
+      expect output_of("pictures --owner {owner}") == model_texts.pictures(saved, owner)
+    }
+  })
 }

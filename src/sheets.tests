@@ -24,6 +24,11 @@ test "a repair names just the parts that were worked on" {
     == [("lens 20x, lens 40x", false), ("lamp led", true)]
 }
 
+test "a repair counts if its sheet has no column called void" {
+  text = repair_columns.replace(",void", "") + "R1,north,2027-01-04 09:00,led,,,"
+  expect read_repairs(text, now()).map(repair => repair.is_void) == [false]
+}
+
 test "a session may use several parts of a kind, and repeats count once" {
   row = "S1,north,Ana,2027-01-04 09:00,2027-01-04 11:00,led,40x,rfp;GFP;gfp,cam,b.tif; A.tif;b.tif;"
   [only] = read_sessions(session_columns + row, now()) else panic("there's one session")

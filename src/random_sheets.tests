@@ -1,0 +1,36 @@
+// Writes a random run's records as the sheets that a facility would hand in.
+import ./model_texts { clock }
+import ./records { Kind, Part, Repair, Session, Test }
+
+const common_columns = "id,microscope,lamp,lens,filter,detector"
+
+pub fn of_tests(tests: [Test]) -> Text {
+  rows = tests.map(
+    check => "{common_cells(check.id, check.parts)},{clock(check.at)},{check.outcome.name}\n"
+  )
+  "{common_columns},time,result\n{rows.join("")}"
+}
+
+pub fn of_repairs(repairs: [Repair]) -> Text {
+  rows = repairs.map(repair => {
+    void = if repair.is_void { "yes" } else { "no" }
+    "{common_cells(repair.id, repair.parts)},{clock(repair.at)},{void}\n"
+  })
+
+  "{common_columns},time,void\n{rows.join("")}"
+}
+
+pub fn of_sessions(sessions: [Session]) -> Text {
+  rows = sessions.map(session => {
+    "{common_cells(session.id, session.parts)},{session.owner},{clock(session.start)},"
+      + "{clock(session.end)},{session.pictures.join(";")}\n"
+  })
+
+  "{common_columns},owner,start,end,pictures\n{rows.join("")}"
+}
+
+fn common_cells(id: Str, parts: [Part]) -> Text {
+  names =
+    Kind.all.map(kind => parts.filter(part => part.kind == kind).map(part => part.name).join(";"))
+  "{id},{parts[0].microscope},{names.join(",")}"
+}
