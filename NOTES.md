@@ -48,4 +48,5 @@
 - A session has to end after it starts, and to name at least one part of each kind.
 - A suggestion may combine any parts that were ever recorded on that microscope. It prefers spares
   that aren't suspects, and then those that passed most recently.
-- No test is suggested that would have to fail, or that uses all of a failure's likeliest suspects.
+- No test is suggested that would have to fail, or whose pass would rule out all of a failure's
+  likeliest suspects.

@@ -1,6 +1,7 @@
 // A slow, plain model of the rules, which keeps its own records and shares no logic with the
 // program.
-import ./records { Part, Repair, Session, Test }
+import ./records { Kind, Part, Repair, Session, Test }
+import ./samples { hour }
 
 // What one run of `add` is given.
 pub data Run {
@@ -106,4 +107,52 @@ pub fn Model.is_covered(self, part: Part, session: Session) -> Bool {
 pub fn Model.status(self, session: Session) -> Text {
   if session.parts.any(part => not @doubts(part, session).is_empty()) { return "in doubt" }
   if session.parts.all(part => @is_covered(part, session)) { "cleared" } else { "unverified" }
+}
+
+// Returns the model as it would be if this combination passed tomorrow.
+pub fn Model.after_passing(self, combination: [Part]) -> Model {
+  Model {
+    ..self,
+    tests: @tests + [Test { id: "next", at: hour(24), parts: combination, outcome: :pass }],
+  }
+}
+
+// Returns every test that could be made of the microscope's known parts.
+pub fn Model.combinations(self, microscope: Str) -> List<List<Part>> {
+  known = @parts().filter(part => part.microscope == microscope)
+  var found: List<List<Part>> = [[]]
+  for kind in Kind.all {
+    found =
+      found.flat_map(start => known.filter(part => part.kind == kind).map(part => start + [part]))
+  }
+
+  found
+}
+
+// A pass wouldn't leave any failed test without its last suspect.
+pub fn Model.could_pass(self, combination: [Part]) -> Bool {
+  after = @after_passing(combination)
+  @failed_tests().all(check => after.suspects(check).is_empty() == @suspects(check).is_empty())
+}
+
+// It has several suspects, and a pass could still rule one of them out.
+pub fn Model.is_open(self, check: Test) -> Bool {
+  count = @suspects(check).size
+  count > 1 and @after_passing(check.parts).suspects(check).size < count
+}
+
+// Returns the suspects of which a single fault would explain the most failures.
+pub fn Model.likeliest(self, check: Test) -> List<Part> {
+  suspects = @suspects(check)
+  most = suspects.map(part => @failures_explained(part, check)).max()
+  suspects.filter(part => @failures_explained(part, check) == most)
+}
+
+fn Model.failures_explained(self, part: Part, check: Test) -> Int {
+  @tests.count(other => {
+    other.outcome is :fail
+      and other.parts.has(part)
+      and @suspects(other).has(part)
+      and @mends(part).all(at => (at >= other.at) == (at >= check.at))
+  })
 }

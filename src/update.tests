@@ -35,14 +35,6 @@ fn outcome_of(runs: [Run]) -> (History, Model) {
   replay(runs, (_, _, _, _) => {})
 }
 
-// Returns the model as it would be if this combination passed tomorrow.
-fn after_passing(model: Model, combination: [Part]) -> Model {
-  Model {
-    ..model,
-    tests: model.tests + [Test { id: "next", at: hour(24), parts: combination, outcome: :pass }],
-  }
-}
-
 test "messages and reports follow the model's changes, each exactly once" (
   steps: Steps,
   seed: u64,
@@ -73,7 +65,7 @@ test "a suggested test could pass, and would then rule out just what it says" (
     history.records.parts().keys(),
   ) {
     plan = advice.plan else continue
-    after = after_passing(model, plan.combination)
+    after = model.after_passing(plan.combination)
     left = after.suspects(advice.failure.check)
     expect plan.combination.map(part => part.kind) == Kind.all
     expect not plan.on_trial.is_empty()
@@ -95,11 +87,47 @@ test "no combination splits a lone failure's suspects more evenly than the sugge
   split = List
       .filled_by(16, number => samples.parts_of(letters(number)))
       .filter(parts => parts.all(part => known.has(part)))
-      .map(parts => after_passing(model, parts).suspects(failure).size)
+      .map(parts => model.after_passing(parts).suspects(failure).size)
       .map(left => min(left, count - left))
       .max()
     else 0
   plan = planner.advise(Findings.of(model.tests, model.repairs), known.keys()).first()?.plan
   expect (plan.map(chosen => min(chosen.on_trial.size, count - chosen.on_trial.size)) else 0)
     == split
+}
+
+// Returns how many of the likeliest suspects the combination leaves on the smaller side, or none if
+// its pass would rule out no suspect, or all of the likeliest.
+fn split_by(model: Model, combination: [Part], check: Test, likeliest: [Part]) -> Int? {
+  left = model.after_passing(combination).suspects(check)
+  remaining = likeliest.count(part => left.has(part))
+  if left == model.suspects(check) or remaining == 0 { return none }
+  min(remaining, likeliest.size - remaining)
+}
+
+test "each microscope with an open failure is given the best test that there is, if there's any" (
+  steps: Steps,
+  seed: u64,
+) {
+  (history, model) = outcome_of(each(simple_runs(steps), busy_runs(seed)))
+  all_advice =
+    planner.advise(Findings.of(model.tests, model.repairs), history.records.parts().keys())
+  open = model.failed_tests()
+    .filter(check => model.is_open(check))
+    .group_by(check => check.parts[0].microscope)
+  expect all_advice.map(advice => advice.failure.check.parts[0].microscope) == open.keys()
+  for advice in all_advice {
+    microscope = advice.failure.check.parts[0].microscope
+    candidates = model.combinations(microscope).filter(parts => model.could_pass(parts))
+    splits = open[microscope].flat_map(check => {
+      likeliest = model.likeliest(check)
+      candidates.filter_map(parts => split_by(model, parts, check, likeliest))
+    })
+
+    expect advice.likeliest == model.likeliest(advice.failure.check)
+    expect (advice.plan is none) == splits.is_empty()
+    plan = advice.plan else continue
+    expect candidates.has(plan.combination)
+    expect split_by(model, plan.combination, advice.failure.check, advice.likeliest) == splits.max()
+  }
 }
