@@ -3,9 +3,10 @@
 // One fault is likelier than several, so a failed test's likeliest suspects are those that would
 // explain the most failures. The best test uses half of them, which halves them whatever its
 // result.
-import ./evidence { Failure, Suspect }
+import ./definitions { is_ruled_out }
+import ./evidence { Failure, Suspect, is_diagnosis }
 import ./findings { Findings }
-import ./records { Kind, Part }
+import ./records { Kind, Part, Repair, Test }
 
 pub data Advice {
   failure: Failure,
@@ -29,17 +30,76 @@ pub data Merit {
 
 pub Merit is Ordered
 
+// The parts on trial are just the unrepaired suspects that the test uses. That's at least one
+// suspect, and not all of them.
+spec fn separates(plan: Plan, failure: Failure) -> Bool {
+  plan.on_trial.size > 0
+    and (every part in plan.on_trial {
+      any suspect in failure.suspects { suspect.part == part }
+    })
+    and (any suspect in failure.suspects { not plan.on_trial.has(suspect.part) })
+    and every suspect in failure.suspects {
+      plan.on_trial.has(suspect.part)
+        == (suspect.next_repair is none and plan.combination.has(suspect.part))
+    }
+}
+
+// If the test is run after all that's on record, its pass rules out just the suspects on trial.
+pub proof fn a_pass_rules_out_what_it_says(
+  tests: [Test],
+  repairs: [Repair],
+  failure: Failure,
+  plan: Plan,
+  next: Test,
+) {
+  require is_diagnosis(tests, repairs, failure) and separates(plan, failure)
+  require next.parts == plan.combination and next.outcome is :pass
+  require next.at >= failure.check.at and every repair in repairs { repair.at <= next.at }
+
+  claim every suspect in failure.suspects {
+    is_ruled_out(tests + [next], repairs, suspect.part, failure.check.at)
+      == plan.on_trial.has(suspect.part)
+  }
+}
+
 // Returns advice for each microscope that has a failure left to narrow down.
 pub fn advise(findings: Findings, known_parts: [Part]) -> List<Advice> {
+  claim every advice in result {
+    findings.failures.has(advice.failure)
+      and (advice.plan is not some(plan) or separates(plan, advice.failure))
+  }
+
   planner = Planner.of(findings, known_parts)
-  findings.failures
+  prove every failure in findings.failures { has_one_of_a_kind(failure) } by {
+    suspects_differ_in_kind(findings.evidence.tests, findings.evidence.repairs, failure)
+  }
+
+  open = findings.failures
     .filter(failure => is_open(failure))
     .group_by(failure => Text(failure.check.microscope()))
-    .filter_map((_, failures) => {
-      failures
-        .map(failure => planner.advise(failure))
-        .max_by(advice => (advice.plan is not none, merit_of(advice), advice.failure.check.at))
-    })
+  prove every _, failures in open {
+    every failure in failures { findings.failures.has(failure) }
+  }
+
+  open.filter_map((_, failures) => planner.best_advice(failures))
+}
+
+spec fn has_one_of_a_kind(failure: Failure) -> Bool {
+  every one in failure.suspects {
+    every other in failure.suspects { one.part.kind != other.part.kind or one == other }
+  }
+}
+
+proof fn suspects_differ_in_kind(tests: [Test], repairs: [Repair], failure: Failure) {
+  require is_diagnosis(tests, repairs, failure)
+
+  claim has_one_of_a_kind(failure)
+
+  prove every suspect in failure.suspects { failure.check.parts.has(suspect.part) }
+  prove every part in failure.check.parts { failure.check.parts[Int(part.kind)] == part }
+  prove every one in failure.suspects {
+    every other in failure.suspects { one.part != other.part or one == other }
+  }
 }
 
 fn merit_of(advice: Advice) -> Merit {
@@ -85,10 +145,31 @@ fn Planner.of(findings: Findings, known_parts: [Part]) -> Planner {
 
 fn Planner.suspicion(self, part: Part) -> Int { @explained.get((part, none)) else 0 }
 
+fn Planner.best_advice(self, failures: [Failure]) -> Advice? {
+  proved require every failure in failures { has_one_of_a_kind(failure) }
+  claim if result is some(advice) {
+    failures.has(advice.failure)
+      and (advice.plan is not some(plan) or separates(plan, advice.failure))
+  }
+
+  failures
+    .map(failure => @advise(failure))
+    .max_by(advice => (advice.plan is not none, merit_of(advice), advice.failure.check.at))
+}
+
 fn Planner.advise(self, failure: Failure) -> Advice {
+  proved require has_one_of_a_kind(failure)
+
+  claim result.failure == failure
+  claim if result.plan is some(plan) { separates(plan, failure) }
+
   counts = failure.suspects.map(suspect => @explained[(suspect.part, suspect.next_repair)])
   var likeliest = List<Part>()
   for at, suspect in failure.suspects {
+    invariant every part in likeliest {
+      any listed in failure.suspects { listed.part == part }
+    }
+
     if counts[at] == counts.max() { likeliest.push(suspect.part) }
   }
 
@@ -106,15 +187,31 @@ fn Planner.advise(self, failure: Failure) -> Advice {
       tried: on_trial.size,
     }
 
+    prove any part in likeliest { not on_trial.has(part) }
+    prove every part in on_trial { testable.has(part) and combination.has(part) }
+    prove separates(Plan { combination, on_trial, merit }, failure)
     Plan { combination, on_trial, merit }
   })
 
+  prove every plan in plans { separates(plan, failure) }
   Advice { failure, likeliest, plan: plans.max_by(plan => plan.merit) }
 }
 
 // Extends `chosen`, a kind at a time, to a test that could pass and whose only parts from
 // `testable` are those on trial.
 fn Planner.complete(self, chosen: [Part], on_trial: [Part], testable: [Part]) -> List<Part>? {
+  proved require every one in on_trial {
+    every other in on_trial { one.kind != other.kind or one == other }
+  }
+
+  claim if result is some(combination) {
+    (every part in chosen { combination.has(part) })
+      and (every part in on_trial { Int(part.kind) < chosen.size or combination.has(part) })
+      and every part in combination {
+        chosen.has(part) or on_trial.has(part) or not testable.has(part)
+      }
+  }
+
   if subsets(chosen).any(parts => @bound_to_fail.has(parts)) { return none }
   kind = Kind.all.get(chosen.size) else return chosen
   if on_trial.first_where(part => part.kind == kind) is some(suspect) {
@@ -131,6 +228,10 @@ fn Planner.complete(self, chosen: [Part], on_trial: [Part], testable: [Part]) ->
 
 // Each subset keeps the order of `parts`.
 fn subsets(parts: [Part]) -> List<List<Part>> {
+  claim every subset in result {
+    every part in subset { parts.has(part) }
+  }
+
   var found: List<List<Part>> = [[]]
   for part in parts { found += found.map(subset => subset + [part]) }
   found
