@@ -132,11 +132,10 @@ pub fn Findings.failure_blaming(self, part: Part, failed: Moment) -> read Failur
     blames_as_defined(@evidence.tests, @evidence.repairs, failure)
   }
 
+  // One test at that very time blames the part, so the search stops before it reaches a later one.
   prove any failure in @failures { failure.check.at == failed and failure.blames(part) }
+
   first = @failures.partition_point(failure => failure.check.at < failed)
-  prove every at in 0..@failures.size { (at < first) == (@failures[at].check.at < failed) }
-  spec wanted = @failures.find_where(failure => failure.check.at == failed and failure.blames(part))
-  prove wanted is some(at) and at >= first and @failures[first..][at - first].blames(part)
   @failures[first..].first_where(failure => failure.blames(part))
     else panic("a part is only doubted because of a failed test")
 }

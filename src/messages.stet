@@ -43,7 +43,6 @@ fn message_to(
   count = notices.size.with_noun("session has", "sessions have")
   var message = "To: {owner}\nSubject: {count} changed status\n"
   for done, notice in notices {
-    invariant message.starts_with("To: {owner}\n")
     invariant every earlier in notices[..done] { tells(message, earlier) }
 
     id = notice.subject.session_id

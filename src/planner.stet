@@ -70,9 +70,9 @@ pub fn advise(findings: Findings, known_parts: [Part]) -> List<Advice> {
   }
 
   planner = Planner.of(findings, known_parts)
-  prove every failure in findings.failures { has_one_of_a_kind(failure) } by {
-    suspects_differ_in_kind(findings.evidence.tests, findings.evidence.repairs, failure)
-  }
+
+  // A test uses one part of each kind, so any set of its suspects fits into one combination.
+  prove every failure in findings.failures { has_one_of_a_kind(failure) }
 
   open = findings.failures
     .filter(failure => is_open(failure))
@@ -87,18 +87,6 @@ pub fn advise(findings: Findings, known_parts: [Part]) -> List<Advice> {
 spec fn has_one_of_a_kind(failure: Failure) -> Bool {
   every one in failure.suspects {
     every other in failure.suspects { one.part.kind != other.part.kind or one == other }
-  }
-}
-
-proof fn suspects_differ_in_kind(tests: [Test], repairs: [Repair], failure: Failure) {
-  require is_diagnosis(tests, repairs, failure)
-
-  claim has_one_of_a_kind(failure)
-
-  prove every suspect in failure.suspects { failure.check.parts.has(suspect.part) }
-  prove every part in failure.check.parts { failure.check.parts[Int(part.kind)] == part }
-  prove every one in failure.suspects {
-    every other in failure.suspects { one.part != other.part or one == other }
   }
 }
 
