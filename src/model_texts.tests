@@ -1,5 +1,5 @@
-// What the commands should print and send, worked out from the slow model alone. The suggested
-// tests are left out, since several may be equally good.
+// What the commands should print and send, worked out from the slow model alone. The reports leave
+// out the suggested tests, since several may be equally good.
 import ./model { Model, Run }
 import ./records { Part, Session, Test }
 import ./samples { hour }
@@ -70,12 +70,25 @@ pub fn pictures(model: Model, owner: Str? = none) -> Text {
   text
 }
 
+pub fn suggestion(model: Model, check: Test, combination: [Part]?) -> Text {
+  start = "  {check.parts[0].microscope}: "
+  parts = combination
+    else return "{start}no test of the known parts is likely to narrow down {check.id}\n"
+      + "    the likeliest suspects: {names(model.likeliest(check))}\n"
+      + "    swap in a spare, or repair one of them, and test again\n"
+
+  left = model.after_passing(parts).suspects(check)
+  ruled_out = model.suspects(check).filter(part => not left.has(part))
+  "{start}{names(parts)}\n    a pass would rule out {names(ruled_out)} for {check.id}\n"
+    + "    that would leave {names(left)}\n"
+}
+
 // The random histories keep to whole hours of one day.
 pub fn clock(at: Moment) -> Text {
   "2027-01-01 {((at - hour(0)).seconds() / 3600).zero_pad(2)}:00"
 }
 
-fn listing(heading: Str, entries: [Text]) -> Text {
+pub fn listing(heading: Str, entries: [Text]) -> Text {
   if entries.is_empty() { "" } else { "\n{heading} ({entries.size}):\n{entries.join("")}" }
 }
 

@@ -131,3 +131,26 @@ test "each microscope with an open failure is given the best test that there is,
     expect split_by(model, plan.combination, advice.failure.check, advice.likeliest) == splits.max()
   }
 }
+
+// The planner picks each test, and the model says what there is to tell about it.
+fn expected_suggestions(model: Model) -> Text {
+  entries = planner.advise(Findings.of(model.tests, model.repairs), model.parts())
+    .map(advice => model_texts.suggestion(model, advice.failure.check, advice.plan?.combination))
+  model_texts.listing("Next tests", entries)
+}
+
+test "each report ends with the suggestions for the records as they now are" (seed: u64) {
+  (history, model) = replay(busy_runs(seed), (_, _, now, updated) => {
+    expect updated.report == without_suggestions(updated.report) + expected_suggestions(now)
+  })
+
+  status = reports.status(history.records, Findings.of(model.tests, model.repairs))
+  expect status == without_suggestions(status) + expected_suggestions(model)
+}
+
+test "a run that voids the only record of some spares doesn't suggest them" {
+  spares = tested(1, "bbbb", :pass)
+  (history, _) = outcome_of([Run { tests: [spares, tested(2, "aaaa", :fail)] }])
+  correction = Batch { tests: [Test { ..spares, outcome: :void }] }
+  expect apply(history, correction, true).report.contains("north: no test of the known parts")
+}
