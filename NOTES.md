@@ -10,6 +10,9 @@
 - **Do parts move between microscopes?** We assume not, since two microscopes may well each have a
   lens called "40x". A lens that is moved counts as two parts, and a failure on one microscope puts
   no session on the other in doubt.
+- **Is a corrected owner a different person?** We assume so. If the correction only mends a spelling,
+  and the same run takes the session from cleared to unverified, that person gets no message and
+  last heard "cleared". The run's report does list the change.
 
 ## Rules that must always hold
 1. My session is cleared only when every part that it used has passed a test both before and after

@@ -50,27 +50,57 @@ The likeliest suspects are those that would explain the most failures, and the s
 splits them as evenly as it can. NOTES.md has the finer rules, and the open questions.
 
 ## What's proved
-For any records:
-- Each session gets exactly the status that's defined above.
-- Every failed test is diagnosed, with exactly the suspects that are defined above.
-- If parts behave as assumed, the part that really made a test fail is among its suspects, and a
-  session that used a broken part is never cleared. Once that fault has failed a test, the session
-  is in doubt, unless there was a repair that didn't cure it.
-- A run works out exactly one notice for each session whose status differs from what its owner was
-  last told, and none for the others. It then has every owner down as told the present status.
-- An accepted run holds every record that it was given, and without `--amend` it changes and drops
-  none that were saved.
+These hold for any records. The proofs start once the sheets have been read, and stop before the
+reports are put into words.
+
+**Sessions and failed tests**
+- Each session gets exactly the status that's defined above. The failed test that's looked up as the
+  reason for a doubt is one that causes it.
+- The list of failed tests that the reports draw on has every failed test and no other, oldest
+  first. Each has exactly the suspects that are defined above, and each suspect has the dates of its
+  last pass and last repair before the failure, and of its first repair since.
+- If parts behave as assumed, the part that really made a test fail is among its suspects. It broke
+  after that last pass, and it's still broken if no repair since is given.
+- If parts behave as assumed, a session that used a broken part is never cleared. Once that fault
+  has failed a test, the session is in doubt, unless there was a repair that didn't cure it.
+
+**A run of `add`**
+- Its records are accepted unless it gives one id in two ways, or would change a saved record
+  without `--amend`.
+- The history then holds every record that it was given. No other is added, changed or dropped, even
+  with `--amend`.
+- It works out exactly one notice for each session whose status differs from what its present owner
+  had been told before the run, and no other notice. It then has those owners down as told.
+- Each notice, with the old status and the new, is in a message that's addressed to its owner, and
+  there are only as many messages as owners with news. The rest of a message's text is only tested.
+
+**Saving**
+- A history is only saved as a run left it, starting from the one that it loaded, and only after the
+  step that drafts that run's messages has succeeded. What that step and the release of the drafts
+  do on the disk is only tested.
+- A history's JSON reads back as the same history.
+- `--dry-run`, `status`, `session` and `pictures` write no file.
+
+**A suggested test**
+- If it's run after all that's on record, its pass rules out just those suspects of its failure that
+  it's meant to. That's at least one, and not all of them. That a test is suggested at all is only
+  tested.
 
 ## What's only tested
-- Reading the sheets, the dates that are given for a suspect, and turning diagnoses and notices into
-  reports and messages. Random histories are compared with a slow model.
+- Reading the sheets, and the text of the reports and messages. Random histories are compared with a
+  slow model, word for word: all that `add`, `status`, `session` and `pictures` report, and each
+  owner's messages. That includes which of a suspect's dates are printed, and which failures and
+  sessions a run calls new or changed. The histories have several owners, two microscopes, mixed and
+  refused runs, corrections, void records and sessions with two parts of a kind.
 - That a run saves all or nothing, and that each message reaches the outbox once. This is tried
   under simulated kills, power cuts, disk failures and two runs at once.
-- The suggested test: that it could pass, that it would rule out what it says, and that following
-  the suggestions finds one or two broken parts. That no other test splits the suspects better is
-  only tested for a lone failure.
+- The choice of the suggested test. On the random histories it's compared with every combination of
+  the microscope's parts: one is suggested whenever one would help, it could pass, and no other
+  splits the likeliest suspects more evenly. In set examples, following the suggestions finds one or
+  two broken parts.
 - Size. With ten years of ten microscopes (134,000 tests and 67,000 sessions), a command takes about
-  a second and 400 MB.
+  a second and up to 500 MB. A script checks the answers, and those two figures are measured by hand.
 
+## What's checked as it runs
 A saved history's shape is checked each time it's read, and one that fails is reported and left as
 it is.
