@@ -10,9 +10,9 @@
 - **Do parts move between microscopes?** We assume not, since two microscopes may well each have a
   lens called "40x". A lens that is moved counts as two parts, and a failure on one microscope puts
   no session on the other in doubt.
-- **Is a corrected owner a different person?** We assume so. If the correction only mends a spelling,
-  and the same run takes the session from cleared to unverified, that person gets no message and
-  last heard "cleared". The run's report does list the change.
+- **Is a corrected owner a different person?** We assume so. If the correction only mends a
+  spelling, and the same run takes the session from cleared to unverified, that person gets no
+  message and last heard "cleared". The run's report does list the change.
 
 ## Rules that must always hold
 1. My session is cleared only when every part that it used has passed a test both before and after
@@ -40,7 +40,7 @@
   old owner hears no more. If it's given back to them, they're told only if its status isn't what
   they last heard. The run's report goes by the session's own status, whoever owns it.
 - A run reports a failed test as changed if its row or its suspects changed, or a suspect's last
-  pass, last repair or next repair. That's so even if the date that changed isn't one that's printed.
+  pass, last repair or next repair. That's so even if the date that changed isn't printed.
 - If several failed tests put a session's part in doubt, the one that's named is the last up to the
   session's start, or else the first after that. Of those at one time, it's the first by id.
 - The names of microscopes and parts ignore case, and are printed in lower case. Ids and owners are

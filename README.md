@@ -99,7 +99,7 @@ reports are put into words.
   splits the likeliest suspects more evenly. In set examples, following the suggestions finds one or
   two broken parts.
 - Size. With ten years of ten microscopes (134,000 tests and 67,000 sessions), a command takes about
-  a second and up to 500 MB. A script checks the answers, and those two figures are measured by hand.
+  a second and up to 500 MB. A script checks the answers, and those figures are measured by hand.
 
 ## What's checked as it runs
 A saved history's shape is checked each time it's read, and one that fails is reported and left as
