@@ -249,6 +249,18 @@ fn newly_after_correction(owner: Str, lens: Str) -> List<Text> {
   report.lines().filter_map(line => Text(try line.strip_prefix("Sessions newly ")))
 }
 
+test "a session that stops being cleared is news, even in the run that corrects its owner"
+    with scenarios {
+  with_tool(() => {
+    _ = output_of("{first_run} --tests second.csv")
+    write_file("corrected.csv", first_sessions.replace("Ben", "Benn").replace("20x", "10x"))
+    _ = output_of("add --sessions corrected.csv --amend")
+    expect message(3) is some(text)
+      and text.starts_with("To: Benn\n")
+      and text.contains("S2 was cleared, and is now unverified.")
+  })
+}
+
 fn hand_in(given: Run) -> CommandResult {
   write_file("t.csv", random_sheets.of_tests(given.tests))
   write_file("r.csv", random_sheets.of_repairs(given.repairs))
