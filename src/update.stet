@@ -1,6 +1,6 @@
 // One run of `add`, apart from its reading and saving.
 import ./definitions { is_doubted, is_vouched_for }
-import ./findings { Findings }
+import ./findings { Findings, Status }
 import ./history { Change, History }
 import ./intake { Batch, holds_batch, is_acceptable, keeps_all, leaves_the_rest }
 import ./messages { tells }
@@ -19,6 +19,12 @@ spec fn is_up_to_date(history: History) -> Bool {
     is_covered = every part in session.parts { is_vouched_for(tests, repairs, part, session) }
     (told is :in_doubt) == has_doubt and (told is :cleared) == (is_covered and not has_doubt)
   }
+}
+
+// The session's status, as whoever owns it in that history has been told.
+spec fn told_of(history: History, session_id: Text) -> Status {
+  session = history.records.sessions.get(session_id) else return :unverified
+  history.told.last(Subject { session_id, owner: session.owner })
 }
 
 pub fn apply(take history: History, batch: Batch, may_amend: Bool) -> Update {
@@ -42,6 +48,16 @@ pub fn apply(take history: History, batch: Batch, may_amend: Bool) -> Update {
       result.change.history.records.sessions,
       result.notices,
     )
+  }
+
+  // No session changes status in silence, whatever else the run corrects.
+  claim if succeeds {
+    every session_id, _ in result.change.history.records.sessions {
+      (was, now) = (told_of(old history, session_id), told_of(result.change.history, session_id))
+      was == now or any notice in result.notices {
+        notice.subject.session_id == session_id and notice.was == was and notice.now == now
+      }
+    }
   }
 
   claim if succeeds {
