@@ -10,9 +10,9 @@
 - **Do parts move between microscopes?** We assume not, since two microscopes may well each have a
   lens called "40x". A lens that is moved counts as two parts, and a failure on one microscope puts
   no session on the other in doubt.
-- **Is a corrected owner a different person?** We assume so. If the correction only mends a
-  spelling, and the same run takes the session from cleared to unverified, that person gets no
-  message and last heard "cleared". The run's report does list the change.
+- **Is a corrected owner a different person?** We assume so, since the earlier messages may never
+  have reached them. So a correction that only mends a spelling, even "ana" to "Ana", repeats the
+  session's status to that person. The alternative is to tell them only of later changes.
 
 ## Rules that must always hold
 1. My session is cleared only when every part that it used has passed a test both before and after
@@ -36,9 +36,9 @@
   clears nothing for the repaired part, and a failure casts doubt both ways.
 - A new session starts as unverified, and its owner isn't told that. Every later change is told,
   including one back to unverified. A change in the reasons alone isn't.
-- If a session's owner is corrected, the new owner is told of any status other than unverified. The
-  old owner hears no more. If it's given back to them, they're told only if its status isn't what
-  they last heard. The run's report goes by the session's own status, whoever owns it.
+- If a session's owner is corrected, the old owner hears no more. The new one is told if its status
+  changes in that run, or isn't what they last heard (unverified, if they never have). The run's
+  report goes by the session's own status, whoever owns it.
 - A run reports a failed test as changed if its row or its suspects changed, or a suspect's last
   pass, last repair or next repair. That's so even if the date that changed isn't printed.
 - If several failed tests put a session's part in doubt, the one that's named is the last up to the

@@ -70,7 +70,8 @@ reports are put into words.
 - The history then holds every record that it was given. No other is added, changed or dropped, even
   with `--amend`.
 - It works out exactly one notice for each session whose status differs from what its present owner
-  had been told before the run, and no other notice. It then has those owners down as told.
+  had been told before the run, or from what its owner until then had been. There's no other notice.
+  It then has the present owners down as told.
 - Each notice, with the old status and the new, is in a message that's addressed to its owner, and
   there are only as many messages as owners with news. The rest of a message's text is only tested.
 

@@ -32,14 +32,13 @@ pub fn run_report(before: Model, run: Run, now: Model) -> Text {
 }
 
 pub fn messages(before: Model, now: Model) -> List<Text> {
-  news = now.sessions.filter(session => before.last_heard(session) != now.status(session))
+  news = now.sessions.filter(session => outdated(before, now, session).size > 0)
   Set.of(news.map(session => session.owner)).keys().map(owner => {
     own = news.filter(session => session.owner == owner)
     count = if own.size == 1 { "1 session has" } else { "{own.size} sessions have" }
     changes = own.map(session => {
-      status = now.status(session)
-      "\n{session.id} was {before.last_heard(session)}, and is now {status}. {meaning(status)}\n"
-        + described(now, session)
+      (was, status) = (outdated(before, now, session)[0], now.status(session))
+      "\n{session.id} was {was}, and is now {status}. {meaning(status)}\n" + described(now, session)
     })
 
     "To: {owner}\nSubject: {count} changed status\n{changes.join("")}"
@@ -150,6 +149,14 @@ fn failed_test(model: Model, check: Test) -> Text {
 fn status_by_id(model: Model, id: Str) -> Text {
   session = model.sessions.first_where(saved => saved.id == id) else return "unverified"
   model.status(session)
+}
+
+// Of the session's last status and the last that its owner heard, returns those that no longer
+// hold.
+fn outdated(before: Model, now: Model, session: Session) -> List<Text> {
+  [status_by_id(before, session.id), before.last_heard(session)].filter(
+    status => status != now.status(session)
+  )
 }
 
 fn with_status(model: Model, wanted: Str) -> List<Session> {

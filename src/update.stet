@@ -45,6 +45,7 @@ pub fn apply(take history: History, batch: Batch, may_amend: Bool) -> Update {
     is_news(
       old history.told,
       result.change.history.told,
+      (old history.told).by_session(old history.records.sessions),
       result.change.history.records.sessions,
       result.notices,
     )
@@ -78,7 +79,7 @@ pub fn apply(take history: History, batch: Batch, may_amend: Bool) -> Update {
   tallies = intake.add_batch(edit history.records, batch, may_amend)
   (tests, repairs) = (history.records.tests.values(), history.records.repairs.values())
   findings = Findings.of(tests, repairs)
-  news = history.told.catch_up(history.records.sessions, findings)
+  news = history.told.catch_up(old_statuses, history.records.sessions, findings)
   statuses = history.told.by_session(history.records.sessions)
 
   parts = history.records.parts()
