@@ -1,7 +1,7 @@
 // These tests run the real main on a simulated machine.
 import server/scenarios {
   CommandResult, check_all_or_nothing, check_concurrent, main_host, read_file, run_command,
-  write_file,
+  start_command, write_file,
 }
 import ./model { Model, Run }
 import ./model_texts { without_suggestions }
@@ -181,6 +181,16 @@ test "whatever fails in a later run, it saves all or nothing and tells each owne
   with_tool(() => {
     _ = output_of(first_run)
     check_all_or_nothing(second_run, reads: ["status"])
+  })
+}
+
+test "if a report can't be printed, running the command again prints it" with scenarios {
+  with_tool(() => {
+    unheard = start_command(first_run)
+    unheard.close_output()
+    exit_code = unheard.wait_for_exit(10s)
+    expect output_of(first_run).contains("Sessions newly in doubt (2):")
+    expect exit_code == 3
   })
 }
 
