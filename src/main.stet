@@ -61,6 +61,13 @@ claim before history.save(_, now) {
     and number == now.last_message
 }
 
+// A later run can't say what this one changed, so nothing is saved until its report is out.
+claim before history.save(_, _) {
+  last update.apply returned updated
+    and last io.write_stdout(printed) returned _
+    and printed == updated.report.bytes
+}
+
 claim before update.apply(was, _, _) {
   last history.load returned loaded and identical(was, loaded else History.new())
 }

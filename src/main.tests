@@ -194,6 +194,15 @@ test "if a report can't be printed, running the command again prints it" with sc
   })
 }
 
+test "whatever fails, the changes are reported by that run or by its repeat" with scenarios {
+  with_tool(() => {
+    var printed = ""
+    simulate(() => { printed = run_command(first_run).stdout })
+    printed += output_of(first_run)
+    expect printed.contains("Sessions newly in doubt (2):")
+  })
+}
+
 test "two runs at once act as if one ran after the other" with scenarios {
   with_tool(() => check_concurrent(first_run, each(first_run, second_run, "status")))
 }
