@@ -24,6 +24,7 @@
    if a run crashes or is repeated.
 5. A run adds all of its records or none, and changes no saved record unless it's asked to.
 6. A suggested test can always tell us something that we don't know yet.
+7. Every change that's saved has been in a run's report.
 
 ## Other rules
 - A part that was repaired after a failed test stays a suspect in that test for good, since no later

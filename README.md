@@ -18,8 +18,12 @@ The history is kept in `microscope-history/`, or in the folder that `--data` nam
 one message for each owner with news, as `outbox/000001.txt` and so on in that folder. Send the
 `.txt` files on in order, and remove them if you like. If a run is cut short, run it again.
 
+`add` prints its report first, and saves nothing if it can't, so no report is lost. To page through
+a long one, send it to a file, and not to `head` or `less`.
+
 The exit code is 1 if a record or a name is refused, 2 for a wrong option or a file that can't be
-used, and 3 if the report can't be printed. A failed test isn't an error.
+used, and 3 if the report can't be printed. A closed pipe that leaves nothing unsaved gives 141, as
+in other tools. A failed test isn't an error.
 
 ## The sheets
 They're CSV files with a header, like those in `example/`. Every sheet has the columns `id`,
@@ -79,6 +83,7 @@ reports are put into words.
 - A history is only saved as a run left it, starting from the one that it loaded, and only after the
   step that drafts that run's messages has succeeded. What that step and the release of the drafts
   do on the disk is only tested.
+- A run is only saved once its report has been printed.
 - A history's JSON reads back as the same history.
 - `--dry-run`, `status`, `session` and `pictures` write no file.
 
@@ -93,8 +98,9 @@ reports are put into words.
   owner's messages. That includes which of a suspect's dates are printed, and which failures and
   sessions a run calls new or changed. The histories have several owners, two microscopes, mixed and
   refused runs, corrections, void records and sessions with two parts of a kind.
-- That a run saves all or nothing, and that each message reaches the outbox once. This is tried
-  under simulated kills, power cuts, disk failures and two runs at once.
+- That a run saves all or nothing, that it or its repeat reports the changes, and that each message
+  reaches the outbox once. This is tried under simulated kills, power cuts and disk failures, and
+  the saving with two runs at once.
 - The choice of the suggested test. On the random histories it's compared with every combination of
   the microscope's parts: one is suggested whenever one would help, it could pass, and no other
   splits the likeliest suspects more evenly. In set examples, following the suggestions finds one or

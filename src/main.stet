@@ -48,6 +48,9 @@ Pictures is cli.Cli { owner as "--owner NAME" }
 // The input was understood, and is wrong.
 type Refused { message: Text }
 
+// A run's report couldn't be printed, so the run wasn't saved.
+type Unreported { cause: io.Error }
+
 claim never uses files except [files.read, history.commit]
 
 // Whatever the command, a history is only saved as `update.apply` left it, and only after the
@@ -82,6 +85,7 @@ fn main() -> u8 {
       Conflict(:differs_from_saved(noun, id)) =>
         complain(1, "{noun} {id} differs from the saved one; to correct that, pass --amend")
       Damaged(damaged) => complain(2, "history.json is damaged: {damaged.reason}")
+      Unreported(lost) => complain(3, "nothing was saved, since the report was lost: {lost.cause}")
       io.Error(reason) => complain(2, "{reason}")
       zone.UnknownZone(reason) => complain(2, "{reason}")
     }
@@ -95,6 +99,7 @@ fn complain(exit_code: u8, message: Str) -> u8 {
   io.report(exit_code, "doubt: {system.unquoted_line(message)}")
 }
 
+// Returns what's left to print. `add` prints its report itself, before it saves.
 fn run(folder: Path, command: Command) -> Text {
   claim if command is not :add(_) { history.commit never called }
 
@@ -142,19 +147,16 @@ fn add(folder: Path, options: Add) -> Text {
     return "{preview.report}\nThis was a dry run, so nothing was saved.\n"
   }
 
-  var report = ""
+  var message_count = 0
   history.commit(folder, saved => {
     updated = update.apply(saved, batch, options.amend)
-    report = updated.report
-    if not updated.change.messages.is_empty() {
-      count = updated.change.messages.size.with_noun("message", "messages")
-      report += "\nWrote {count} to {folder}/outbox.\n"
-    }
-
+    io.write_stdout(updated.report) catch cause { fail Unreported { cause } }
+    message_count = updated.change.messages.size
     updated.change
   })
 
-  report
+  if message_count == 0 { return "" }
+  "\nWrote {message_count.with_noun("message", "messages")} to {folder}/outbox.\n"
 }
 
 fn read_sheets<T: Owned>(files: [cli.File], read: fn(Str) -> List<T> fails BadSheet) -> List<T> {
