@@ -280,6 +280,18 @@ test "a session that stops being cleared is news, even in the run that corrects 
   })
 }
 
+test "a repair stops a clearing, even if an invisible character was pasted with the part's name"
+    with scenarios {
+  with_tool(() => {
+    write_file(
+      "repairs.csv",
+      "id,microscope,time,lamp,lens,filter,detector\nR1,north,2020-01-07 18:00,,20x\u{200b},,",
+    )
+    _ = output_of("{first_run} --tests second.csv --repairs repairs.csv")
+    expect output_of("session S2").starts_with("S2 is unverified.")
+  })
+}
+
 fn hand_in(given: Run) -> CommandResult {
   write_file("t.csv", random_sheets.of_tests(given.tests))
   write_file("r.csv", random_sheets.of_repairs(given.repairs))
