@@ -1,3 +1,5 @@
+import random { Rng }
+
 const test_columns = "id,microscope,time,lamp,lens,filter,detector,result\n"
 const repair_columns = "id,microscope,time,lamp,lens,filter,detector,void\n"
 const session_columns = "id,microscope,owner,start,end,lamp,lens,filter,detector,pictures\n"
@@ -34,6 +36,56 @@ test "a session may use several parts of a kind, and repeats count once" {
   [only] = read_sessions(session_columns + row, now()) else panic("there's one session")
   expect labels(only.parts) == "lamp led, lens 40x, filter gfp, filter rfp, detector cam"
   expect only.pictures == ["b.tif", "A.tif"]
+}
+
+const spaces: List<Text> = [" ", "  ", "\u{a0}", "\u{202f}", "\u{2009} ", " \u{200b} "]
+const invisibles: List<Text> = ["", "", "\u{ad}", "\u{200b}", "\u{200d}", "\u{2060}", "\u{feff}"]
+
+// Returns a text that a person would read as the same name.
+fn retyped(name: Str, edit rng: Rng) -> Text {
+  var typed = ""
+  for c in name.chars {
+    typed += invisibles[rng.below(invisibles.size)]
+    typed += if c == ' ' { spaces[rng.below(spaces.size)] } else { "{c}" }
+    typed += invisibles[rng.below(invisibles.size)]
+  }
+
+  if rng.chance(0.5) { unicode.upper(typed) } else { typed }
+}
+
+// One sheet with the columns of all three kinds.
+fn sheet_naming(microscope: Str, part: Str, owner: Str = "Ana Li", void: Str = "void") -> Text {
+  "id,microscope,lamp,lens,filter,detector,time,result,owner,start,end,pictures,{void}\n"
+    + "1,{microscope},{part},{part},{part},{part},2027-01-04 09:00,pass,{owner},"
+    + "2027-01-04 09:00,2027-01-04 10:00,,yes"
+}
+
+test "names that look alike are the same name, in every sheet" (seed: u64) {
+  var rng = random.new(seed)
+  plain = sheet_naming("room 2", "40x öl")
+  typed = sheet_naming(
+    retyped("room 2", edit rng),
+    retyped("40x öl", edit rng),
+    retyped("Ana Li", edit rng),
+    retyped("void", edit rng),
+  )
+  expect read_tests(typed, now()) == read_tests(plain, now())
+  expect read_repairs(typed, now()) == read_repairs(plain, now())
+  session = read_sessions(typed, now())[0]
+  expect session.parts == Kind.all.map(kind => Part { microscope: "room 2", kind, name: "40x öl" })
+  expect session.is_owned_by(retyped("Ana Li", edit rng)) and not session.is_owned_by("AnaLi")
+}
+
+test "a name that can't be seen is blank" {
+  expect read_sessions(sheet_naming("\u{200b}", "a"), now()) fails BadSheet {
+    line: 2,
+    problem: "the microscope is blank",
+  }
+
+  expect read_sessions(sheet_naming("north", "\u{200b}"), now()) fails BadSheet {
+    line: 2,
+    problem: "the lamp is blank",
+  }
 }
 
 test "a bad test is refused, with its line" {
