@@ -44,8 +44,9 @@
   pass, last repair or next repair. That's so even if the date that changed isn't printed.
 - If several failed tests put a session's part in doubt, the one that's named is the last up to the
   session's start, or else the first after that. Of those at one time, it's the first by id.
-- The names of microscopes and parts ignore case, and are printed in lower case. Ids and owners are
-  exact, except that `pictures --owner` ignores case.
+- The names of microscopes, parts and columns ignore case, invisible characters, and the kind and
+  number of spaces between words. They're printed in lower case. Ids and owners are exact, except
+  that `pictures --owner` ignores those things too.
 - Tests, repairs and sessions each have their own ids. Records can be corrected, but not removed.
 - A time in the future is refused, by the computer's own time zone. Times have no zone, so the hour
   that repeats when the clocks go back is taken as written.

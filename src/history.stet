@@ -17,7 +17,9 @@ pub fn History.new() -> History { History { records: Records {}, told: Told.new(
 // lock.
 pub fn load(folder: Path) -> History? {
   saved = io.read("{folder}/history.json") catch io.Error { reason: :missing, .. } { return none }
-  json.decode_saved<History>(saved) catch e { fail Damaged { reason: "{e}" } }
+  var history = json.decode_saved<History>(saved) catch e { fail Damaged { reason: "{e}" } }
+  history.records.respell()
+  history
 }
 
 fn save(folder: Path, history: History) {

@@ -292,6 +292,18 @@ test "a repair stops a clearing, even if an invisible character was pasted with 
   })
 }
 
+test "a history from before names were made plain is read with plain names" with scenarios {
+  with_tool(() => {
+    _ = output_of("{first_run} --tests second.csv")
+    saved = read_file("microscope-history/history.json") else panic("it was saved")
+    pasted = saved.replace("north", "north\u{200b}").replace("40x", "\u{feff}40x")
+    write_file("microscope-history/history.json", pasted)
+    expect output_of(first_run)
+      == "Tests: 0 new, 3 already saved\nRepairs: 0 new\nSessions: 0 new, 2 already saved\n"
+    expect read_file("microscope-history/history.json") == saved
+  })
+}
+
 fn hand_in(given: Run) -> CommandResult {
   write_file("t.csv", random_sheets.of_tests(given.tests))
   write_file("r.csv", random_sheets.of_repairs(given.repairs))

@@ -2,7 +2,7 @@
 //
 // Every time here is a reading of the facility's wall clock, held as if that clock showed UTC.
 import json { Json }
-import unicode
+import ./names { plain_name }
 
 pub type Kind = lamp | lens | filter | detector
 
@@ -49,9 +49,7 @@ pub fn Test.microscope(self) -> Str { @parts[0].microscope }
 
 pub fn Session.microscope(self) -> Str { @parts[0].microscope }
 
-pub fn Session.is_owned_by(self, name: Str) -> Bool {
-  unicode.name_key(@owner) == unicode.name_key(name)
-}
+pub fn Session.is_owned_by(self, name: Str) -> Bool { plain_name(@owner) == plain_name(name) }
 
 // Returns every part that a record names, apart from the void ones.
 pub fn Records.parts(self) -> Set<Part> {
@@ -66,4 +64,30 @@ pub fn Records.parts(self) -> Set<Part> {
 
   for _, session in @sessions { parts.extend(session.parts) }
   parts
+}
+
+// Earlier versions saved the names of microscopes and parts with their spacing and any invisible
+// characters. This gives them the spellings that they'd now get from a sheet.
+pub fn Records.respell(edit self) {
+  // Most histories need nothing, and it's much quicker to look at each part only once.
+  var named = Set<Part>()
+  for _, check in @tests { named.extend(check.parts) }
+  for _, repair in @repairs { named.extend(repair.parts) }
+  for _, session in @sessions { named.extend(session.parts) }
+  if named.all(part => part.respelled() == part) { return }
+
+  for _, edit check in @tests { check.parts = check.parts.map(part => part.respelled()) }
+  for _, edit repair in @repairs { repair.parts = all_respelled(repair.parts) }
+  for _, edit session in @sessions { session.parts = all_respelled(session.parts) }
+}
+
+fn Part.respelled(self) -> Part {
+  Part { microscope: plain_name(@microscope), kind: @kind, name: plain_name(@name) }
+}
+
+// They're in a sheet's order, so that the same row still counts as already saved.
+fn all_respelled(parts: [Part]) -> List<Part> {
+  Set.of(parts.map(part => part.respelled()))
+    .keys()
+    .sorted_by(part => (Int(part.kind), part.name[..]))
 }

@@ -1,6 +1,7 @@
 // Reads the facility's CSV sheets of tests, repairs and sessions.
 import csv
 import unicode
+import ./names { plain_name }
 import ./records { Kind, Outcome, Part, Repair, Session, Test }
 import ./wall_clock
 
@@ -63,7 +64,7 @@ fn read_rows<T: Owned>(
   var records = List<T>()
   {
     var reader = csv.named_reader(text, ',')
-    reader.rename_columns(name => unicode.name_key(name))
+    reader.rename_columns(name => plain_name(name))
     for column in ["id", "microscope", "lamp", "lens", "filter", "detector"] + own_columns {
       if not reader.names.has(column) {
         fail BadSheet { line: 1, problem: "there's no column called {column}" }
@@ -116,14 +117,13 @@ fn Row.time(self, column: Str, now: Moment) -> Moment {
   at
 }
 
-// Case is ignored, so that a repair of "GFP" isn't missed by the tests of "gfp".
 fn Row.names(self, kind: Kind) -> List<Text> {
-  var names = @list(kind.name).map(name => unicode.name_key(name)).sorted()
-  names.dedup()
-  names
+  named = @list(kind.name).map(name => plain_name(name)).filter(name => not name.is_empty())
+  Set.of(named).keys().sorted()
 }
 
 fn Row.parts(self) -> List<Part> {
-  microscope = unicode.name_key(@required("microscope"))
+  microscope = plain_name(@cell("microscope"))
+  if microscope.is_empty() { fail @problem("the microscope is blank") }
   Kind.all.flat_map(kind => @names(kind).map(name => Part { microscope, kind, name }))
 }
