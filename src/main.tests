@@ -158,6 +158,19 @@ test "an older history doesn't overwrite messages that are still waiting" with s
   })
 }
 
+test "a stray file that leaves no number for a message is reported" with scenarios {
+  with_tool(() => {
+    _ = output_of(first_run)
+    stray = "microscope-history/outbox/72057594037927936.txt"
+    write_file(stray, "")
+    result = run_command(second_run)
+    expect result.exit_code == 2 and result.stderr.contains(stray)
+    remove_file(stray)
+    _ = output_of(second_run)
+    expect message(3) is some(text) and text.starts_with("To: Ben\n")
+  })
+}
+
 test "the drafts of a run that saved nothing are never released" with scenarios {
   with_tool(() => {
     _ = output_of(first_run)
