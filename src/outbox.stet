@@ -3,6 +3,8 @@
 // A message is first written as a hidden draft. Saving the history commits the drafts, by recording
 // the last one's number, and only then are they renamed into view. Since a rename takes the draft
 // away, a message can't come back after someone has sent it on and removed it.
+must only panic explicitly
+
 import io
 
 // Writes a draft of each message, and returns the number for the history to record.
