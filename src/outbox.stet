@@ -13,7 +13,7 @@ pub fn draft(outbox: Path, last_committed: Size, messages: [Text]) -> Size {
   waiting = io.list_names(outbox).filter_map(name => number_in(name, "", ".txt"))
   var number = max(last_committed, waiting.max() else 0)
   for message in messages {
-    number += 1
+    number = Size.of(number + 1) else fail io.error("{outbox}/{number}.txt", :invalid)
     io.save("{outbox}/.{number.zero_pad(6)}.draft", message)
   }
 
