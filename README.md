@@ -58,8 +58,8 @@ These hold for any records. The proofs start once the sheets have been read, and
 reports are put into words.
 
 **Sessions and failed tests**
-- Each session gets exactly the status that's defined above. The failed test that's looked up as the
-  reason for a doubt is one that causes it.
+- Each session gets exactly the status that's defined above, going by every test and repair in the
+  history. The failed test that's looked up as the reason for a doubt is one that causes it.
 - The list of failed tests that the reports draw on has every failed test and no other, oldest
   first. Each has exactly the suspects that are defined above, and each suspect has the dates of its
   last pass and last repair before the failure, and of its first repair since.
@@ -84,13 +84,17 @@ reports are put into words.
   step that drafts that run's messages has succeeded. What that step and the release of the drafts
   do on the disk is only tested.
 - A run is only saved once its report has been printed.
-- A history's JSON reads back as the same history.
+- Unless it's a dry run, an `add` only succeeds once it has saved, and its step that releases the
+  drafts has succeeded.
+- What's written is that history's JSON, which reads back as the same history. A history that can't
+  be read is never taken for an empty one. Which file is used, and that loading changes nothing but
+  an earlier version's spellings, are only tested.
 - `--dry-run`, `status`, `session` and `pictures` write no file.
 
 **A suggested test**
 - If it's run after all that's on record, its pass rules out just those suspects of its failure that
-  it's meant to. That's at least one, and not all of them. That a test is suggested at all is only
-  tested.
+  it's meant to. That's at least one, and not all of them. That a test is suggested at all, and that
+  it has one part of each kind from the right microscope, are only tested.
 
 ## What's only tested
 - Reading the sheets, and the text of the reports and messages. Random histories are compared with a

@@ -16,6 +16,9 @@ pub fn History.new() -> History { History { records: Records {}, told: Told.new(
 // Returns none if nothing has been saved yet. A save replaces the file whole, so this needs no
 // lock.
 pub fn load(folder: Path) -> History? {
+  // A history that can't be read is never taken for an empty one, which a run would then save.
+  claim if succeeds and result is none { io.read failed io.Error { reason: :missing, .. } }
+
   saved = io.read("{folder}/history.json") catch io.Error { reason: :missing, .. } { return none }
   var history = json.decode_saved<History>(saved) catch e { fail Damaged { reason: "{e}" } }
   history.records.respell()
@@ -24,6 +27,7 @@ pub fn load(folder: Path) -> History? {
 
 fn save(folder: Path, history: History) {
   claim if succeeds { io.save returned _ }
+  claim before io.save(_, contents, _) { json.spells(contents, history) }
 
   io.save("{folder}/history.json", json.encode(history))
 }
@@ -41,6 +45,13 @@ pub data Change { history: History, messages: List<Text> }
 pub fn commit<E>(folder: Path, change: fn(History) -> Change fails E) {
   claim before load(_) { io.lock returned _ }
   claim if succeeds { save returned _ }
+
+  // A run that succeeds has released its drafts.
+  claim if succeeds {
+    last save(_, saved) returned _
+      and last outbox.settle(_, number) returned _
+      and number == saved.last_message
+  }
 
   // The drafts are only ever settled by the number that the saved history has.
   claim before outbox.settle(_, number) {

@@ -125,6 +125,14 @@ fn run(folder: Path, command: Command) -> Text {
 }
 
 fn inspect<E>(folder: Path, report: fn(Records, Findings) -> Text fails E) -> Text {
+  // The commands that only look go by every saved test and repair.
+  claim before Findings.of(tests, repairs) {
+    last history.load returned loaded
+      and loaded is some(saved)
+      and tests == saved.records.tests.values()
+      and repairs == saved.records.repairs.values()
+  }
+
   saved = history.load(folder) else fail Refused { message: "there's no history in {folder} yet" }
   (tests, repairs) = (saved.records.tests.values(), saved.records.repairs.values())
   report(saved.records, Findings.of(tests, repairs))
@@ -132,6 +140,7 @@ fn inspect<E>(folder: Path, report: fn(Records, Findings) -> Text fails E) -> Te
 
 fn add(folder: Path, options: Add) -> Text {
   claim if options.dry_run { history.commit never called }
+  claim if succeeds and not options.dry_run { history.commit returned _ }
   claim before update.apply(_, _, may_amend) { may_amend == options.amend }
 
   clock = zone.local(system.time_zone()).to_local(Clock.now())
