@@ -13,6 +13,21 @@
 - **Is a corrected owner a different person?** We assume so, since the earlier messages may never
   have reached them. So a correction that only mends a spelling, even "ana" to "Ana", repeats the
   session's status to that person. The alternative is to tell them only of later changes.
+- **Should a failure reach back past a repair that no pass confirmed?** Say a lens passes on Monday,
+  is used on Tuesday, is repaired on Wednesday and is the only suspect on Thursday. We leave
+  Tuesday's session unverified, so its owner hears nothing and `pictures` leaves it out. If the
+  repair was a failed try at the same fault, it would be better in doubt.
+- **Can a part be retired?** Not now. So a suggestion may name a part that's gone, and since each
+  microscope gets one suggestion, an old failure of such parts can keep out the test for today's.
+  Recording a repair of each of its suspects ends that. The alternative is a `retired` column.
+- **Should a doubtful row be refused?** A repair of a misspelled part, or of "gfp, rfp" with a comma
+  for the `;`, is taken as a new part, and the real part's sessions can be cleared across it. Only
+  the list of new parts shows that. Columns that a sheet doesn't use are ignored, so a pass still
+  counts if it's marked in a `void` column, which only repairs have. The alternative is a fixed list
+  of parts and columns.
+- **Is a microscope ever used and tested in the hour that repeats when the clocks go back?** Times
+  have no zone and are taken as written, so a pass at the first 02:40 counts as after a session that
+  ended at the second 02:30, and can clear it. The alternative is to ask for an offset in that hour.
 
 ## Rules that must always hold
 1. My session is cleared only when every part that it used has passed a test both before and after
@@ -47,11 +62,12 @@
 - The names of microscopes, parts and columns ignore case, invisible characters, and the kind and
   number of spaces between words. They're printed in lower case. Ids and owners are exact, except
   that `pictures --owner` ignores those things too.
+- What owners were told is kept in history.json, so restoring an older copy, or removing it, makes
+  the next runs repeat the messages since.
 - Tests, repairs and sessions each have their own ids. Records can be corrected, but not removed.
-- A time in the future is refused, by the computer's own time zone. Times have no zone, so the hour
-  that repeats when the clocks go back is taken as written.
+- A time in the future is refused, by the computer's own time zone.
 - A session has to end after it starts, and to name at least one part of each kind.
 - A suggestion may combine any parts that were ever recorded on that microscope. It prefers spares
-  that aren't suspects, and then those that passed most recently.
+  that aren't unrepaired suspects, and then those that passed most recently.
 - No test is suggested that would have to fail, or whose pass would rule out all of a failure's
   likeliest suspects.
