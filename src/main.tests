@@ -9,6 +9,7 @@ import ./random_runs { busy_runs }
 import ./random_sheets
 
 const test_columns = "id,microscope,time,lamp,lens,filter,detector,result\n"
+const repair_columns = "id,microscope,time,lamp,lens,filter,detector\n"
 
 const first_tests = """
   id,microscope,time,lamp,lens,filter,detector,result
@@ -314,6 +315,54 @@ test "a history from before names were made plain is read with plain names" with
     expect output_of(first_run)
       == "Tests: 0 new, 3 already saved\nRepairs: 0 new\nSessions: 0 new, 2 already saved\n"
     expect read_file("microscope-history/history.json") == saved
+  })
+}
+
+const two_passes = """
+  id,microscope,time,lamp,lens,filter,detector,result
+  T1,north,2027-01-04 08:00,led,40x,gfp,camera,pass
+  T2,north,2027-01-06 08:00,led,40x,gfp,camera,pass
+  """
+
+const session_between = """
+  id,microscope,owner,start,end,lamp,lens,filter,detector,pictures
+  S1,north,Ana,2027-01-05 09:00,2027-01-05 11:00,led,40x,gfp,camera,fin.tif
+  """
+
+const clearing_run = "add --tests tests.csv --sessions sessions.csv"
+
+// Writes the sheets for `clearing_run`, which by themselves would clear Ana's session.
+fn with_clearing_sheets(scene: fn()) {
+  with_tool(() => {
+    write_file("tests.csv", two_passes)
+    write_file("sessions.csv", session_between)
+    scene()
+  })
+}
+
+fn unknown_part(repair: Str, part: Str) -> CommandResult {
+  refusal(
+    1,
+    "repair {repair} is of {part}, which no test or session names; "
+      + "check the spelling, or pass --new-parts",
+  )
+}
+
+test "a misspelled repair is refused, so no session is cleared across it" with scenarios {
+  (row, part) = each(
+    ("R1,north,2027-01-05 15:00,,40×,,", "lens 40× on north"),
+    (`R1,north,2027-01-05 15:00,,,"gfp, rfp",`, "filter gfp, rfp on north"),
+    ("R1,nort,2027-01-05 15:00,,40x,,", "lens 40x on nort"),
+    ("R1,north,2027-01-05 15:00,led,,40x,", "filter 40x on north"),
+  )
+  with_clearing_sheets(() => {
+    write_file("repairs.csv", repair_columns + row)
+    for option in ["", "--amend", "--dry-run"] {
+      expect run_command("{clearing_run} --repairs repairs.csv {option}")
+        == unknown_part("R1", part)
+    }
+
+    expect read_file("microscope-history/history.json") is none and message(1) is none
   })
 }
 
