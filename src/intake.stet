@@ -2,7 +2,7 @@
 //
 // A facility may hand in the same growing sheets every day, so a record that's already saved is
 // passed over. One that differs from its saved version is only taken as a correction on request.
-import ./records { Records, Repair, Session, Test }
+import ./records { Part, Records, Repair, Session, Test }
 
 pub data Batch { tests: List<Test> = [], repairs: List<Repair> = [], sessions: List<Session> = [] }
 
@@ -32,6 +32,21 @@ pub spec fn keeps_all(was: Records, now: Records) -> Bool {
   (every id, check in was.tests { now.tests.get(id) == check })
     and (every id, repair in was.repairs { now.repairs.get(id) == repair })
     and (every id, session in was.sessions { now.sessions.get(id) == session })
+}
+
+// A void test counts, and a repair doesn't.
+spec fn is_tested_or_used(records: Records, part: Part) -> Bool {
+  (any _, check in records.tests { check.parts.has(part) })
+    or (any _, session in records.sessions { session.parts.has(part) })
+}
+
+// No repair has come into force for a part that no test or session names.
+pub spec fn adds_no_stray_repair(was: Records, now: Records) -> Bool {
+  every id, repair in now.repairs {
+    repair.is_void
+      or was.repairs.get(id) == repair
+      or every part in repair.parts { is_tested_or_used(now, part) }
+  }
 }
 
 // No id is given in two ways, and no record differs from its saved version without leave.

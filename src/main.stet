@@ -29,8 +29,9 @@ data Add {
   repairs: List<cli.File>,  // id, microscope, time, lamp, lens, filter, detector
   // id, microscope, owner, start, end, lamp, lens, filter, detector, pictures
   sessions: List<cli.File>,
-  amend: Bool,    // let a row replace the saved record that has its id
-  dry_run: Bool,  // print the report, but save nothing
+  amend: Bool,      // let a row replace the saved record that has its id
+  new_parts: Bool,  // accept repairs of parts that no test or session names
+  dry_run: Bool,    // print the report, but save nothing
 }
 
 data Pictures {
@@ -71,7 +72,7 @@ claim before history.save(_, _) {
     and printed == updated.report.bytes
 }
 
-claim before update.apply(was, _, _) {
+claim before update.apply(was, _, _, _) {
   last history.load returned loaded and identical(was, loaded else History.new())
 }
 
@@ -141,7 +142,9 @@ fn inspect<E>(folder: Path, report: fn(Records, Findings) -> Text fails E) -> Te
 fn add(folder: Path, options: Add) -> Text {
   claim if options.dry_run { history.commit never called }
   claim if succeeds and not options.dry_run { history.commit returned _ }
-  claim before update.apply(_, _, may_amend) { may_amend == options.amend }
+  claim before update.apply(_, _, may_amend, may_add_parts) {
+    may_amend == options.amend and may_add_parts == options.new_parts
+  }
 
   clock = zone.local(system.time_zone()).to_local(Clock.now())
   now = clock.date.at(clock.time)
@@ -152,13 +155,14 @@ fn add(folder: Path, options: Add) -> Text {
   }
 
   if options.dry_run {
-    preview = update.apply(history.load(folder) else History.new(), batch, options.amend)
+    saved = history.load(folder) else History.new()
+    preview = update.apply(saved, batch, options.amend, options.new_parts)
     return "{preview.report}\nThis was a dry run, so nothing was saved.\n"
   }
 
   var message_count = 0
   history.commit(folder, saved => {
-    updated = update.apply(saved, batch, options.amend)
+    updated = update.apply(saved, batch, options.amend, options.new_parts)
     io.write_stdout(updated.report) catch cause { fail Unreported { cause } }
     message_count = updated.change.messages.size
     updated.change

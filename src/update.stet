@@ -2,7 +2,9 @@
 import ./definitions { is_doubted, is_vouched_for }
 import ./findings { Findings, Status }
 import ./history { Change, History }
-import ./intake { Batch, holds_batch, is_acceptable, keeps_all, leaves_the_rest }
+import ./intake {
+  Batch, adds_no_stray_repair, holds_batch, is_acceptable, keeps_all, leaves_the_rest,
+}
 import ./messages { tells }
 import ./notices { Notice, Subject, is_news }
 import ./reports
@@ -27,7 +29,12 @@ spec fn told_of(history: History, session_id: Text) -> Status {
   history.told.last(Subject { session_id, owner: session.owner })
 }
 
-pub fn apply(take history: History, batch: Batch, may_amend: Bool) -> Update {
+pub fn apply(
+  take history: History,
+  batch: Batch,
+  may_amend: Bool,
+  may_add_parts: Bool = false,
+) -> Update {
   // A run is only refused for a conflict. Otherwise it adds what it was given, and nothing else.
   claim succeeds == is_acceptable(old history.records, batch, may_amend)
   claim if succeeds { holds_batch(result.change.history.records, batch) }
@@ -37,6 +44,10 @@ pub fn apply(take history: History, batch: Batch, may_amend: Bool) -> Update {
 
   claim if succeeds and not may_amend {
     keeps_all(old history.records, result.change.history.records)
+  }
+
+  claim if succeeds and not may_add_parts {
+    adds_no_stray_repair(old history.records, result.change.history.records)
   }
 
   // The notices take each owner from what they were told before the run to the present status.
