@@ -20,11 +20,8 @@
 - **Can a part be retired?** Not now. So a suggestion may name a part that's gone, and since each
   microscope gets one suggestion, an old failure of such parts can keep out the test for today's.
   Recording a repair of each of its suspects ends that. The alternative is a `retired` column.
-- **Should a doubtful row be refused?** A repair of a misspelled part, or of "gfp, rfp" with a comma
-  for the `;`, is taken as a new part, and the real part's sessions can be cleared across it. Only
-  the list of new parts shows that. Columns that a sheet doesn't use are ignored, so a pass still
-  counts if it's marked in a `void` column, which only repairs have. The alternative is a fixed list
-  of parts and columns.
+- **Should a doubtful row be refused?** Columns that a sheet doesn't use are ignored, so a pass
+  still counts if it's marked in a `void` column, which only repairs have.
 - **Is a microscope ever used and tested in the hour that repeats when the clocks go back?** Times
   have no zone and are taken as written, so a pass at the first 02:40 counts as after a session that
   ended at the second 02:30, and can clear it. The alternative is to ask for an offset in that hour.
@@ -40,6 +37,8 @@
 5. A run adds all of its records or none, and changes no saved record unless it's asked to.
 6. A suggested test can always tell us something that we don't know yet.
 7. Every change that's saved has been in a run's report.
+8. No repair comes into force for a part that no test or session names, unless I pass `--new-parts`
+   when I add or amend it.
 
 ## Other rules
 - A part that was repaired after a failed test stays a suspect in that test for good, since no later
@@ -65,6 +64,8 @@
 - What owners were told is kept in history.json, so restoring an older copy, or removing it, makes
   the next runs repeat the messages since.
 - Tests, repairs and sessions each have their own ids. Records can be corrected, but not removed.
+- A saved repair stays in force if a correction takes away the last test or session that named its
+  part, and that correction isn't refused. So a misspelling that they share needs mending in both.
 - A time in the future is refused, by the computer's own time zone.
 - A session has to end after it starts, and to name at least one part of each kind.
 - A suggestion may combine any parts that were ever recorded on that microscope. It prefers spares

@@ -37,8 +37,14 @@ They're CSV files with a header, like those in `example/`. Every sheet has the c
 
 Put `;` between several parts or pictures in a cell. Records may come in any order, and rows that
 are already saved are passed over, so you can hand in the same growing sheets every day. To correct
-a row, or to void a test or a repair, change it and pass `--amend`. `--dry-run` previews a run:
-look at its list of new parts, since a misspelled name makes a different part.
+a row, or to void a test or a repair, change it and pass `--amend`. `--dry-run` previews a run.
+
+A new or amended repair is refused, unless it's void, if it names a part that no test or session on
+that microscope names. That goes by the history as the run would leave it. A void test counts, and
+another repair doesn't. If the part really is new, pass `--new-parts` for that run.
+
+A misspelling in a test or a session still makes a new part, which only the report's list of new
+parts shows, so look at that list.
 
 ## How it reasons
 It takes it that a test fails when one of its parts is broken, and that a broken part stays broken
@@ -69,8 +75,10 @@ reports are put into words.
   has failed a test, the session is in doubt, unless there was a repair that didn't cure it.
 
 **A run of `add`**
-- Its records are accepted unless it gives one id in two ways, or would change a saved record
-  without `--amend`.
+- Its records are refused if it gives one id in two ways, would change a saved record without
+  `--amend`, or has a repair that needs `--new-parts` without that option. Otherwise they're accepted.
+- Without `--new-parts`, each repair that it adds or changes is void, or is only of parts that a
+  test or a session names in the history that it leaves.
 - The history then holds every record that it was given. No other is added, changed or dropped, even
   with `--amend`.
 - It works out exactly one notice for each session whose status differs from what its present owner

@@ -2,11 +2,15 @@
 //
 // A facility may hand in the same growing sheets every day, so a record that's already saved is
 // passed over. One that differs from its saved version is only taken as a correction on request.
+// A repair of a part that no test or session names may be misspelled, so it needs a request too.
 import ./records { Part, Records, Repair, Session, Test }
 
 pub data Batch { tests: List<Test> = [], repairs: List<Repair> = [], sessions: List<Session> = [] }
 
-pub type Conflict = given_twice(noun: Text, id: Text) | differs_from_saved(noun: Text, id: Text)
+pub type Conflict =
+  | given_twice(noun: Text, id: Text)
+  | differs_from_saved(noun: Text, id: Text)
+  | unknown_part(repair_id: Text, part: Part)
 
 pub data Tally { new: Int, amended: Int, known: Int }
 pub data Tallies { tests: Tally, repairs: Tally, sessions: Tally }
@@ -49,11 +53,34 @@ pub spec fn adds_no_stray_repair(was: Records, now: Records) -> Bool {
   }
 }
 
-// No id is given in two ways, and no record differs from its saved version without leave.
-pub spec fn is_acceptable(saved: Records, batch: Batch, may_amend: Bool) -> Bool {
+// No id is given in two ways. Without leave, no record differs from its saved version, and no new
+// or amended repair is of an unknown part.
+pub spec fn is_acceptable(
+  saved: Records,
+  batch: Batch,
+  may_amend: Bool,
+  may_add_parts: Bool,
+) -> Bool {
   has_no_conflict(saved.tests, batch.tests, may_amend, check => check.id)
     and has_no_conflict(saved.repairs, batch.repairs, may_amend, repair => repair.id)
     and has_no_conflict(saved.sessions, batch.sessions, may_amend, session => session.id)
+    and (may_add_parts or every repair in batch.repairs {
+      repair.is_void
+        or saved.repairs.get(repair.id) == repair
+        or every part in repair.parts { will_be_named(saved, batch, part) }
+    })
+}
+
+// A test or a session in the batch names the part, or a saved one that the batch doesn't replace.
+spec fn will_be_named(saved: Records, batch: Batch, part: Part) -> Bool {
+  (any check in batch.tests { check.parts.has(part) })
+    or (any session in batch.sessions { session.parts.has(part) })
+    or (any id, check in saved.tests {
+      check.parts.has(part) and not batch.tests.any(given => given.id == id)
+    })
+    or (any id, session in saved.sessions {
+      session.parts.has(part) and not batch.sessions.any(given => given.id == id)
+    })
 }
 
 spec fn has_no_conflict<T: Equal + Copy + Owned>(
@@ -69,13 +96,21 @@ spec fn has_no_conflict<T: Equal + Copy + Owned>(
 }
 
 // After a failure, `saved` may hold part of the batch, and has to be thrown away.
-pub fn add_batch(edit saved: Records, batch: Batch, may_amend: Bool) -> Tallies {
-  claim succeeds == is_acceptable(old saved, batch, may_amend)
+pub fn add_batch(
+  edit saved: Records,
+  batch: Batch,
+  may_amend: Bool,
+  may_add_parts: Bool = false,
+) -> Tallies {
+  claim succeeds == is_acceptable(old saved, batch, may_amend, may_add_parts)
   claim if succeeds { holds_batch(saved, batch) }
   claim leaves_the_rest(old saved, saved, batch)
   claim if not may_amend { keeps_all(old saved, saved) }
+  claim if succeeds and not may_add_parts { adds_no_stray_repair(old saved, saved) }
 
-  Tallies {
+  taking_effect =
+    batch.repairs.filter(repair => not repair.is_void and saved.repairs.get(repair.id) != repair)
+  tallies = Tallies {
     tests: merge(edit saved.tests, batch.tests, "test", may_amend, check => check.id),
     repairs: merge(edit saved.repairs, batch.repairs, "repair", may_amend, repair => repair.id),
     sessions: merge(
@@ -86,6 +121,48 @@ pub fn add_batch(edit saved: Records, batch: Batch, may_amend: Bool) -> Tallies 
       session => session.id,
     ),
   }
+
+  prove every part: Part {
+    is_tested_or_used(saved, part) == will_be_named(old saved, batch, part)
+  }
+
+  if not may_add_parts { refuse_unknown_parts(saved, taking_effect) }
+  tallies
+}
+
+fn refuse_unknown_parts(records: Records, repairs: [Repair]) {
+  claim succeeds == every repair in repairs {
+    every part in repair.parts { is_tested_or_used(records, part) }
+  }
+
+  // Most runs bring no repair, and needn't go through the history.
+  if repairs.is_empty() { return }
+
+  known = tested_or_used_parts(records)
+  for repair in repairs {
+    if repair.parts.first_where(part => not known.has(part)) is some(unknown) {
+      fail Conflict.unknown_part(repair.id, unknown)
+    }
+  }
+}
+
+fn tested_or_used_parts(records: Records) -> Set<Part> {
+  claim every part: Part { result.has(part) == is_tested_or_used(records, part) }
+
+  var parts = Set<Part>()
+  for _, check in records.tests {
+    invariant every part in parts { is_tested_or_used(records, part) }
+
+    parts.extend(check.parts)
+  }
+
+  for _, session in records.sessions {
+    invariant every part in parts { is_tested_or_used(records, part) }
+
+    parts.extend(session.parts)
+  }
+
+  parts
 }
 
 fn merge<T: Equal + Copy + Owned>(

@@ -1,4 +1,4 @@
-import ./samples { failed, imaged, passed, repaired }
+import ./samples { failed, imaged, part_named, parts_of, passed, repaired }
 
 fn batch() -> Batch {
   Batch {
@@ -38,4 +38,37 @@ test "one run can repeat a record, but can't give two versions of it" {
     Batch { tests: [check, voided(check)] },
     each(false, true),
   ) fails :given_twice("test", "pass-aaaa-1")
+}
+
+test "a void test or a session makes a part known, until a run corrects it" {
+  (check, session) = (voided(passed(1, "aaaa")), imaged(2, 3, "aaaa"))
+  (naming, correction) = each(
+    (Batch { tests: [check] }, Batch { tests: [Test { ..check, parts: parts_of("baaa") }] }),
+    (
+      Batch { sessions: [session] },
+      Batch { sessions: [Session { ..session, parts: parts_of("baaa") }] },
+    ),
+  )
+  var saved = Records {}
+  _ = add_batch(edit saved, naming, false)
+  expect add_batch(edit saved, Batch { repairs: [repaired(6, :lamp, "a")] }, false).repairs.new == 1
+
+  repairs = [repaired(6, :lamp, "a"), repaired(7, :lamp, "b"), repaired(8, :lamp, "a")]
+  part = part_named(:lamp, "a")
+  expect add_batch(edit saved, Batch { ..correction, repairs }, true) fails :unknown_part(
+    "lamp-a-8",
+    part,
+  )
+}
+
+test "a void repair of an unknown part only comes into force on request" {
+  var saved = Records {}
+  repair = repaired(6, :lamp, "a")
+  _ = add_batch(edit saved, Batch { repairs: [Repair { ..repair, is_void: true }] }, false)
+  revival = Batch { repairs: [repair] }
+  if each(false, true) {
+    expect add_batch(edit saved, revival, true, may_add_parts: true).repairs.amended == 1
+  } else {
+    expect add_batch(edit saved, revival, true) fails :unknown_part("lamp-a-6", _)
+  }
 }

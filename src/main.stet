@@ -85,6 +85,11 @@ fn main() -> u8 {
       Conflict(:given_twice(noun, id)) => complain(1, "{noun} {id} is given in two different ways")
       Conflict(:differs_from_saved(noun, id)) =>
         complain(1, "{noun} {id} differs from the saved one; to correct that, pass --amend")
+      Conflict(:unknown_part(id, part)) => complain(
+        1,
+        "repair {id} is of {part.label()} on {part.microscope}, which no test or session names; "
+          + "check the spelling, or pass --new-parts",
+      )
       Damaged(damaged) => complain(2, "history.json is damaged: {damaged.reason}")
       Unreported(lost) => complain(3, "nothing was saved, since the report was lost: {lost.cause}")
       io.Error(reason) => complain(2, "{reason}")

@@ -366,13 +366,63 @@ test "a misspelled repair is refused, so no session is cleared across it" with s
   })
 }
 
+test "--new-parts lets in one run's repairs, and a growing sheet doesn't need it again"
+    with scenarios {
+  with_clearing_sheets(() => {
+    var sheet = repair_columns + "R1,north,2027-01-05 15:00,,40x,,\n"
+    write_file("repairs.csv", sheet)
+    expect output_of("{clearing_run} --repairs repairs.csv") == """
+      Tests: 2 new
+      Repairs: 1 new
+      Sessions: 1 new
+
+      Microscopes with parts not seen before (1):
+        north: lamp led, lens 40x, filter gfp, detector camera
+
+      """
+
+    write_file("repairs.csv", repair_columns + `R1,north,2027-01-05 15:00,,,"gfp, rfp",`)
+    expect run_command("add --repairs repairs.csv --amend --dry-run")
+      == unknown_part("R1", "filter gfp, rfp on north")
+
+    sheet += "R2,north,2027-01-06 15:00,,63x,,\n"
+    write_file("repairs.csv", sheet)
+    expect output_of("add --repairs repairs.csv --new-parts --dry-run").contains("north: lens 63x")
+    expect output_of("add --repairs repairs.csv --new-parts") == """
+      Tests: 0 new
+      Repairs: 1 new, 1 already saved
+      Sessions: 0 new
+
+      Microscopes with parts not seen before (1):
+        north: lens 63x
+
+      """
+
+    write_file("repairs.csv", sheet + "R3,north,2027-01-07 09:00,,63x,,\n")
+    expect run_command("add --repairs repairs.csv") == unknown_part("R3", "lens 63x on north")
+
+    write_file(
+      "repairs.csv",
+      """
+        id,microscope,time,lamp,lens,filter,detector,void
+        R1,north,2027-01-05 15:00,,40x,,,
+        R2,north,2027-01-06 15:00,,63x,,,no
+        R3,north,2027-01-07 09:00,,63x,,,yes
+        """,
+    )
+    expect output_of("add --repairs repairs.csv")
+      == "Tests: 0 new\nRepairs: 1 new, 2 already saved\nSessions: 0 new\n"
+  })
+}
+
 fn hand_in(given: Run) -> CommandResult {
   write_file("t.csv", random_sheets.of_tests(given.tests))
   write_file("r.csv", random_sheets.of_repairs(given.repairs))
   write_file("s.csv", random_sheets.of_sessions(given.sessions))
-  run_command(
-    "add --tests t.csv --repairs r.csv --sessions s.csv {if given.may_amend { "--amend" } else { "" }}"
-  )
+  var command = "add --tests t.csv --repairs r.csv --sessions s.csv"
+  if given.may_amend { command += " --amend" }
+  if given.may_add_parts { command += " --new-parts" }
+  run_command(command)
 }
 
 test "from the sheets to the outbox, every command agrees with the slow model" (seed: u64)

@@ -9,6 +9,7 @@ pub data Run {
   repairs: List<Repair> = [],
   sessions: List<Session> = [],
   may_amend: Bool = true,
+  may_add_parts: Bool = true,
 }
 
 pub data Model {
@@ -25,6 +26,12 @@ pub fn Model.after(self, run: Run) -> Model? {
     repairs: try merged(@repairs, run.repairs, run.may_amend, repair => repair.id),
     sessions: try merged(@sessions, run.sessions, run.may_amend, session => session.id),
     heard: @heard,
+  }
+
+  named = next.tests.flat_map(check => check.parts) + next.sessions.flat_map(used => used.parts)
+  for repair in run.repairs {
+    is_let_off = run.may_add_parts or repair.is_void or @repairs.has(repair)
+    if not is_let_off and repair.parts.any(part => not named.has(part)) { return none }
   }
 
   for session in copy next.sessions {

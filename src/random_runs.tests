@@ -62,7 +62,7 @@ type Dice {
 }
 
 fn Dice.run(edit self, saved: Model) -> Run {
-  var run = Run { may_amend: @rng.chance(0.7) }
+  var run = Run { may_amend: @rng.chance(0.7), may_add_parts: @rng.chance(0.5) }
 
   // Each kind is numbered from 0, so a test, a repair and a session may have the same id.
   var checks = List.filled_by(@rng.below(4), _ => @check(""))
@@ -75,7 +75,11 @@ fn Dice.run(edit self, saved: Model) -> Run {
   for count in 0..@rng.below(3) { run.sessions.push(@session("{saved.sessions.size + count}")) }
 
   odds_of_change = if run.may_amend { 0.6 } else { 0.15 }
-  for check in @rng.sample(saved.tests, 1) {
+
+  // A failed test is often the one that's corrected, or few sessions in doubt would be cleared.
+  failures = saved.tests.filter(check => check.outcome is :fail)
+  candidates = if failures.is_empty() or @rng.chance(0.5) { saved.tests } else { failures }
+  for check in @rng.sample(candidates, 1) {
     run.tests.push(if @rng.chance(odds_of_change) { @corrected_test(check) } else { check })
   }
 
@@ -120,7 +124,9 @@ fn Dice.check(edit self, id: Str) -> Test {
 }
 
 fn Dice.repair(edit self, id: Str) -> Repair {
-  parts = @rng.sample(@combination(), @pick([1, 1, 2])).sorted_by(part => Int(part.kind))
+  var parts = @rng.sample(@combination(), @pick([1, 1, 2]))
+  if @rng.chance(0.25) { parts[0].name = "c" }  // No test or session names this one.
+  parts.sort_by(part => Int(part.kind))
   Repair { id, at: @time(), parts, is_void: @rng.chance(0.2) }
 }
 
@@ -148,7 +154,7 @@ fn Dice.corrected_session(edit self, session: Session) -> Session {
 
 test "the busy runs reach each case that they're meant to" {
   var reached = Map<Text, Int>()
-  for seed in 0..20 {
+  for seed in 0..100 {
     var saved = Model {}
     for run in busy_runs(u64(seed)) {
       for name in cases_in(saved, run) { reached.increment(name) }
@@ -156,8 +162,9 @@ test "the busy runs reach each case that they're meant to" {
     }
   }
 
-  expect reached.keys().filter(name => reached[name] >= 3).sorted() == [
+  expect reached.keys().filter(name => reached[name] >= 15).sorted() == [
     "a contradictory test",
+    "a repair of a new part",
     "a void repair",
     "cleared to in doubt",
     "cleared to unverified",
@@ -168,12 +175,16 @@ test "the busy runs reach each case that they're meant to" {
     "news for several owners",
     "refused with --amend",
     "refused without --amend",
+    "refused without --new-parts",
     "unverified to cleared",
     "unverified to in doubt",
   ]
 }
 
 fn cases_in(saved: Model, run: Run) -> List<Text> {
+  needs_new_parts = saved.after(Run { ..run, may_add_parts: false }) is none
+    and saved.after(Run { ..run, may_add_parts: true }) is not none
+  if needs_new_parts and not run.may_add_parts { return ["refused without --new-parts"] }
   now = saved.after(run)
     else return ["refused {if run.may_amend { "with" } else { "without" }} --amend"]
   changed = now.sessions.filter(session => saved.last_heard(session) != now.status(session))
@@ -187,6 +198,7 @@ fn cases_in(saved: Model, run: Run) -> List<Text> {
     cases.push("cleared with two parts of a kind")
   }
 
+  if needs_new_parts { cases.push("a repair of a new part") }
   if run.repairs.any(repair => repair.is_void) { cases.push("a void repair") }
   if failed.any(check => now.suspects(check).is_empty()) { cases.push("a contradictory test") }
   if Set.of(failed.map(check => check.parts[0].microscope)).size > 1 {

@@ -36,7 +36,7 @@ pub fn apply(
   may_add_parts: Bool = false,
 ) -> Update {
   // A run is only refused for a conflict. Otherwise it adds what it was given, and nothing else.
-  claim succeeds == is_acceptable(old history.records, batch, may_amend)
+  claim succeeds == is_acceptable(old history.records, batch, may_amend, may_add_parts)
   claim if succeeds { holds_batch(result.change.history.records, batch) }
   claim if succeeds {
     leaves_the_rest(old history.records, result.change.history.records, batch)
@@ -87,7 +87,7 @@ pub fn apply(
   before = Findings.of(old_tests, old_repairs)
   old_statuses = history.told.by_session(history.records.sessions)
 
-  tallies = intake.add_batch(edit history.records, batch, may_amend)
+  tallies = intake.add_batch(edit history.records, batch, may_amend, may_add_parts)
   (tests, repairs) = (history.records.tests.values(), history.records.repairs.values())
   findings = Findings.of(tests, repairs)
   news = history.told.catch_up(old_statuses, history.records.sessions, findings)

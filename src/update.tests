@@ -14,7 +14,7 @@ fn replay(runs: [Run], inspect: fn(Model, Run, Model, Update)) -> (History, Mode
   var history = History.new(), model = Model {}
   for run in runs {
     batch = Batch { tests: run.tests, repairs: run.repairs, sessions: run.sessions }
-    updated = apply(history, batch, run.may_amend) catch Conflict(_) {
+    updated = apply(history, batch, run.may_amend, run.may_add_parts) catch Conflict(_) {
       expect model.after(run) is none
       continue
     }
