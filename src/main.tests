@@ -415,6 +415,40 @@ test "--new-parts lets in one run's repairs, and a growing sheet doesn't need it
   })
 }
 
+const marked_void = """
+  id,microscope,time,lamp,lens,filter,detector,result,void
+  T1,north,2027-01-04 08:00,led,40x,gfp,camera,pass,no
+  T2,north,2027-01-06 08:00,led,40x,gfp,camera,pass,yes
+  T3,north,2027-01-06 09:00,led,40x,gfp,camera,fail,Yes
+  """
+
+test "a test with yes under void clears nothing and casts no doubt" with scenarios {
+  with_clearing_sheets(() => {
+    write_file("tests.csv", marked_void)
+    expect output_of(clearing_run) == """
+      Tests: 3 new
+      Repairs: 0 new
+      Sessions: 1 new
+
+      Microscopes with parts not seen before (1):
+        north: lamp led, lens 40x, filter gfp, detector camera
+
+      """
+    expect output_of("session S1").starts_with("S1 is unverified.")
+  })
+}
+
+test "marking a saved test as void needs --amend" with scenarios {
+  with_clearing_sheets(() => {
+    _ = output_of(clearing_run)
+    write_file("tests.csv", marked_void)
+    expect run_command(clearing_run)
+      == refusal(1, "test T2 differs from the saved one; to correct that, pass --amend")
+    _ = output_of("{clearing_run} --amend")
+    expect message(2) is some(text) and text.contains("S1 was cleared, and is now unverified.")
+  })
+}
+
 fn hand_in(given: Run) -> CommandResult {
   write_file("t.csv", random_sheets.of_tests(given.tests))
   write_file("r.csv", random_sheets.of_repairs(given.repairs))
