@@ -69,6 +69,40 @@ pub spec fn is_doubted(tests: [Test], repairs: [Repair], part: Part, session: Se
   }
 }
 
+// Void tests clear nothing, rule out nothing and cast no doubt.
+pub proof fn void_tests_count_for_nothing(
+  tests: [Test],
+  others: [Test],
+  repairs: [Repair],
+  part: Part,
+  session: Session,
+  at: Moment,
+) {
+  require others == tests.filter(check => check.outcome is not :void)
+
+  claim is_vouched_for(tests, repairs, part, session)
+    == is_vouched_for(others, repairs, part, session)
+  claim is_ruled_out(tests, repairs, part, at) == is_ruled_out(others, repairs, part, at)
+  claim is_doubted(tests, repairs, part, session) == is_doubted(others, repairs, part, session)
+
+  prove every used: Part, time: Moment {
+    passed_at(tests, used, time) == passed_at(others, used, time)
+  }
+
+  prove every used: Part, time: Moment {
+    is_ruled_out(tests, repairs, used, time) == is_ruled_out(others, repairs, used, time)
+  }
+
+  prove every failed: Moment {
+    is_blamed_at(tests, repairs, part, failed) == is_blamed_at(others, repairs, part, failed)
+  }
+
+  prove every failed: Moment {
+    is_shielded(tests, repairs, part, session, failed)
+      == is_shielded(others, repairs, part, session, failed)
+  }
+}
+
 // What really happened to a part, which the program never sees: it broke, and may have been fixed.
 pub data Fault { part: Part, broke: Moment, fixed: Moment? }
 

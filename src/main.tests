@@ -1,4 +1,5 @@
 // These tests run the real main on a simulated machine.
+import random { Rng }
 import server/scenarios {
   CommandResult, check_all_or_nothing, check_concurrent, main_host, read_file, run_command,
   start_command, write_file,
@@ -449,8 +450,8 @@ test "marking a saved test as void needs --amend" with scenarios {
   })
 }
 
-fn hand_in(given: Run) -> CommandResult {
-  write_file("t.csv", random_sheets.of_tests(given.tests))
+fn hand_in(given: Run, edit rng: Rng) -> CommandResult {
+  write_file("t.csv", random_sheets.of_tests(given.tests, edit rng))
   write_file("r.csv", random_sheets.of_repairs(given.repairs))
   write_file("s.csv", random_sheets.of_sessions(given.sessions))
   var command = "add --tests t.csv --repairs r.csv --sessions s.csv"
@@ -462,9 +463,9 @@ fn hand_in(given: Run) -> CommandResult {
 test "from the sheets to the outbox, every command agrees with the slow model" (seed: u64)
     with scenarios {
   with_tool(() => {
-    var saved = Model {}, mail = List<Text>()
+    var saved = Model {}, mail = List<Text>(), rng = random.new(seed)
     for given in busy_runs(seed) {
-      result = hand_in(given)
+      result = hand_in(given, edit rng)
       now = saved.after(given) else {
         expect (result.exit_code, result.stdout) == (1, "")
         continue

@@ -1,14 +1,23 @@
 // Writes a random run's records as the sheets that a facility would hand in.
+import random { Rng }
 import ./model_texts { clock }
 import ./records { Kind, Part, Repair, Session, Test }
 
 const common_columns = "id,microscope,lamp,lens,filter,detector"
 
-pub fn of_tests(tests: [Test]) -> Text {
-  rows = tests.map(
-    check => "{common_cells(check.id, check.parts)},{clock(check.at)},{check.outcome.name}\n"
-  )
-  "{common_columns},time,result\n{rows.join("")}"
+// Each outcome is written in any of the ways that mean it.
+pub fn of_tests(tests: [Test], edit rng: Rng) -> Text {
+  rows = tests.map(check => {
+    ways: List<Text> = match check.outcome {
+      :pass => ["pass,", "pass,no"]
+      :fail => ["fail,", "fail,no"]
+      :void => ["void,", "void,no", "void,yes", "pass,yes", "fail,yes"]
+    }
+
+    "{common_cells(check.id, check.parts)},{clock(check.at)},{ways[rng.below(ways.size)]}\n"
+  })
+
+  "{common_columns},time,result,void\n{rows.join("")}"
 }
 
 pub fn of_repairs(repairs: [Repair]) -> Text {

@@ -31,6 +31,34 @@ test "a repair counts if its sheet has no column called void" {
   expect read_repairs(text, now()).map(repair => repair.is_void) == [false]
 }
 
+// Reads a test with that result, and that cell under void.
+fn read_marked_test(result: Str, mark: Str) -> List<Test> {
+  columns = test_columns.replace("result", "result,void")
+  read_tests("{columns}T,n,2027-01-04 09:00,a,b,c,d,{result},{mark}", now())
+}
+
+test "whatever voids a repair voids a test, and whatever is refused there is refused here" (
+  typed: Text,
+) {
+  cell = each("yes", " YES ", "no", "No", "", " ", "y", "void", "ye\ts", typed[..])
+  mark = "\"{cell.replace("\"", "\"\"")}\""
+  result = each(Outcome.all).name
+  repairs = read_repairs("{repair_columns}R,n,2027-01-04 09:00,a,,,,{mark}", now()) catch bad {
+    expect read_marked_test(result, mark) fails BadSheet { line: bad.line, problem: bad.problem }
+    return
+  }
+
+  meant = if repairs[0].is_void { "void" } else { result }
+  expect read_marked_test(result, mark)
+    == read_tests("{test_columns}T,n,2027-01-04 09:00,a,b,c,d,{meant}", now())
+}
+
+test "a test that's marked void still needs a result" {
+  (result, problem) =
+    each(("", "the result is blank"), ("ok", "the result has to be pass, fail or void"))
+  expect read_marked_test(result, "yes") fails BadSheet { line: 2, problem }
+}
+
 test "a session may use several parts of a kind, and repeats count once" {
   row = "S1,north,Ana,2027-01-04 09:00,2027-01-04 11:00,led,40x,rfp;GFP;gfp,cam,b.tif; A.tif;b.tif;"
   [only] = read_sessions(session_columns + row, now()) else panic("there's one session")
