@@ -20,8 +20,8 @@
 - **Can a part be retired?** Not now. So a suggestion may name a part that's gone, and since each
   microscope gets one suggestion, an old failure of such parts can keep out the test for today's.
   Recording a repair of each of its suspects ends that. The alternative is a `retired` column.
-- **Should a doubtful row be refused?** Columns that a sheet doesn't use are ignored, so a pass
-  still counts if it's marked in a `void` column, which only repairs have.
+- **Can a session be void?** Not now. Columns that a sheet doesn't use are ignored, so a session
+  with yes in a `void` column still gets a status, its owner is told, and its parts count as known.
 - **Is a microscope ever used and tested in the hour that repeats when the clocks go back?** Times
   have no zone and are taken as written, so a pass at the first 02:40 counts as after a session that
   ended at the second 02:30, and can clear it. The alternative is to ask for an offset in that hour.

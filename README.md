@@ -31,9 +31,12 @@ They're CSV files with a header, like those in `example/`. Every sheet has the c
 
 | Sheet | Other columns | Parts |
 |-|-|-|
-| `--tests` | `time`, `result` (pass, fail or void) | one of each kind |
-| `--repairs` | `time`, and optionally `void` (yes or no) | those repaired or replaced |
+| `--tests` | `time`, `result` (pass, fail or void), and optionally `void` | one of each kind |
+| `--repairs` | `time`, and optionally `void` | those repaired or replaced |
 | `--sessions` | `owner`, `start`, `end`, `pictures` | all that it used |
+
+Under `void`, write yes, no or nothing. For a test, yes is exactly like a result of void, and
+otherwise the result stands.
 
 Put `;` between several parts or pictures in a cell. Records may come in any order, and rows that
 are already saved are passed over, so you can hand in the same growing sheets every day. To correct
@@ -69,6 +72,8 @@ reports are put into words.
 - The list of failed tests that the reports draw on has every failed test and no other, oldest
   first. Each has exactly the suspects that are defined above, and each suspect has the dates of its
   last pass and last repair before the failure, and of its first repair since.
+- A void test clears nothing, rules out nothing and casts no doubt. That both ways of marking one
+  are read as void is only tested.
 - If parts behave as assumed, the part that really made a test fail is among its suspects. It broke
   after that last pass, and it's still broken if no repair since is given.
 - If parts behave as assumed, a session that used a broken part is never cleared. Once that fault

@@ -13,8 +13,9 @@ pub fn read_tests(text: Str, now: Moment) -> List<Test> {
       if row.names(kind).size != 1 { fail row.problem("a test uses exactly one {kind.name}") }
     }
 
-    outcome = Outcome.from_name(row.required("result").lower_ascii())
+    written = Outcome.from_name(row.required("result").lower_ascii())
       else fail row.problem("the result has to be pass, fail or void")
+    outcome = if row.is_void() { Outcome.void } else { written }
     Test { id: row.required("id"), at: row.time("time", now), parts: row.parts(), outcome }
   })
 }
@@ -23,12 +24,7 @@ pub fn read_repairs(text: Str, now: Moment) -> List<Repair> {
   read_rows(text, ["time"], row => {
     parts = row.parts()
     if parts.is_empty() { fail row.problem("a repair has to name a part") }
-    is_void = match row.cell("void").lower_ascii() {
-      "yes" => true
-      "no" | "" => false
-      else => fail row.problem("void has to be yes, no or blank")
-    }
-
+    is_void = row.is_void()
     Repair { id: row.required("id"), at: row.time("time", now), parts, is_void }
   })
 }
@@ -104,6 +100,14 @@ fn Row.required(self, column: Str) -> Str {
 
 fn Row.list(self, column: Str) -> List<Text> {
   @cell(column).split(';').map(item => Text(unicode.trim(item))).filter(item => not item.is_empty())
+}
+
+fn Row.is_void(self) -> Bool {
+  match @cell("void").lower_ascii() {
+    "yes" => true
+    "no" | "" => false
+    else => fail @problem("void has to be yes, no or blank")
+  }
 }
 
 // A pass with a mistyped year could clear sessions that nothing has checked yet.
