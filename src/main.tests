@@ -450,6 +450,18 @@ test "marking a saved test as void needs --amend" with scenarios {
   })
 }
 
+test "a sheet of tests isn't taken for repairs, whatever the options" with scenarios {
+  with_clearing_sheets(() => {
+    _ = output_of(clearing_run)
+    for options in ["", "--new-parts", "--amend", "--dry-run"] {
+      expect run_command("add --repairs tests.csv {options}")
+        == refusal(1, "tests.csv:1: the column called result belongs in another kind of sheet")
+    }
+
+    expect output_of("session S1").starts_with("S1 is cleared.") and message(2) is none
+  })
+}
+
 fn hand_in(given: Run, edit rng: Rng) -> CommandResult {
   write_file("t.csv", random_sheets.of_tests(given.tests, edit rng))
   write_file("r.csv", random_sheets.of_repairs(given.repairs))
