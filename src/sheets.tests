@@ -164,6 +164,36 @@ test "a sheet of the wrong shape is refused" {
   expect read_tests(test_columns + "T1,north", now()) fails BadSheet { line: 2, .. }
 }
 
+type SheetKind = tests | repairs | sessions
+
+fn is_read_as(kind: SheetKind, text: Str) -> Bool {
+  {
+    match kind {
+      :tests => _ = read_tests(text, now())
+      :repairs => _ = read_repairs(text, now())
+      :sessions => _ = read_sessions(text, now())
+    }
+  } catch BadSheet(_) {
+    return false
+  }
+
+  true
+}
+
+test "a sheet is only read as its own kind, however its header is typed" (seed: u64) {
+  var rng = random.new(seed)
+  (kind, own_columns) = each(
+    (SheetKind.tests, "time,result"),
+    (SheetKind.repairs, "time"),
+    (SheetKind.sessions, "owner,start,end,pictures"),
+  )
+  extras = each("", ",void", ",note", ",void,result notes")
+  header = "id,microscope,lamp,lens,filter,detector,{own_columns}{extras}"
+  var columns = header.split(',').map(column => retyped(column, edit rng))
+  rng.shuffle(edit columns)
+  expect SheetKind.all.filter(reader => is_read_as(reader, columns.join(","))) == [kind]
+}
+
 test "a damaged sheet is read or refused, and never panics" (position: u16, byte: u8) {
   row = "S1,n,Ana,2027-01-04 09:00,2027-01-04 11:00,led,40x,rfp;gfp,cam,a.tif\n"
   var sheet = copy (session_columns + row).bytes
