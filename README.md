@@ -36,7 +36,8 @@ They're CSV files with a header, like those in `example/`. Every sheet has the c
 | `--sessions` | `owner`, `start`, `end`, `pictures` | all that it used |
 
 Under `void`, write yes, no or nothing. For a test, yes is exactly like a result of void, and
-otherwise the result stands.
+otherwise the result stands. A repairs sheet with a column called `result` is refused, since it's
+probably a sheet of tests. Other unused columns are ignored.
 
 Put `;` between several parts or pictures in a cell. Records may come in any order, and rows that
 are already saved are passed over, so you can hand in the same growing sheets every day. To correct

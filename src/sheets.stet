@@ -8,7 +8,7 @@ import ./wall_clock
 pub data BadSheet { line: Int, problem: Text }
 
 pub fn read_tests(text: Str, now: Moment) -> List<Test> {
-  read_rows(text, ["time", "result"], row => {
+  read_rows(text, ["time", "result"], [], row => {
     for kind in Kind.all {
       if row.names(kind).size != 1 { fail row.problem("a test uses exactly one {kind.name}") }
     }
@@ -21,7 +21,8 @@ pub fn read_tests(text: Str, now: Moment) -> List<Test> {
 }
 
 pub fn read_repairs(text: Str, now: Moment) -> List<Repair> {
-  read_rows(text, ["time"], row => {
+  // A sheet of tests has every column that this one needs, so only its result gives it away.
+  read_rows(text, ["time"], ["result"], row => {
     parts = row.parts()
     if parts.is_empty() { fail row.problem("a repair has to name a part") }
     is_void = row.is_void()
@@ -30,7 +31,7 @@ pub fn read_repairs(text: Str, now: Moment) -> List<Repair> {
 }
 
 pub fn read_sessions(text: Str, now: Moment) -> List<Session> {
-  read_rows(text, ["owner", "start", "end", "pictures"], row => {
+  read_rows(text, ["owner", "start", "end", "pictures"], [], row => {
     // A part that was left out would never be checked, so the session could be cleared wrongly.
     for kind in Kind.all {
       if row.names(kind).is_empty() { fail row.problem("the {kind.name} is blank") }
@@ -55,12 +56,22 @@ type Row { line: Int, columns: [Text], cells: [Text] }
 fn read_rows<T: Owned>(
   text: Str,
   own_columns: [Str],
+  foreign_columns: [Str],
   read_row: fn(Row) -> T fails BadSheet,
 ) -> List<T> {
   var records = List<T>()
   {
     var reader = csv.named_reader(text, ',')
     reader.rename_columns(name => plain_name(name))
+    for column in foreign_columns {
+      if reader.names.has(column) {
+        fail BadSheet {
+          line: 1,
+          problem: "the column called {column} belongs in another kind of sheet",
+        }
+      }
+    }
+
     for column in ["id", "microscope", "lamp", "lens", "filter", "detector"] + own_columns {
       if not reader.names.has(column) {
         fail BadSheet { line: 1, problem: "there's no column called {column}" }
