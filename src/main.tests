@@ -462,6 +462,35 @@ test "a sheet of tests isn't taken for repairs, whatever the options" with scena
   })
 }
 
+test "a refused run leaves the messages of one that was cut short to the next" with scenarios {
+  with_clearing_sheets(() => {
+    _ = output_of(clearing_run)
+    text = message(1) else panic("Ana was told")
+    remove_file("microscope-history/outbox/000001.txt")
+    write_file("microscope-history/outbox/.000001.draft", text)
+
+    write_file("repairs.csv", repair_columns + "R1,north,2027-01-05 15:00,,40×,,")
+    expect run_command("add --repairs repairs.csv") == unknown_part("R1", "lens 40× on north")
+    expect message(1) is none
+    _ = output_of(clearing_run)
+    expect message(1) == text
+  })
+}
+
+// Returns every file with its contents, and every folder.
+fn whole_disk() -> (Map<Text, List<u8>>, Map<Text, Bool>) {
+  main_host().edit_disk(disk => (copy disk.files, copy disk.folders))
+}
+
+test "a first run that's refused leaves no folder behind" with scenarios {
+  with_tool(() => {
+    write_file("repairs.csv", repair_columns + "R1,north,2027-01-05 15:00,,40x,,")
+    before = whole_disk()
+    expect run_command("add --repairs repairs.csv") == unknown_part("R1", "lens 40x on north")
+    expect whole_disk() == before
+  })
+}
+
 fn hand_in(given: Run, edit rng: Rng) -> CommandResult {
   write_file("t.csv", random_sheets.of_tests(given.tests, edit rng))
   write_file("r.csv", random_sheets.of_repairs(given.repairs))
