@@ -72,6 +72,21 @@ claim before history.save(_, _) {
     and printed == updated.report.bytes
 }
 
+// A refused run writes, releases and removes no file.
+claim before io.save(_, _, _) { last update.apply returned _ }
+claim before io.rename(_, _, _) { last update.apply returned _ }
+claim before io.remove(_, _) { last update.apply returned _ }
+
+claim never uses files except [
+  files.read,
+  io.save,
+  io.rename,
+  io.remove,
+  io.make_folders,
+  io.lock,
+  io.sync,
+]
+
 claim before update.apply(was, _, _, _) {
   last history.load returned loaded and identical(was, loaded else History.new())
 }

@@ -498,7 +498,10 @@ fn hand_in(given: Run, edit rng: Rng) -> CommandResult {
   var command = "add --tests t.csv --repairs r.csv --sessions s.csv"
   if given.may_amend { command += " --amend" }
   if given.may_add_parts { command += " --new-parts" }
-  run_command(command)
+  before = whole_disk()
+  result = run_command(command)
+  expect result.exit_code == 0 or whole_disk() == before
+  result
 }
 
 test "from the sheets to the outbox, every command agrees with the slow model" (seed: u64)
