@@ -39,6 +39,8 @@
 7. Every change that's saved has been in a run's report.
 8. No repair comes into force for a part that no test or session names, unless I pass `--new-parts`
    when I add or amend it.
+9. A test that I've marked void, in either way, clears nothing, rules out nothing and casts no doubt.
+10. A refused run changes nothing and tells nobody.
 
 ## Other rules
 - A part that was repaired after a failed test stays a suspect in that test for good, since no later
@@ -61,6 +63,7 @@
 - The names of microscopes, parts and columns ignore case, invisible characters, and the kind and
   number of spaces between words. They're printed in lower case. Ids and owners are exact, except
   that `pictures --owner` ignores those things too.
+- If a run is cut short after saving, its messages wait for the next `add` that isn't refused.
 - What owners were told is kept in history.json, so restoring an older copy, or removing it, makes
   the next runs repeat the messages since.
 - Tests, repairs and sessions each have their own ids. Records can be corrected, but not removed.

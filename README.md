@@ -103,6 +103,8 @@ reports are put into words.
 - What's written is that history's JSON, which reads back as the same history. A history that can't
   be read is never taken for an empty one. Which file is used, and that loading changes nothing but
   an earlier version's spellings, are only tested.
+- A run whose records are refused writes, releases and removes no file. That it makes no folder is
+  only tested.
 - `--dry-run`, `status`, `session` and `pictures` write no file.
 
 **A suggested test**

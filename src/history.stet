@@ -41,7 +41,7 @@ pub proof fn a_history_reads_back(history: History) {
 pub data Change { history: History, messages: List<Text> }
 
 // Saves all of a change or none of it, and takes turns with other runs. If a run was cut short, the
-// next one releases any messages that it had committed.
+// next one that's accepted releases any messages that it had committed.
 pub fn commit<E>(folder: Path, change: fn(History) -> Change fails E) {
   claim before load(_) { io.lock returned _ }
   claim if succeeds { save returned _ }
@@ -67,11 +67,13 @@ pub fn commit<E>(folder: Path, change: fn(History) -> Change fails E) {
   mail: Path = "{folder}/outbox"
   saved = load(folder) else History.new()
 
+  // This comes first, so that a run which is refused leaves the outbox alone.
+  Change { history, messages } = change(saved)
+
   // The last run may have been killed before it made its save durable.
   io.sync(folder)
   outbox.settle(mail, saved.last_message)
 
-  Change { history, messages } = change(saved)
   last_message = outbox.draft(mail, saved.last_message, messages)
   save(folder, History { ..history, last_message })
   outbox.settle(mail, last_message)

@@ -180,6 +180,12 @@ fn add(folder: Path, options: Add) -> Text {
     return "{preview.report}\nThis was a dry run, so nothing was saved.\n"
   }
 
+  // A commit makes the folder in order to lock it, so a first run has to be refused before that.
+  if not io.exists(folder) {
+    var trial = Records {}
+    _ = intake.add_batch(edit trial, batch, options.amend, options.new_parts)
+  }
+
   var message_count = 0
   history.commit(folder, saved => {
     updated = update.apply(saved, batch, options.amend, options.new_parts)
