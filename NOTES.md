@@ -1,30 +1,8 @@
 # Notes
 
 ## Open questions
-- **Should a contradictory failure hold a session back?** The spec says that a session is cleared
-  *only* when its parts passed before and after it. If a test failed between those same passes and
-  no part can explain it, something may be flickering. We take the safer side: the session is in
-  doubt until that test is marked void. One bad slide can so hold back good sessions.
-- **How should owners be reached?** The spec names no channel, so each message is a file in an
-  outbox. Sending those files on is the facility's job.
-- **Do parts move between microscopes?** We assume not, since two microscopes may well each have a
-  lens called "40x". A lens that is moved counts as two parts, and a failure on one microscope puts
-  no session on the other in doubt.
-- **Is a corrected owner a different person?** We assume so, since the earlier messages may never
-  have reached them. So a correction that only mends a spelling, even "ana" to "Ana", repeats the
-  session's status to that person. The alternative is to tell them only of later changes.
-- **Should a failure reach back past a repair that no pass confirmed?** Say a lens passes on Monday,
-  is used on Tuesday, is repaired on Wednesday and is the only suspect on Thursday. We leave
-  Tuesday's session unverified, so its owner hears nothing and `pictures` leaves it out. If the
-  repair was a failed try at the same fault, it would be better in doubt.
-- **Can a part be retired?** Not now. So a suggestion may name a part that's gone, and since each
-  microscope gets one suggestion, an old failure of such parts can keep out the test for today's.
-  Recording a repair of each of its suspects ends that. The alternative is a `retired` column.
 - **Can a session be void?** Not now. Columns that a sheet doesn't use are ignored, so a session
   with yes in a `void` column still gets a status, its owner is told, and its parts count as known.
-- **Is a microscope ever used and tested in the hour that repeats when the clocks go back?** Times
-  have no zone and are taken as written, so a pass at the first 02:40 counts as after a session that
-  ended at the second 02:30, and can clear it. The alternative is to ask for an offset in that hour.
 
 ## Rules that must always hold
 1. My session is cleared only when every part that it used has passed a test both before and after
@@ -43,19 +21,26 @@
 10. A refused run changes nothing and tells nobody.
 
 ## Other rules
+- A contradictory failure holds sessions back, even if their parts passed before and after them.
+  They're in doubt until that test is voided or other records explain it.
+- Messages are files in the outbox. Sending them on is the facility's job.
+- A part belongs to one microscope. A lens that is moved counts as two parts, and a failure on one
+  microscope puts no session on the other in doubt.
+- Parts aren't retired. A suggestion may name one that's gone, and an old failure of such parts can
+  keep out the suggestion for today's, until each of its suspects has a repair on record.
 - A part that was repaired after a failed test stays a suspect in that test for good, since no later
   pass can say what state it was in.
-- A failure reaches back no further than a part's last repair. Sessions before that repair which no
-  pass covers stay unverified.
+- A failure reaches back no further than a part's last repair, which may have been a replacement.
+  Sessions before that repair which no pass covers stay unverified, and their owners hear nothing.
 - Tests at the same time are one round, so a pass rules out a part of a failure at that same time.
 - A pass at the very start or end of a session counts as before or after it. One during it doesn't.
 - A repair at the same time as a test may have come on either side of it, so a pass at that time
   clears nothing for the repaired part, and a failure casts doubt both ways.
 - A new session starts as unverified, and its owner isn't told that. Every later change is told,
   including one back to unverified. A change in the reasons alone isn't.
-- If a session's owner is corrected, the old owner hears no more. The new one is told if its status
-  changes in that run, or isn't what they last heard (unverified, if they never have). The run's
-  report goes by the session's own status, whoever owns it.
+- A corrected owner is a different person, even from "ana" to "Ana". The old owner hears no more.
+  The new one is told if the session's status changes in that run, or isn't what they last heard
+  (unverified, if they never have). The run's report goes by the session's own status.
 - A run reports a failed test as changed if its row or its suspects changed, or a suspect's last
   pass, last repair or next repair. That's so even if the date that changed isn't printed.
 - If several failed tests put a session's part in doubt, the one that's named is the last up to the
@@ -69,7 +54,7 @@
 - Tests, repairs and sessions each have their own ids. Records can be corrected, but not removed.
 - A saved repair stays in force if a correction takes away the last test or session that named its
   part, and that correction isn't refused. So a misspelling that they share needs mending in both.
-- A time in the future is refused, by the computer's own time zone.
+- Times are taken as written, with no zone. One in the future is refused, by the computer's zone.
 - A session has to end after it starts, and to name at least one part of each kind.
 - A suggestion may combine any parts that were ever recorded on that microscope. It prefers spares
   that aren't unrepaired suspects, and then those that passed most recently.

@@ -50,6 +50,11 @@ another repair doesn't. If the part really is new, pass `--new-parts` for that r
 A misspelling in a test or a session still makes a new part, which only the report's list of new
 parts shows, so look at that list.
 
+Parts can't be retired, so record a part's removal as a repair.
+
+Don't test in the hour that repeats when the clocks go back. Times are taken as written, so a pass
+at the first 02:40 could clear a session that ended at the second 02:30.
+
 ## How it reasons
 It takes it that a test fails when one of its parts is broken, and that a broken part stays broken
 until it's repaired. So a failed test's **suspects** are its parts that haven't passed since,
@@ -82,7 +87,8 @@ reports are put into words.
 
 **A run of `add`**
 - Its records are refused if it gives one id in two ways, would change a saved record without
-  `--amend`, or has a repair that needs `--new-parts` without that option. Otherwise they're accepted.
+  `--amend`, or has a repair that needs `--new-parts` without that option. Otherwise they're
+  accepted.
 - Without `--new-parts`, each repair that it adds or changes is void, or is only of parts that a
   test or a session names in the history that it leaves.
 - The history then holds every record that it was given. No other is added, changed or dropped, even
@@ -117,7 +123,7 @@ reports are put into words.
   slow model, word for word: all that `add`, `status`, `session` and `pictures` report, and each
   owner's messages. That includes which of a suspect's dates are printed, and which failures and
   sessions a run calls new or changed. The histories have several owners, two microscopes, mixed and
-  refused runs, corrections, void records and sessions with two parts of a kind.
+  refused runs, corrections, void records, misspelled repairs and sessions with two parts of a kind.
 - That a run saves all or nothing, that it or its repeat reports the changes, and that each message
   reaches the outbox once. This is tried under simulated kills, power cuts and disk failures, and
   the saving with two runs at once.
