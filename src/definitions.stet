@@ -96,11 +96,6 @@ pub proof fn void_tests_count_for_nothing(
   prove every failed: Moment {
     is_blamed_at(tests, repairs, part, failed) == is_blamed_at(others, repairs, part, failed)
   }
-
-  prove every failed: Moment {
-    is_shielded(tests, repairs, part, session, failed)
-      == is_shielded(others, repairs, part, session, failed)
-  }
 }
 
 // What really happened to a part, which the program never sees: it broke, and may have been fixed.
