@@ -166,6 +166,10 @@ fn add(folder: Path, options: Add) -> Text {
     may_amend == options.amend and may_add_parts == options.new_parts
   }
 
+  claim before intake.add_batch(_, _, may_amend, may_add_parts) {
+    may_amend == options.amend and may_add_parts == options.new_parts
+  }
+
   clock = zone.local(system.time_zone()).to_local(Clock.now())
   now = clock.date.at(clock.time)
   batch = Batch {
