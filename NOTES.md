@@ -1,6 +1,9 @@
 # Notes
 
 ## Open questions
+- **Should a correction be refused if it strands a saved repair?** Say a session and a repair both
+  have `40×`, and only the session is then amended to `40x`. We accept that, since the repair's row
+  is unchanged, and the session can then be cleared across the repair. Both rows need mending.
 - **Can a session be void?** Not now. Columns that a sheet doesn't use are ignored, so a session
   with yes in a `void` column still gets a status, its owner is told, and its parts count as known.
 
@@ -17,7 +20,8 @@
 7. Every change that's saved has been in a run's report.
 8. No repair comes into force for a part that no test or session names, unless I pass `--new-parts`
    when I add or amend it.
-9. A test that I've marked void, in either way, clears nothing, rules out nothing and casts no doubt.
+9. A test that I've marked void, in either way, clears nothing, rules out nothing and casts no
+   doubt.
 10. A refused run changes nothing and tells nobody.
 
 ## Other rules
@@ -52,8 +56,6 @@
 - What owners were told is kept in history.json, so restoring an older copy, or removing it, makes
   the next runs repeat the messages since.
 - Tests, repairs and sessions each have their own ids. Records can be corrected, but not removed.
-- A saved repair stays in force if a correction takes away the last test or session that named its
-  part, and that correction isn't refused. So a misspelling that they share needs mending in both.
 - Times are taken as written, with no zone. One in the future is refused, by the computer's zone.
 - A session has to end after it starts, and to name at least one part of each kind.
 - A suggestion may combine any parts that were ever recorded on that microscope. It prefers spares

@@ -48,7 +48,7 @@ that microscope names. That goes by the history as the run would leave it. A voi
 another repair doesn't. If the part really is new, pass `--new-parts` for that run.
 
 A misspelling in a test or a session still makes a new part, which only the report's list of new
-parts shows, so look at that list.
+parts shows, so look at that list. When you mend one, mend any repair with the same spelling too.
 
 Parts can't be retired, so record a part's removal as a repair.
 
