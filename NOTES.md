@@ -1,32 +1,40 @@
 # Notes
 
 ## Open questions
-- **Should a correction be refused if it strands a saved repair?** Say a session and a repair both
-  have `40×`, and only the session is then amended to `40x`. We accept that, since the repair's row
-  is unchanged, and the session can then be cleared across the repair. Both rows need mending.
-- **Can a session be void?** Not now. Columns that a sheet doesn't use are ignored, so a session
-  with yes in a `void` column still gets a status, its owner is told, and its parts count as known.
+- **How should a slide be thrown out?** Like parts, slides can't be retired. One that's `bad` is
+  never suggested, but if its removal is recorded as a repair, it's `untested` and may be suggested
+  again. So record a repair only if a slide of that name stays in use.
 
 ## Rules that must always hold
 1. My session is cleared only when every part that it used has passed a test both before and after
    it, with no repair in between.
 2. Every failed test has a listed suspect, or is reported as contradictory.
-3. The part that really broke is never ruled out, and pictures that were taken through it are never
-   cleared, as long as a broken part stays broken until it's repaired.
+3. The part or slide that really made a test fail is never ruled out, a sound slide is never called
+   bad, and pictures that were taken through a broken part are never cleared, as long as faults last
+   until they're repaired.
 4. I'm told once about each change in my session's status: never twice, and never not at all, even
    if a run crashes or is repeated.
 5. A run adds all of its records or none, and changes no saved record unless it's asked to.
 6. A suggested test can always tell us something that we don't know yet.
 7. Every change that's saved has been in a run's report.
-8. No repair comes into force for a part that no test or session names, unless I pass `--new-parts`
-   when I add or amend it.
+8. No repair comes into force for a part or slide that no test or session names, and no correction
+   leaves a repair in force for one, unless I pass `--new-parts` in that run.
 9. A test that I've marked void, in either way, clears nothing, rules out nothing and casts no
    doubt.
 10. A refused run changes nothing and tells nobody.
+11. Suspecting a slide never lifts the doubt that a suspect part casts on my session.
+12. A saved history with no slides opens with the statuses, reports and suggestions that it had
+    before slides could be recorded.
 
 ## Other rules
 - A contradictory failure holds sessions back, even if their parts passed before and after them.
   They're in doubt until that test is voided or other records explain it.
+- A slide is a suspect by the same rules as a part, going by its passes on every microscope. A
+  failure whose only suspect is its slide holds no session back.
+- A slide has been seen once a test or a repair that isn't void names it.
+- A slide that's repaired at the very time of a test counts as repaired since. That failure doesn't
+  make it `bad` or `suspect`, and that pass doesn't make it `good`.
+- Sessions can't be void and use no slide, so those columns are ignored in a sessions sheet.
 - Messages are files in the outbox. Sending them on is the facility's job.
 - A part belongs to one microscope. A lens that is moved counts as two parts, and a failure on one
   microscope puts no session on the other in doubt.
@@ -49,9 +57,9 @@
   pass, last repair or next repair. That's so even if the date that changed isn't printed.
 - If several failed tests put a session's part in doubt, the one that's named is the last up to the
   session's start, or else the first after that. Of those at one time, it's the first by id.
-- The names of microscopes, parts and columns ignore case, invisible characters, and the kind and
-  number of spaces between words. They're printed in lower case. Ids and owners are exact, except
-  that `pictures --owner` ignores those things too.
+- The names of microscopes, parts, slides and columns ignore case, invisible characters, and the
+  kind and number of spaces between words. They're printed in lower case. Ids and owners are exact,
+  except that `pictures --owner` ignores those things too.
 - If a run is cut short after saving, its messages wait for the next `add` that isn't refused.
 - What owners were told is kept in history.json, so restoring an older copy, or removing it, makes
   the next runs repeat the messages since.
@@ -60,5 +68,7 @@
 - A session has to end after it starts, and to name at least one part of each kind.
 - A suggestion may combine any parts that were ever recorded on that microscope. It prefers spares
   that aren't unrepaired suspects, and then those that passed most recently.
+- Once any slide has been seen, each suggested test ends with one, which is chosen like a part from
+  all that have been seen. So while every slide is `bad`, no test is suggested on any microscope.
 - No test is suggested that would have to fail, or whose pass would rule out all of a failure's
   likeliest suspects.
