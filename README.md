@@ -45,7 +45,8 @@ a row, or to void a test or a repair, change it and pass `--amend`. `--dry-run` 
 
 A new or amended repair is refused, unless it's void, if it names a part that no test or session on
 that microscope names. That goes by the history as the run would leave it. A void test counts, and
-another repair doesn't. If the part really is new, pass `--new-parts` for that run.
+another repair doesn't. If the part really is new, pass `--new-parts` for that run. A correction is
+refused in the same way if it would strand a repair, by taking away the last mention of its part.
 
 A misspelling in a test or a session still makes a new part, which only the report's list of new
 parts shows, so look at that list. When you mend one, mend any repair with the same spelling too.
@@ -87,10 +88,11 @@ reports are put into words.
 
 **A run of `add`**
 - Its records are refused if it gives one id in two ways, would change a saved record without
-  `--amend`, or has a repair that needs `--new-parts` without that option. Otherwise they're
-  accepted.
+  `--amend`, or would repair an unknown part or strand a repair without `--new-parts`. Otherwise
+  they're accepted.
 - Without `--new-parts`, each repair that it adds or changes is void, or is only of parts that a
-  test or a session names in the history that it leaves.
+  test or a session names in the history that it leaves. Nor does any repair that isn't void lose
+  the last test or session that named one of its parts.
 - The history then holds every record that it was given. No other is added, changed or dropped, even
   with `--amend`.
 - It works out exactly one notice for each session whose status differs from what its present owner

@@ -3,6 +3,7 @@
 // A facility may hand in the same growing sheets every day, so a record that's already saved is
 // passed over. One that differs from its saved version is only taken as a correction on request.
 // A repair of a part that no test or session names may be misspelled, so it needs a request too.
+// So does a correction that strands a repair, by taking away the last mention of its part.
 import ./records { Part, Records, Repair, Session, Test }
 
 pub data Batch { tests: List<Test> = [], repairs: List<Repair> = [], sessions: List<Session> = [] }
@@ -53,8 +54,17 @@ pub spec fn adds_no_stray_repair(was: Records, now: Records) -> Bool {
   }
 }
 
-// No id is given in two ways. Without leave, no record differs from its saved version, and no new
-// or amended repair is of an unknown part.
+// No repair that's in force has lost the last test or session that named one of its parts.
+pub spec fn strands_no_repair(was: Records, now: Records) -> Bool {
+  every _, repair in now.repairs {
+    repair.is_void or every part in repair.parts {
+      if is_tested_or_used(was, part) { is_tested_or_used(now, part) }
+    }
+  }
+}
+
+// No id is given in two ways. Without leave, no record differs from its saved version, no new or
+// amended repair is of an unknown part, and no repair that stays as it was is stranded.
 pub spec fn is_acceptable(
   saved: Records,
   batch: Batch,
@@ -68,6 +78,13 @@ pub spec fn is_acceptable(
       repair.is_void
         or saved.repairs.get(repair.id) == repair
         or every part in repair.parts { will_be_named(saved, batch, part) }
+    })
+    and (may_add_parts or every id, repair in saved.repairs {
+      repair.is_void
+        or batch.repairs.any(given => given.id == id and given != repair)
+        or every part in repair.parts {
+          if is_tested_or_used(saved, part) { will_be_named(saved, batch, part) }
+        }
     })
 }
 
@@ -107,7 +124,10 @@ pub fn add_batch(
   claim leaves_the_rest(old saved, saved, batch)
   claim if not may_amend { keeps_all(old saved, saved) }
   claim if succeeds and not may_add_parts { adds_no_stray_repair(old saved, saved) }
+  claim if succeeds and not may_add_parts { strands_no_repair(old saved, saved) }
 
+  // Only a correction can strand a repair, so other runs needn't go through the history for this.
+  known_before = if may_amend and not may_add_parts { tested_or_used_parts(saved) } else { none }
   taking_effect =
     batch.repairs.filter(repair => not repair.is_void and saved.repairs.get(repair.id) != repair)
   tallies = Tallies {
@@ -127,6 +147,7 @@ pub fn add_batch(
   }
 
   if not may_add_parts { refuse_unknown_parts(saved, taking_effect) }
+  if known_before is some(known) { refuse_stranded_repairs(saved, known) }
   tallies
 }
 
@@ -142,6 +163,21 @@ fn refuse_unknown_parts(records: Records, repairs: [Repair]) {
   for repair in repairs {
     if repair.parts.first_where(part => not known.has(part)) is some(unknown) {
       fail Conflict.unknown_part(repair.id, unknown)
+    }
+  }
+}
+
+fn refuse_stranded_repairs(records: Records, known_before: Set<Part>) {
+  claim succeeds == every _, repair in records.repairs {
+    repair.is_void or every part in repair.parts {
+      if known_before.has(part) { is_tested_or_used(records, part) }
+    }
+  }
+
+  lost = known_before.difference(tested_or_used_parts(records))
+  for _, repair in records.repairs {
+    if not repair.is_void and repair.parts.first_where(part => lost.has(part)) is some(stranded) {
+      fail Conflict.unknown_part(repair.id, stranded)
     }
   }
 }

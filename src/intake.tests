@@ -72,3 +72,37 @@ test "a void repair of an unknown part only comes into force on request" {
     expect add_batch(edit saved, revival, true) fails :unknown_part("lamp-a-6", _)
   }
 }
+
+// Returns records in which only one test names the lamp that was repaired.
+fn with_repaired_lamp() -> Records {
+  var saved = Records {}
+  given = Batch { tests: [passed(1, "aaaa")], repairs: [repaired(6, :lamp, "a")] }
+  _ = add_batch(edit saved, given, false)
+  saved
+}
+
+fn with_other_lamp() -> Test { Test { ..passed(1, "aaaa"), parts: parts_of("baaa") } }
+
+test "a correction only strands a repair on request, and later ones needn't ask again" {
+  var saved = with_repaired_lamp()
+  repairs = [repaired(6, :lamp, "a")][..each(0, 1)]
+  correction = Batch { tests: [with_other_lamp()], repairs }
+  expect add_batch(edit saved, correction, true) fails :unknown_part("lamp-a-6", _)
+
+  saved = with_repaired_lamp()
+  expect add_batch(edit saved, correction, true, may_add_parts: true).tests.amended == 1
+  later = Batch { tests: [voided(with_other_lamp())], repairs }
+  expect add_batch(edit saved, later, true).tests.amended == 1
+}
+
+test "a repair isn't stranded if it's mended or voided too, or its part is still named" {
+  var saved = with_repaired_lamp()
+  (check, repair) = (with_other_lamp(), repaired(6, :lamp, "a"))
+  correction = each(
+    Batch { tests: [check], repairs: [Repair { ..repair, parts: [part_named(:lamp, "b")] }] },
+    Batch { tests: [check], repairs: [Repair { ..repair, is_void: true }] },
+    Batch { tests: [check], sessions: [imaged(2, 3, "aaaa")] },
+    Batch { tests: [voided(passed(1, "aaaa"))] },
+  )
+  expect add_batch(edit saved, correction, true).tests.amended == 1
+}

@@ -416,6 +416,26 @@ test "--new-parts lets in one run's repairs, and a growing sheet doesn't need it
   })
 }
 
+test "a session isn't cleared across a repair that shared its misspelling" with scenarios {
+  with_clearing_sheets(() => {
+    write_file("sessions.csv", session_between.replace("40x", "40×"))
+    write_file("repairs.csv", repair_columns + "R1,north,2027-01-05 15:00,,40×,,")
+    _ = output_of("{clearing_run} --repairs repairs.csv")
+
+    write_file("sessions.csv", session_between)
+    before = whole_disk()
+    for option in ["", "--dry-run"] {
+      expect run_command("{clearing_run} --amend {option}")
+        == unknown_part("R1", "lens 40× on north")
+    }
+
+    expect whole_disk() == before
+    write_file("repairs.csv", repair_columns + "R1,north,2027-01-05 15:00,,40x,,")
+    _ = output_of("{clearing_run} --repairs repairs.csv --amend")
+    expect output_of("session S1").starts_with("S1 is unverified.")
+  })
+}
+
 const marked_void = """
   id,microscope,time,lamp,lens,filter,detector,result,void
   T1,north,2027-01-04 08:00,led,40x,gfp,camera,pass,no

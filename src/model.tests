@@ -28,17 +28,31 @@ pub fn Model.after(self, run: Run) -> Model? {
     heard: @heard,
   }
 
-  named = next.tests.flat_map(check => check.parts) + next.sessions.flat_map(used => used.parts)
+  named = next.named()
   for repair in run.repairs {
     is_let_off = run.may_add_parts or repair.is_void or @repairs.has(repair)
     if not is_let_off and repair.parts.any(part => not named.has(part)) { return none }
   }
+
+  if not run.may_add_parts and @strands_a_repair(next) { return none }
 
   for session in copy next.sessions {
     next.heard[(session.owner, session.id)] = next.status(session)
   }
 
   next
+}
+
+fn Model.named(self) -> List<Part> {
+  @tests.flat_map(check => check.parts) + @sessions.flat_map(session => session.parts)
+}
+
+pub fn Model.strands_a_repair(self, next: Model) -> Bool {
+  (before, now) = (@named(), next.named())
+  next.repairs.any(
+    repair => not repair.is_void
+      and repair.parts.any(part => before.has(part) and not now.has(part))
+  )
 }
 
 fn merged<T: Equal + Copy + Owned>(

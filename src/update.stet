@@ -4,6 +4,7 @@ import ./findings { Findings, Status }
 import ./history { Change, History }
 import ./intake {
   Batch, adds_no_stray_repair, holds_batch, is_acceptable, keeps_all, leaves_the_rest,
+  strands_no_repair,
 }
 import ./messages { tells }
 import ./notices { Notice, Subject, is_news }
@@ -48,6 +49,7 @@ pub fn apply(
 
   claim if succeeds and not may_add_parts {
     adds_no_stray_repair(old history.records, result.change.history.records)
+      and strands_no_repair(old history.records, result.change.history.records)
   }
 
   // The notices take each owner from what they were told before the run to the present status.
