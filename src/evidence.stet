@@ -27,7 +27,7 @@ pub fn Failure.is_contradictory(self) -> Bool { @suspects.is_empty() }
 
 pub fn Failure.accuses(self, part: Part) -> Bool { @suspects.any(suspect => suspect.part == part) }
 
-// If no part can explain a failure, any of them may be flickering, so all four are blamed.
+// If no part can explain a failure, any of them may be flickering, so all are blamed.
 pub fn Failure.blames(self, part: Part) -> Bool {
   @check.parts.has(part) and (@is_contradictory() or @accuses(part))
 }

@@ -1,4 +1,4 @@
-import ./samples { failed, hour, part_named, passed, repaired, tested }
+import ./samples { failed, hour, on_south, part_named, passed, repaired, tested }
 
 // Returns the suspects of each failed test.
 fn suspects(tests: [Test], repairs: [Repair] = []) -> List<Text> {
@@ -50,4 +50,18 @@ test "a suspect says when it could have gone wrong" {
       next_repair: hour(7),
     },
   ]
+}
+
+test "a slide is the last suspect, until it passes on any microscope" {
+  failure = failed(2, "aaaas")
+  expect suspects([passed(1, "aaaas"), failure]) == ["{all_four}, slide s"]
+  expect suspects([failure, passed(3, each("aaaa", "aaaat"))]) == ["slide s"]
+  expect suspects([failure, on_south(passed(each(2, 3), "aaaas"))]) == [all_four]
+  expect suspects([failure, passed(3, "aaaat"), on_south(passed(4, "aaaas"))]) == [""]
+}
+
+test "a slide that passes after it's remade stays a suspect" {
+  tests = [failed(2, "aaaas"), passed(4, "aaaas")]
+  expect suspects(tests, [repaired(each(2, 3, 4), :slide, "s")]) == ["slide s"]
+  expect suspects(tests, [repaired(each(1, 5), :slide, "s")]) == [""]
 }

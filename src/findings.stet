@@ -1,7 +1,7 @@
 // Decides whether each session's pictures can be trusted.
 import ./definitions {
-  Fault, blames, is_blamed_at, is_doubted, is_possible, is_shielded, is_vouched_for, repaired_at,
-  spoils_session, spoils_test,
+  Fault, blames, is_blamed_at, is_doubted, is_possible, is_shielded, is_vouched_for, passed_at,
+  repaired_at, spoils_session, spoils_test,
 }
 import ./evidence { Evidence, Failure, is_diagnosis, is_oldest_first }
 import ./records { Part, Repair, Session, Test }
@@ -191,4 +191,78 @@ pub proof fn spoiled_is_in_doubt(findings: Findings, session: Session, fault: Fa
 
   // The fault spans both the test and the session, so no pass or repair lies between them.
   prove not is_shielded(tests, repairs, fault.part, session, check.at)
+}
+
+// Failures whose only suspects are their slides hold no session back.
+pub proof fn a_slide_alone_casts_no_doubt(findings: Findings, session: Session) {
+  claim if findings.status(session) is :in_doubt {
+    any failure in findings.failures {
+      any part in session.parts {
+        not part.is_slide()
+          and failure.blames(part)
+          and not is_shielded(
+            findings.evidence.tests, findings.evidence.repairs, part, session, failure.check.at,
+          )
+      }
+    }
+  }
+
+  (tests, repairs) = (findings.evidence.tests, findings.evidence.repairs)
+  prove every failure in findings.failures {
+    every part: Part {
+      failure.blames(part) == blames(tests, repairs, failure.check, part)
+    }
+  } by {
+    blames_as_defined(tests, repairs, failure)
+  }
+}
+
+// If a suspect part casts doubt on a session, it does so whichever slides the records name, if any.
+pub proof fn slides_lift_no_doubt(
+  findings: Findings,
+  other: Findings,
+  failure: Failure,
+  part: Part,
+  session: Session,
+) {
+  require differs_only_in_slides(findings.evidence, other.evidence)
+  require findings.failures.has(failure) and failure.accuses(part) and session.parts.has(part)
+  require not is_shielded(
+    findings.evidence.tests, findings.evidence.repairs, part, session, failure.check.at,
+  )
+
+  claim other.status(session) is :in_doubt
+
+  (tests, repairs) = (other.evidence.tests, other.evidence.repairs)
+  prove every at: Moment {
+    passed_at(tests, part, at) == passed_at(findings.evidence.tests, part, at)
+  }
+
+  prove every at: Moment {
+    repaired_at(repairs, part, at) == repaired_at(findings.evidence.repairs, part, at)
+  }
+
+  prove is_blamed_at(tests, repairs, part, failure.check.at)
+  prove not is_shielded(tests, repairs, part, session, failure.check.at)
+}
+
+spec fn differs_only_in_slides(one: Evidence, other: Evidence) -> Bool {
+  one.tests.size == other.tests.size
+    and one.repairs.size == other.repairs.size
+    and (every index, check in one.tests {
+      twin = other.tests[index]
+      check.at == twin.at
+        and check.outcome == twin.outcome
+        and match_but_for_slides(check.parts, twin.parts)
+    })
+    and every index, repair in one.repairs {
+      twin = other.repairs[index]
+      repair.at == twin.at
+        and repair.is_void == twin.is_void
+        and match_but_for_slides(repair.parts, twin.parts)
+    }
+}
+
+spec fn match_but_for_slides(parts: [Part], others: [Part]) -> Bool {
+  every part: Part { part.is_slide() or parts.has(part) == others.has(part) }
 }

@@ -53,3 +53,9 @@ test "a part's standing says what's missing" {
   expect session.parts.map(part => findings.standing(part, session))
     == [:awaiting_test, :repaired_since_pass(hour(13)), :doubted(hour(20)), :no_earlier_pass]
 }
+
+test "a failure holds no session back if its slide is the only suspect" {
+  tests = [passed(1, "aaaas"), failed(20, "aaaas")]
+  expect status_with(tests + [passed(22, "aaaat")]) == :cleared
+  expect status_with(tests + [passed(22, each("abaat", "aaaas"))]) == :in_doubt
+}

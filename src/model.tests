@@ -1,6 +1,6 @@
 // A slow, plain model of the rules, which keeps its own records and shares no logic with the
 // program.
-import ./records { Kind, Part, Repair, Session, Test }
+import ./records { Kind, Part, Repair, Session, Test, microscope_kinds }
 import ./samples { hour }
 
 // What one run of `add` is given.
@@ -85,6 +85,10 @@ pub fn Model.parts(self) -> List<Part> {
   Set.of(named).keys()
 }
 
+pub fn Model.slides(self) -> List<Part> {
+  @parts().filter(part => part.kind is :slide).sorted_by(slide => slide.name)
+}
+
 pub fn Model.failed_tests(self) -> List<Test> {
   @tests.filter(check => check.outcome is :fail).sorted_by(check => (check.at, check.id))
 }
@@ -142,7 +146,7 @@ pub fn Model.after_passing(self, combination: [Part]) -> Model {
 pub fn Model.combinations(self, microscope: Str) -> List<List<Part>> {
   known = @parts().filter(part => part.microscope == microscope)
   var found: List<List<Part>> = [[]]
-  for kind in Kind.all {
+  for kind in microscope_kinds {
     found =
       found.flat_map(start => known.filter(part => part.kind == kind).map(part => start + [part]))
   }

@@ -14,6 +14,7 @@ pub fn run_report(before: Model, run: Run, now: Model) -> Text {
     + tally("Repairs", before.repairs, run.repairs, now.repairs)
     + tally("Sessions", before.sessions, run.sessions, now.sessions)
     + listing("Microscopes with parts not seen before", new_parts(before, now))
+    + listing("Slides not seen before", new_slides(before, now))
   changed = now.failed_tests().filter(
     check => not before.tests.has(check)
       or dated_suspects(before, check) != dated_suspects(now, check)
@@ -110,6 +111,11 @@ fn new_parts(before: Model, now: Model) -> List<Text> {
     own = unseen.filter(part => part.microscope == microscope)
     if own.is_empty() { none } else { "  {microscope}: {names(own)}\n" }
   })
+}
+
+fn new_slides(before: Model, now: Model) -> List<Text> {
+  seen = before.slides()
+  now.slides().filter(slide => not seen.has(slide)).map(slide => "  {slide.name}\n")
 }
 
 data Dated { part: Part, passed: Moment?, repaired_before: Moment?, repaired_since: Moment? }

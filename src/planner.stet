@@ -6,7 +6,7 @@
 import ./definitions { is_ruled_out }
 import ./evidence { Failure, Suspect, is_diagnosis }
 import ./findings { Findings }
-import ./records { Kind, Part, Repair, Test }
+import ./records { Kind, Part, Repair, Test, microscope_kinds }
 
 pub data Advice {
   failure: Failure,
@@ -201,7 +201,7 @@ fn Planner.complete(self, chosen: [Part], on_trial: [Part], testable: [Part]) ->
   }
 
   if subsets(chosen).any(parts => @bound_to_fail.has(parts)) { return none }
-  kind = Kind.all.get(chosen.size) else return chosen
+  kind = microscope_kinds.get(chosen.size) else return chosen
   if on_trial.first_where(part => part.kind == kind) is some(suspect) {
     return @complete(chosen + [suspect], on_trial, testable)
   }

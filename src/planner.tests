@@ -56,7 +56,7 @@ fn follow_advice(broken: [Part], most_tests: Int) -> List<Test> {
 }
 
 test "following the advice pins every failure on the one broken part" {
-  culprit = part_named(each(Kind.all), "a")
+  culprit = part_named(each(microscope_kinds), "a")
   for failure in Findings.of(follow_advice([culprit], 4), []).failures {
     expect failure.suspects.map(suspect => suspect.part) == [culprit]
   }
@@ -64,7 +64,10 @@ test "following the advice pins every failure on the one broken part" {
 
 // The worst case is two broken lamps, since the spare that's tried first fails too.
 test "following the advice ends, and leaves only broken parts, when two are broken" {
-  broken = [part_named(each(Kind.all), "a"), part_named(each(Kind.all), each("a", "c"))]
+  broken = [
+    part_named(each(microscope_kinds), "a"),
+    part_named(each(microscope_kinds), each("a", "c")),
+  ]
   for failure in Findings.of(follow_advice(broken, 13), []).failures {
     expect failure.suspects.all(suspect => broken.has(suspect.part))
   }

@@ -2,7 +2,7 @@
 // two parts of each kind and a few hours, they often overlap and tie.
 import random { Rng }
 import ./model { Model, Run }
-import ./records { Kind, Outcome, Part, Repair, Session, Test }
+import ./records { Kind, Outcome, Part, Repair, Session, Test, microscope_kinds }
 import ./samples { hour, imaged, repaired, tested }
 
 pub type Hour = Int where 0 <= it <= 7
@@ -104,7 +104,7 @@ fn Dice.time(edit self) -> Moment { hour(@rng.below(10)) }
 
 fn Dice.combination(edit self) -> List<Part> {
   microscope = Text(@pick(["north", "north", "south"]))
-  Kind.all.map(kind => Part { microscope, kind, name: @pick(["a", "b"]) })
+  microscope_kinds.map(kind => Part { microscope, kind, name: @pick(["a", "b"]) })
 }
 
 fn spare_for(part: Part) -> Part {

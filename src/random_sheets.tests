@@ -1,7 +1,7 @@
 // Writes a random run's records as the sheets that a facility would hand in.
 import random { Rng }
 import ./model_texts { clock }
-import ./records { Kind, Part, Repair, Session, Test }
+import ./records { Kind, Part, Repair, Session, Test, microscope_kinds }
 
 const common_columns = "id,microscope,lamp,lens,filter,detector"
 
@@ -39,7 +39,8 @@ pub fn of_sessions(sessions: [Session]) -> Text {
 }
 
 fn common_cells(id: Str, parts: [Part]) -> Text {
-  names =
-    Kind.all.map(kind => parts.filter(part => part.kind == kind).map(part => part.name).join(";"))
+  names = microscope_kinds.map(
+    kind => parts.filter(part => part.kind == kind).map(part => part.name).join(";")
+  )
   "{id},{parts[0].microscope},{names.join(",")}"
 }

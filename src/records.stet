@@ -4,21 +4,27 @@
 import json { Json }
 import ./names { plain_name }
 
-pub type Kind = lamp | lens | filter | detector
+// A reference slide can make a test fail just as a microscope's parts can, so it's a kind of part.
+pub type Kind = lamp | lens | filter | detector | slide
+
+pub const microscope_kinds: List<Kind> = [:lamp, :lens, :filter, :detector]
 
 // Two microscopes may each have a lens called "40x", so the microscope is part of its identity.
+// Slides travel between microscopes, and belong to none.
 pub data Part { microscope: Text, kind: Kind, name: Text }
+  where kind is not :slide or microscope.is_empty()
 
 // A void test or repair was entered by mistake, and counts for nothing.
 pub type Outcome = pass | fail | void
 
-// A look at a reference slide through one part of each kind, in the order of `Kind.all`.
+// A look at a reference slide through one part of each kind, in the order of `Kind.all`. The slide
+// itself comes last, if it was recorded.
 pub data Test { id: Text, at: Moment, parts: List<Part>, outcome: Outcome }
-  where parts.size == 4 and is_combination(parts)
+  where 4 <= parts.size <= 5 and is_combination(parts)
 
 fn is_combination(parts: [Part]) -> Bool {
   every at, part in parts {
-    Int(part.kind) == at and part.microscope == parts[0].microscope
+    Int(part.kind) == at and (part.kind is :slide or part.microscope == parts[0].microscope)
   }
 }
 
@@ -32,7 +38,7 @@ pub data Session {
   end: Moment,
   parts: List<Part>,
   pictures: List<Text>,
-} where start < end and parts.size > 0
+} where start < end and parts.size > 0 and every part in parts { part.kind is not :slide }
 
 // Each record is kept under its id.
 pub data Records {
@@ -42,6 +48,10 @@ pub data Records {
 }
 
 pub Records is Json
+
+pub fn slide_named(name: Str) -> Part { Part { microscope: "", kind: :slide, name } }
+
+pub fn Part.is_slide(self) -> Bool { @kind is :slide }
 
 pub fn Part.label(self) -> Text { "{@kind.name} {@name}" }
 

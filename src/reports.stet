@@ -76,9 +76,12 @@ pub fn new_parts(known: Set<Part>, now: Set<Part>) -> Text {
     .keys()
     .sorted_by(part => (part.microscope[..], Int(part.kind), part.name[..]))
   entries = parts
+    .filter(part => not part.is_slide())
     .group_by(part => part.microscope)
     .map((microscope, own) => entry("{microscope}: {labels(own)}", []))
+  slides = parts.filter(part => part.is_slide()).map(slide => entry(slide.name, []))
   section("Microscopes with parts not seen before", entries)
+    + section("Slides not seen before", slides)
 }
 
 pub fn changed_failures(before: Findings, now: Findings) -> Text {

@@ -1,16 +1,19 @@
 // Short ways to write records in tests. A combination such as "abaa" gives the names of the lamp,
-// lens, filter and detector, one letter each, and times are hours from the start of 2027.
+// lens, filter and detector, one letter each, and a fifth letter names a slide. Times are hours
+// from the start of 2027.
 import time
-import ./records { Kind, Outcome, Part, Repair, Session, Test }
+import ./records { Kind, Outcome, Part, Repair, Session, Test, microscope_kinds, slide_named }
 
 pub fn hour(number: Int) -> Moment {
   (time.parse("2027-01-01T00:00:00Z") else panic("that's a time")) + 1h * number
 }
 
-pub fn part_named(kind: Kind, name: Str) -> Part { Part { microscope: "north", kind, name } }
+pub fn part_named(kind: Kind, name: Str) -> Part {
+  if kind is :slide { slide_named(name) } else { Part { microscope: "north", kind, name } }
+}
 
 pub fn parts_of(combination: Str) -> List<Part> {
-  Kind.all.map(kind => part_named(kind, combination[Int(kind)..Int(kind) + 1]))
+  Kind.all[..combination.size].map(kind => part_named(kind, combination[Int(kind)..Int(kind) + 1]))
 }
 
 pub fn tested(at: Int, combination: Str, outcome: Outcome) -> Test {
@@ -21,6 +24,16 @@ pub fn tested(at: Int, combination: Str, outcome: Outcome) -> Test {
 pub fn passed(at: Int, combination: Str) -> Test { tested(at, combination, :pass) }
 
 pub fn failed(at: Int, combination: Str) -> Test { tested(at, combination, :fail) }
+
+pub fn on_south(check: Test) -> Test {
+  parts = check.parts.map(part => if part.is_slide() {
+    part
+  } else {
+    Part { ..part, microscope: "south" }
+  })
+
+  Test { ..check, id: "south-{check.id}", parts }
+}
 
 pub fn repaired(at: Int, kind: Kind, name: Str) -> Repair {
   Repair { id: "{kind.name}-{name}-{at}", at: hour(at), parts: [part_named(kind, name)] }

@@ -2,14 +2,14 @@
 import csv
 import unicode
 import ./names { plain_name }
-import ./records { Kind, Outcome, Part, Repair, Session, Test }
+import ./records { Kind, Outcome, Part, Repair, Session, Test, microscope_kinds }
 import ./wall_clock
 
 pub data BadSheet { line: Int, problem: Text }
 
 pub fn read_tests(text: Str, now: Moment) -> List<Test> {
   read_rows(text, ["time", "result"], [], row => {
-    for kind in Kind.all {
+    for kind in microscope_kinds {
       if row.names(kind).size != 1 { fail row.problem("a test uses exactly one {kind.name}") }
     }
 
@@ -33,7 +33,7 @@ pub fn read_repairs(text: Str, now: Moment) -> List<Repair> {
 pub fn read_sessions(text: Str, now: Moment) -> List<Session> {
   read_rows(text, ["owner", "start", "end", "pictures"], [], row => {
     // A part that was left out would never be checked, so the session could be cleared wrongly.
-    for kind in Kind.all {
+    for kind in microscope_kinds {
       if row.names(kind).is_empty() { fail row.problem("the {kind.name} is blank") }
     }
 
@@ -140,5 +140,5 @@ fn Row.names(self, kind: Kind) -> List<Text> {
 fn Row.parts(self) -> List<Part> {
   microscope = plain_name(@cell("microscope"))
   if microscope.is_empty() { fail @problem("the microscope is blank") }
-  Kind.all.flat_map(kind => @names(kind).map(name => Part { microscope, kind, name }))
+  microscope_kinds.flat_map(kind => @names(kind).map(name => Part { microscope, kind, name }))
 }

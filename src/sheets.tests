@@ -101,7 +101,8 @@ test "names that look alike are the same name, in every sheet" (seed: u64) {
   expect read_repairs(typed.replace("result", "note"), now())
     == read_repairs(plain.replace("result", "note"), now())
   session = read_sessions(typed, now())[0]
-  expect session.parts == Kind.all.map(kind => Part { microscope: "room 2", kind, name: "40x öl" })
+  expect session.parts
+    == microscope_kinds.map(kind => Part { microscope: "room 2", kind, name: "40x öl" })
   expect session.is_owned_by(retyped("Ana Li", edit rng)) and not session.is_owned_by("AnaLi")
 }
 

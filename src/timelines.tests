@@ -1,8 +1,9 @@
 import ./records { Kind }
+import ./samples { part_named }
 
 type Minute = Int where 0 <= it <= 9
 
-fn part_of(kind: Kind) -> Part { Part { microscope: "north", kind, name: "a" } }
+fn part_of(kind: Kind) -> Part { part_named(kind, "a") }
 
 fn moment(minute: Minute) -> Moment { Moment.epoch() + 1m * minute }
 

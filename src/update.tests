@@ -5,7 +5,7 @@ import ./model { Model, Run }
 import ./model_texts { without_suggestions }
 import ./planner
 import ./random_runs { Step, Steps, busy_runs, letters, simple_runs }
-import ./records { Kind, Part, Test }
+import ./records { Kind, Part, Test, microscope_kinds }
 import ./samples { hour, tested }
 
 // Takes each run in both the program and the model, which have to refuse the same ones and hold
@@ -67,7 +67,7 @@ test "a suggested test could pass, and would then rule out just what it says" (
     plan = advice.plan else continue
     after = model.after_passing(plan.combination)
     left = after.suspects(advice.failure.check)
-    expect plan.combination.map(part => part.kind) == Kind.all
+    expect plan.combination.map(part => part.kind) == microscope_kinds
     expect not plan.on_trial.is_empty()
     expect model.suspects(advice.failure.check).filter(part => not left.has(part)) == plan.on_trial
     for check in model.failed_tests() {

@@ -21,9 +21,10 @@ pub fn failure_entry(failure: Failure) -> Text {
   check = failure.check
   title = "{check.id} on {check.microscope()} at {wall_clock.format(check.at)}"
   if failure.is_contradictory() {
+    unrecorded_slide = if check.parts.any(part => part.is_slide()) { "" } else { "a bad slide, " }
     return entry("{title}: contradictory", [
       "{labels(check.parts)}: all passed then or later, with no repair",
-      "look for a bad slide, an unrecorded repair or a fault that comes and goes",
+      "look for {unrecorded_slide}an unrecorded repair or a fault that comes and goes",
     ])
   }
 

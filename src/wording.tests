@@ -37,3 +37,18 @@ test "a session lists what stands in its way, and names the right one of two tie
 
 expect section("Failed tests", []) == ""
 expect section("Parts", [entry("north", ["lamp a"])]) == "\nParts (1):\n  north\n    lamp a\n"
+
+test "a slide that's ruled out ends the list of what passed, and isn't to be looked for" {
+  (used, slide, causes) = each(("aaaa", "", "a bad slide, an"), ("aaaas", ", slide s", "an"))
+  findings = Findings.of([failed(5, used), passed(6, "aaaas")], [])
+  expect failure_entry(findings.failures[0]).lines()[1..] == [
+    "    lamp a, lens a, filter a, detector a{slide}: all passed then or later, with no repair",
+    "    look for {causes} unrecorded repair or a fault that comes and goes",
+  ]
+}
+
+test "a part isn't the only suspect while the slide is one too" {
+  (retest, role) = each(("abaat", "a suspect"), ("abaas", "the only suspect"))
+  findings = Findings.of([failed(5, "aaaas"), passed(6, retest)], [])
+  expect session_entry(imaged(2, 3, "aaaa"), findings).contains("lens a: {role} in failed test")
+}
