@@ -142,7 +142,8 @@ pub fn Model.after_passing(self, combination: [Part]) -> Model {
   }
 }
 
-// Returns every test that could be made of the microscope's known parts.
+// Returns every test that could be made of the microscope's known parts. Once a slide has been
+// seen, each ends with one.
 pub fn Model.combinations(self, microscope: Str) -> List<List<Part>> {
   known = @parts().filter(part => part.microscope == microscope)
   var found: List<List<Part>> = [[]]
@@ -151,7 +152,9 @@ pub fn Model.combinations(self, microscope: Str) -> List<List<Part>> {
       found.flat_map(start => known.filter(part => part.kind == kind).map(part => start + [part]))
   }
 
-  found
+  slides = @slides()
+  if slides.is_empty() { return found }
+  found.flat_map(start => slides.map(slide => start + [slide]))
 }
 
 // A pass wouldn't leave any failed test without its last suspect.

@@ -6,7 +6,7 @@
 import ./definitions { is_ruled_out }
 import ./evidence { Failure, Suspect, is_diagnosis }
 import ./findings { Findings }
-import ./records { Kind, Part, Repair, Test, microscope_kinds }
+import ./records { Kind, Part, Repair, Test }
 
 pub data Advice {
   failure: Failure,
@@ -108,10 +108,12 @@ type Planner {
   bound_to_fail: Set<List<Part>>,
   // Each microscope's parts of each kind: the least suspected first, and then the latest to pass.
   stock: Map<(Text, Kind), List<Part>>,
+  // The slides, which every microscope can use, in the same order.
+  slides: List<Part>,
 }
 
 fn Planner.of(findings: Findings, known_parts: [Part]) -> Planner {
-  var planner = Planner { explained: Map(), bound_to_fail: Set(), stock: Map() }
+  var planner = Planner { explained: Map(), bound_to_fail: Set(), stock: Map(), slides: [] }
   for failure in findings.failures {
     for suspect in failure.suspects {
       planner.explained.increment((suspect.part, suspect.next_repair))
@@ -127,7 +129,9 @@ fn Planner.of(findings: Findings, known_parts: [Part]) -> Planner {
     (planner.suspicion(part), last_pass is none, -(last_pass?.ms() else 0), part.name[..])
   })
 
-  planner.stock = by_preference.group_by(part => (part.microscope, part.kind))
+  planner.stock =
+    by_preference.filter(part => not part.is_slide()).group_by(part => (part.microscope, part.kind))
+  planner.slides = by_preference.filter(part => part.is_slide())
   planner
 }
 
@@ -167,7 +171,7 @@ fn Planner.advise(self, failure: Failure) -> Advice {
     inside = likeliest.count(part => on_trial.has(part))
     if on_trial.is_empty() or inside == likeliest.size { return none }
 
-    combination = try @complete([], on_trial, testable)
+    combination = try @complete(failure.check.microscope(), [], on_trial, testable)
     others = combination.filter(part => not on_trial.has(part))
     merit = Merit {
       split: min(inside, likeliest.size - inside),
@@ -187,7 +191,13 @@ fn Planner.advise(self, failure: Failure) -> Advice {
 
 // Extends `chosen`, a kind at a time, to a test that could pass and whose only parts from
 // `testable` are those on trial.
-fn Planner.complete(self, chosen: [Part], on_trial: [Part], testable: [Part]) -> List<Part>? {
+fn Planner.complete(
+  self,
+  microscope: Str,
+  chosen: [Part],
+  on_trial: [Part],
+  testable: [Part],
+) -> List<Part>? {
   proved require every one in on_trial {
     every other in on_trial { one.kind != other.kind or one == other }
   }
@@ -201,14 +211,20 @@ fn Planner.complete(self, chosen: [Part], on_trial: [Part], testable: [Part]) ->
   }
 
   if subsets(chosen).any(parts => @bound_to_fail.has(parts)) { return none }
-  kind = microscope_kinds.get(chosen.size) else return chosen
+  kind = Kind.all.get(chosen.size) else return chosen
   if on_trial.first_where(part => part.kind == kind) is some(suspect) {
-    return @complete(chosen + [suspect], on_trial, testable)
+    return @complete(microscope, chosen + [suspect], on_trial, testable)
   }
 
-  for spare in @stock[(on_trial[0].microscope, kind)] {
+  // Until a slide has been seen, tests are suggested without one.
+  if kind is :slide and @slides.is_empty() { return chosen }
+
+  spares = if kind is :slide { @slides } else { @stock[(microscope, kind)] }
+  for spare in spares {
     if testable.has(spare) { continue }
-    if @complete(chosen + [spare], on_trial, testable) is some(combination) { return combination }
+    if @complete(microscope, chosen + [spare], on_trial, testable) is some(combination) {
+      return combination
+    }
   }
 
   none

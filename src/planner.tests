@@ -1,5 +1,5 @@
-import ./records { Outcome, Repair, Test }
-import ./samples { failed, part_named, passed, repaired, tested }
+import ./records { Outcome, Repair, Test, microscope_kinds }
+import ./samples { failed, on_south, part_named, passed, repaired, tested }
 
 fn advice_for(tests: [Test], repairs: [Repair] = []) -> List<Advice> {
   advise(Findings.of(tests, repairs), Set.of(tests.flat_map(check => check.parts)).keys())
@@ -43,9 +43,37 @@ test "each microscope gets its own advice, from its own parts" {
   expect suggested([passed(1, "bbbb"), failed(2, "aaaa"), south]) == ["aabb", "stuck"]
 }
 
+test "once a slide has been seen anywhere, even a failure that had none is retested with one" {
+  tests = [passed(1, "bbbb"), failed(3, "aaaa"), on_south(passed(1, "aaaas"))]
+  expect suggested(tests) == ["aabbs"]
+  expect suggested(tests + [on_south(passed(2, "aaaat"))]) == ["aabbt"]
+}
+
+test "a slide can be the only suspect on trial" {
+  tests = [passed(1, "bbbbs"), failed(3, "aaaas"), passed(4, "abaa")]
+  expect suggested(tests) == ["abaas"]
+}
+
+test "a slide that fails on two microscopes is the likeliest suspect on both" {
+  tests = [passed(1, "aaaat"), failed(3, "aaaas"), on_south(failed(4, "aaaas"))]
+  expect advice_for(tests).map(advice => letters(advice.likeliest)) == ["s", "s"]
+  expect suggested(tests) == ["aaaat", "aaaat"]
+}
+
+test "a slide that's known to be bad isn't used on any microscope until it's remade" {
+  south = [failed(1, "aaaas"), passed(2, "aaaa")].map(check => on_south(check))
+  tests = south + [passed(1, "bbbb"), failed(3, "aaaa")]
+  expect suggested(tests) == ["stuck"]
+  expect suggested(tests, [repaired(4, :slide, "s")]) == ["aabbs"]
+}
+
 // Runs each suggested test on a microscope whose broken parts are known only to this function.
-fn follow_advice(broken: [Part], most_tests: Int) -> List<Test> {
-  var tests: List<Test> = [passed(1, "bbbb"), passed(2, "cccc"), failed(3, "aaaa")]
+fn follow_advice(broken: [Part], most_tests: Int, kinds: Size = 4) -> List<Test> {
+  var tests: List<Test> = [
+    passed(1, "b".repeat(kinds)),
+    passed(2, "c".repeat(kinds)),
+    failed(3, "a".repeat(kinds)),
+  ]
   for run in 0..=most_tests {
     plan = advice_for(tests).first()?.plan else return tests
     outcome: Outcome = if plan.combination.any(part => broken.has(part)) { :fail } else { :pass }
@@ -58,6 +86,13 @@ fn follow_advice(broken: [Part], most_tests: Int) -> List<Test> {
 test "following the advice pins every failure on the one broken part" {
   culprit = part_named(each(microscope_kinds), "a")
   for failure in Findings.of(follow_advice([culprit], 4), []).failures {
+    expect failure.suspects.map(suspect => suspect.part) == [culprit]
+  }
+}
+
+test "with slides, following the advice pins every failure on the one broken part or bad slide" {
+  culprit = part_named(each(Kind.all), "a")
+  for failure in Findings.of(follow_advice([culprit], 5, kinds: 5), []).failures {
     expect failure.suspects.map(suspect => suspect.part) == [culprit]
   }
 }

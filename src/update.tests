@@ -67,7 +67,13 @@ test "a suggested test could pass, and would then rule out just what it says" (
     plan = advice.plan else continue
     after = model.after_passing(plan.combination)
     left = after.suspects(advice.failure.check)
-    expect plan.combination.map(part => part.kind) == microscope_kinds
+    kinds = if model.slides().is_empty() {
+      microscope_kinds
+    } else {
+      microscope_kinds + [Kind.slide]
+    }
+
+    expect plan.combination.map(part => part.kind) == kinds
     expect not plan.on_trial.is_empty()
     expect model.suspects(advice.failure.check).filter(part => not left.has(part)) == plan.on_trial
     for check in model.failed_tests() {
