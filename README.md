@@ -31,25 +31,31 @@ They're CSV files with a header, like those in `example/`. Every sheet has the c
 
 | Sheet | Other columns | Parts |
 |-|-|-|
-| `--tests` | `time`, `result` (pass, fail or void), and optionally `void` | one of each kind |
-| `--repairs` | `time`, and optionally `void` | those repaired or replaced |
+| `--tests` | `time`, `result` (pass, fail or void), and optionally `slide` and `void` | one of each kind |
+| `--repairs` | `time`, and optionally `slide` and `void` | those repaired or replaced |
 | `--sessions` | `owner`, `start`, `end`, `pictures` | all that it used |
 
 Under `void`, write yes, no or nothing. For a test, yes is exactly like a result of void, and
 otherwise the result stands. A repairs sheet with a column called `result` is refused, since it's
 probably a sheet of tests. Other unused columns are ignored.
 
-Put `;` between several parts or pictures in a cell. Records may come in any order, and rows that
-are already saved are passed over, so you can hand in the same growing sheets every day. To correct
-a row, or to void a test or a repair, change it and pass `--amend`. `--dry-run` previews a run.
+Under `slide`, a test has its reference slide's name, or nothing. One name is one slide on every
+microscope. A repair lists there the slides that were remade or replaced. If it names no part as
+well, its microscope is ignored and may be blank. Giving a saved test its slide needs `--amend`.
+
+Put `;` between several parts, slides or pictures in a cell. Records may come in any order, and rows
+that are already saved are passed over, so you can hand in the same growing sheets every day. To
+correct a row, or to void a test or a repair, change it and pass `--amend`. `--dry-run` previews a
+run.
 
 A new or amended repair is refused, unless it's void, if it names a part that no test or session on
-that microscope names. That goes by the history as the run would leave it. A void test counts, and
-another repair doesn't. If the part really is new, pass `--new-parts` for that run. A correction is
-refused in the same way if it would strand a repair, by taking away the last mention of its part.
+that microscope names, or a slide that no test names. That goes by the history as the run would
+leave it. A void test counts, and another repair doesn't. If the part or slide really is new, pass
+`--new-parts` for that run. A correction is refused in the same way if it would strand a repair, by
+taking away the last mention of its part or slide.
 
-A misspelling in a test or a session still makes a new part, which only the report's list of new
-parts shows, so look at that list. When you mend one, mend any repair with the same spelling too.
+A misspelling in a test or a session still makes a new part or slide, which only the report's lists
+of new ones show, so look at those. When you mend one, mend any repair with the same spelling too.
 
 Parts can't be retired, so record a part's removal as a repair.
 

@@ -7,7 +7,7 @@ import ./findings { Findings }
 import ./history { Damaged, History }
 import ./intake { Batch, Conflict }
 import ./outbox
-import ./records { Records }
+import ./records { Part, Records }
 import ./reports
 import ./sheets { BadSheet }
 import ./update
@@ -25,12 +25,12 @@ type Command =
   | pictures(Pictures)  // list the pictures in doubt, one on each line
 
 data Add {
-  tests: List<cli.File>,    // id, microscope, time, lamp, lens, filter, detector, result
-  repairs: List<cli.File>,  // id, microscope, time, lamp, lens, filter, detector
+  tests: List<cli.File>,    // id, microscope, time, lamp, lens, filter, detector, [slide], result
+  repairs: List<cli.File>,  // id, microscope, time, lamp, lens, filter, detector, [slide]
   // id, microscope, owner, start, end, lamp, lens, filter, detector, pictures
   sessions: List<cli.File>,
   amend: Bool,      // let a row replace the saved record that has its id
-  new_parts: Bool,  // accept repairs of parts that no test or session names
+  new_parts: Bool,  // accept repairs of parts or slides that no test or session names
   dry_run: Bool,    // print the report, but save nothing
 }
 
@@ -100,11 +100,8 @@ fn main() -> u8 {
       Conflict(:given_twice(noun, id)) => complain(1, "{noun} {id} is given in two different ways")
       Conflict(:differs_from_saved(noun, id)) =>
         complain(1, "{noun} {id} differs from the saved one; to correct that, pass --amend")
-      Conflict(:unknown_part(id, part)) => complain(
-        1,
-        "repair {id} is of {part.label()} on {part.microscope}, which no test or session names; "
-          + "check the spelling, or pass --new-parts",
-      )
+      Conflict(:unknown_part(id, part)) =>
+        complain(1, "repair {id} is of {unknown(part)}; check the spelling, or pass --new-parts")
       Damaged(damaged) => complain(2, "history.json is damaged: {damaged.reason}")
       Unreported(lost) => complain(3, "nothing was saved, since the report was lost: {lost.cause}")
       io.Error(reason) => complain(2, "{reason}")
@@ -114,6 +111,11 @@ fn main() -> u8 {
 
   io.with_stdout(print => print(report)) catch e { return complain(3, "the report was lost: {e}") }
   0
+}
+
+fn unknown(part: Part) -> Text {
+  if part.is_slide() { return "{part.label()}, which no test names" }
+  "{part.label()} on {part.microscope}, which no test or session names"
 }
 
 fn complain(exit_code: u8, message: Str) -> u8 {

@@ -2,7 +2,7 @@
 import csv
 import unicode
 import ./names { plain_name }
-import ./records { Kind, Outcome, Part, Repair, Session, Test, microscope_kinds }
+import ./records { Kind, Outcome, Part, Repair, Session, Test, microscope_kinds, slide_named }
 import ./wall_clock
 
 pub data BadSheet { line: Int, problem: Text }
@@ -13,18 +13,24 @@ pub fn read_tests(text: Str, now: Moment) -> List<Test> {
       if row.names(kind).size != 1 { fail row.problem("a test uses exactly one {kind.name}") }
     }
 
+    slides = row.slides()
+    if slides.size > 1 { fail row.problem("a test uses at most one slide") }
+
     written = Outcome.from_name(row.required("result").lower_ascii())
       else fail row.problem("the result has to be pass, fail or void")
     outcome = if row.is_void() { Outcome.void } else { written }
-    Test { id: row.required("id"), at: row.time("time", now), parts: row.parts(), outcome }
+    Test { id: row.required("id"), at: row.time("time", now), parts: row.parts() + slides, outcome }
   })
 }
 
 pub fn read_repairs(text: Str, now: Moment) -> List<Repair> {
   // A sheet of tests has every column that this one needs, so only its result gives it away.
   read_rows(text, ["time"], ["result"], row => {
-    parts = row.parts()
-    if parts.is_empty() { fail row.problem("a repair has to name a part") }
+    slides = row.slides()
+    has_slides_alone =
+      not slides.is_empty() and microscope_kinds.all(kind => row.names(kind).is_empty())
+    parts = if has_slides_alone { slides } else { row.parts() + slides }
+    if parts.is_empty() { fail row.problem("a repair has to name a part or a slide") }
     is_void = row.is_void()
     Repair { id: row.required("id"), at: row.time("time", now), parts, is_void }
   })
@@ -137,6 +143,9 @@ fn Row.names(self, kind: Kind) -> List<Text> {
   Set.of(named).keys().sorted()
 }
 
+fn Row.slides(self) -> List<Part> { @names(:slide).map(name => slide_named(name)) }
+
+// Returns the microscope's own parts.
 fn Row.parts(self) -> List<Part> {
   microscope = plain_name(@cell("microscope"))
   if microscope.is_empty() { fail @problem("the microscope is blank") }

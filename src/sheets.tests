@@ -31,6 +31,38 @@ test "a repair counts if its sheet has no column called void" {
   expect read_repairs(text, now()).map(repair => repair.is_void) == [false]
 }
 
+fn parts_with_slide(cell: Str) -> List<Part> {
+  read_tests("Slide,{test_columns}{cell},T,n,2027-01-04 09:00,a,b,c,d,pass", now())[0].parts
+}
+
+test "a test has one slide or none, spelled like a part" {
+  expect parts_with_slide(each("red beads", " Red  Be\u{200b}ads;"))[4..]
+    == [slide_named("red beads")]
+  expect parts_with_slide(each("", " ", "\u{200b}")).size == 4
+  expect parts_with_slide("beads;grid") fails BadSheet {
+    line: 2,
+    problem: "a test uses at most one slide",
+  }
+}
+
+fn repaired_parts(microscope: Str, lamp: Str) -> List<Part> {
+  row = "grid;Beads,R,{microscope},2027-01-04 09:00,{lamp},,,,"
+  read_repairs("slide,{repair_columns}{row}", now())[0].parts
+}
+
+test "a repair of slides only needs a microscope if it names a part too" {
+  slides = [slide_named("beads"), slide_named("grid")]
+  expect repaired_parts(each("", "north", "nor\tth"), "") == slides
+  expect labels(repaired_parts("north", "led")) == "lamp led, slide beads, slide grid"
+  expect repaired_parts("", "led") fails BadSheet { line: 2, problem: "the microscope is blank" }
+}
+
+test "a session's slide is ignored" {
+  row = "S1,north,Ana,2027-01-04 09:00,2027-01-04 11:00,led,40x,gfp,cam,a.tif"
+  expect read_sessions("slide,{session_columns}fish 3,{row}", now())
+    == read_sessions(session_columns + row, now())
+}
+
 // Reads a test with that result, and that cell under void.
 fn read_marked_test(result: Str, mark: Str) -> List<Test> {
   columns = test_columns.replace("result", "result,void")
@@ -138,7 +170,7 @@ test "a bad test is refused, with its line" {
 test "a bad repair or session is refused" {
   expect read_repairs(repair_columns + "R,n,2027-01-04 09:00,,;,,,", now()) fails BadSheet {
     line: 2,
-    problem: "a repair has to name a part",
+    problem: "a repair has to name a part or a slide",
   }
 
   expect read_repairs(repair_columns + "R,n,2027-01-04 09:00,a,,,,maybe", now()) fails BadSheet {
@@ -189,7 +221,7 @@ test "a sheet is only read as its own kind, however its header is typed" (seed: 
     (SheetKind.repairs, "time"),
     (SheetKind.sessions, "owner,start,end,pictures"),
   )
-  extras = each("", ",void", ",note", ",void,result notes")
+  extras = each("", ",void", ",note", ",slide", ",void,result notes")
   header = "id,microscope,lamp,lens,filter,detector,{own_columns}{extras}"
   var columns = header.split(',').map(column => retyped(column, edit rng))
   rng.shuffle(edit columns)
