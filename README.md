@@ -63,9 +63,10 @@ Don't test in the hour that repeats when the clocks go back. Times are taken as 
 at the first 02:40 could clear a session that ended at the second 02:30.
 
 ## How it reasons
-It takes it that a test fails when one of its parts is broken, and that a broken part stays broken
-until it's repaired. So a failed test's **suspects** are its parts that haven't passed since,
-without a repair first. If there are none, the test is **contradictory**. A session is:
+It takes it that a test fails when one of its parts is broken or its slide is bad, and that either
+stays so until it's repaired. So a failed test's **suspects** are those of its parts and its slide
+that haven't passed since, without a repair first. A slide's passes on every microscope count. If
+there are no suspects, the test is **contradictory**. A session, which uses no slide, is:
 
 - **in doubt** if it used a suspect, or a part of a contradictory test, and no pass or repair of
   that part lies between the session and the failure;
@@ -73,7 +74,20 @@ without a repair first. If there are none, the test is **contradictory**. A sess
 - otherwise **unverified**.
 
 The likeliest suspects are those that would explain the most failures, and the suggested test
-splits them as evenly as it can. NOTES.md has the finer rules, and the open questions.
+splits them as evenly as it can. Once any slide has been seen, it names a slide too.
+
+`slides` prints a line for each slide that's been seen, with its name, its state and its latest pass
+(or `-`), and tabs between them. A slide is:
+
+- **bad** if it's the only suspect of a failure, and hasn't been repaired since;
+- otherwise **suspect** if it's a suspect of a failure, and hasn't been repaired since;
+- otherwise **good** if it has a pass that's later than all of its repairs;
+- otherwise **untested**.
+
+A fault that comes and goes may be blamed on a slide, and then holds no session back. So try a bad
+slide once more before replacing it.
+
+NOTES.md has the finer rules, and the open questions.
 
 ## What's proved
 These hold for any records. The proofs start once the sheets have been read, and stop before the

@@ -23,6 +23,7 @@ type Command =
   | status              // list every failed test, and every session that isn't cleared
   | session(id: Text)   // show one session's status, and the reasons for it
   | pictures(Pictures)  // list the pictures in doubt, one on each line
+  | slides              // list each reference slide, with its state and its latest pass
 
 data Add {
   tests: List<cli.File>,    // id, microscope, time, lamp, lens, filter, detector, [slide], result
@@ -144,6 +145,7 @@ fn run(folder: Path, command: Command) -> Text {
 
       reports.pictures_in_doubt(sessions, findings)
     })
+    :slides => inspect(folder, (records, findings) => reports.slide_states(records, findings))
   }
 }
 

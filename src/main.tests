@@ -547,6 +547,7 @@ test "a slide is suspected, ruled out on another microscope and found to have be
       Wrote 1 message to microscope-history/outbox.
 
       """
+    expect output_of("slides") == "beads\tbad\t2027-01-04 08:00\ngrid\tgood\t2027-01-06 08:10\n"
 
     south_pass = "T4,south,2027-01-07 08:00,arc,20x,rfp,pmt,beads,pass\n"
     write_file("south.csv", slide_test_columns + south_pass)
@@ -624,6 +625,21 @@ test "a slide is suspected, ruled out on another microscope and found to have be
     corrected = (south_pass + south_failure).replace("20x", "25x").replace("fail", "pass")
     write_file("south.csv", slide_test_columns + corrected)
     expect run_command("add --tests south.csv --amend") == unknown_part("R2", "lens 20x on south")
+    expect output_of("slides") == "beads\tgood\t2027-01-07 08:00\ngrid\tsuspect\t2027-01-06 08:10\n"
+  })
+}
+
+test "a slide is only listed once a record that isn't void names it" with scenarios {
+  with_tool(() => {
+    expect run_command("slides") == refusal(1, "there's no history in microscope-history yet")
+    write_file("tests.csv", slide_test_columns + "T1,north,2027-01-04 08:00,a,b,c,d,grid,void")
+    expect output_of("add --tests tests.csv") == "Tests: 1 new\nRepairs: 0 new\nSessions: 0 new\n"
+    expect output_of("slides") == ""
+
+    write_file("repairs.csv", slide_repair_columns + "R1,,2027-01-06 12:00,,,,,grid")
+    expect output_of("add --repairs repairs.csv")
+      .ends_with("\nSlides not seen before (1):\n  grid\n")
+    expect output_of("slides") == "grid\tuntested\t-\n"
   })
 }
 

@@ -3,6 +3,8 @@ import ./findings { Findings, Status }
 import ./intake { Tallies, Tally }
 import ./planner { Advice }
 import ./records { Part, Records, Session }
+import ./slides
+import ./wall_clock
 import ./wording { entry, failure_entry, labels, section, session_entry, session_title }
 
 pub fn status(records: Records, findings: Findings) -> Text {
@@ -33,6 +35,19 @@ pub fn pictures_in_doubt(sessions: [Session], findings: Findings) -> Text {
       session => session.pictures.map(picture => "{session.id}\t{session.owner}\t{picture}\n")
     )
     .join("")
+}
+
+// Each line has a slide, its state and its latest pass, with tabs between them.
+pub fn slide_states(records: Records, findings: Findings) -> Text {
+  seen = records.parts().keys().filter(part => part.is_slide()).sorted_by(slide => slide.name[..])
+  states = slides.states(seen, findings)
+  var text = ""
+  for index, slide in seen {
+    latest_pass = findings.evidence.pass_times.last(slide).map(at => wall_clock.format(at)) else "-"
+    text += "{slide.name}\t{states[index].name}\t{latest_pass}\n"
+  }
+
+  text
 }
 
 pub fn next_tests(parts: Set<Part>, findings: Findings) -> Text {

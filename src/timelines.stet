@@ -76,4 +76,11 @@ pub fn Timelines.has_between(self, part: Part, from: Moment, until: Moment) -> B
   @first_from(part, from) is some(first) and first <= until
 }
 
-pub fn Timelines.last(self, part: Part) -> Moment? { @times.get(part)?.last() }
+pub fn Timelines.last(self, part: Part) -> Moment? {
+  claim if result is some(last) { @has(part, last) }
+  claim every at: Moment {
+    if @has(part, at) { result is some(last) and last >= at }
+  }
+
+  @times.get(part)?.last()
+}

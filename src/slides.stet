@@ -1,0 +1,129 @@
+// Decides which reference slides can still be trusted.
+import ./definitions { Fault, is_possible, is_ruled_out, passed_at, repaired_at, spoils_test }
+import ./evidence { Failure, is_diagnosis }
+import ./findings { Findings }
+import ./records { Part, Repair, Test }
+
+pub type State = bad | suspect | good | untested
+
+// Returns each slide's state, in the same order.
+pub fn states(slides: [Part], findings: Findings) -> List<State> {
+  spec tests = findings.evidence.tests
+  spec repairs = findings.evidence.repairs
+  claim result.size == slides.size
+  claim every index, slide in slides { result[index] == state_of(tests, repairs, slide) }
+
+  bad = unrepaired_suspects(findings, only_if_alone: true)
+  suspected = unrepaired_suspects(findings, only_if_alone: false)
+  slides.map(slide => {
+    if bad.has(slide) { return State.bad }
+    if suspected.has(slide) { return State.suspect }
+    passed = findings.evidence.pass_times.last(slide) else return State.untested
+    if findings.evidence.repair_times.first_from(slide, passed) is none { :good } else { :untested }
+  })
+}
+
+fn unrepaired_suspects(findings: Findings, only_if_alone: Bool) -> Set<Part> {
+  spec tests = findings.evidence.tests
+  spec repairs = findings.evidence.repairs
+  claim every part: Part {
+    result.has(part) == any check in tests {
+      check.outcome is :fail and is_unrepaired_suspect(tests, repairs, check, part, only_if_alone)
+    }
+  }
+
+  prove every failure in findings.failures {
+    every part: Part {
+      still_accuses(failure, part, only_if_alone)
+        == is_unrepaired_suspect(tests, repairs, failure.check, part, only_if_alone)
+    }
+  } by {
+    accuses_as_defined(tests, repairs, failure, only_if_alone)
+  }
+
+  Set.of(
+    findings.failures.flat_map(
+      failure => failure.check.parts.filter(part => still_accuses(failure, part, only_if_alone))
+    )
+  )
+}
+
+fn still_accuses(failure: Failure, part: Part, only_if_alone: Bool) -> Bool {
+  failure.suspects.any(suspect => suspect.part == part and suspect.next_repair is none)
+    and (not only_if_alone or failure.suspects.all(suspect => suspect.part == part))
+}
+
+proof fn accuses_as_defined(
+  tests: [Test],
+  repairs: [Repair],
+  failure: Failure,
+  only_if_alone: Bool,
+) {
+  require is_diagnosis(tests, repairs, failure)
+
+  claim every part: Part {
+    still_accuses(failure, part, only_if_alone)
+      == is_unrepaired_suspect(tests, repairs, failure.check, part, only_if_alone)
+  }
+}
+
+spec fn state_of(tests: [Test], repairs: [Repair], slide: Part) -> State {
+  is_bad = any check in tests {
+    check.outcome is :fail
+      and is_unrepaired_suspect(tests, repairs, check, slide, only_if_alone: true)
+  }
+
+  is_suspect = any check in tests {
+    check.outcome is :fail
+      and is_unrepaired_suspect(tests, repairs, check, slide, only_if_alone: false)
+  }
+
+  is_good = any at: Moment {
+    passed_at(tests, slide, at) and not is_repaired_since(repairs, slide, at)
+  }
+
+  if is_bad { :bad } else if is_suspect { :suspect } else if is_good { :good } else { :untested }
+}
+
+spec fn is_repaired_since(repairs: [Repair], part: Part, from: Moment) -> Bool {
+  any at: Moment { repaired_at(repairs, part, at) and at >= from }
+}
+
+spec fn is_unrepaired_suspect(
+  tests: [Test],
+  repairs: [Repair],
+  check: Test,
+  part: Part,
+  only_if_alone: Bool,
+) -> Bool {
+  check.parts.has(part)
+    and not is_ruled_out(tests, repairs, part, check.at)
+    and not is_repaired_since(repairs, part, check.at)
+    and (not only_if_alone or every other in check.parts {
+      other == part or is_ruled_out(tests, repairs, other, check.at)
+    })
+}
+
+// If each failure comes from a fault that lasts until it's repaired, a slide that's called bad has
+// a fault that hasn't been fixed.
+pub proof fn a_sound_slide_is_never_called_bad(
+  slides: [Part],
+  findings: Findings,
+  faults: [Fault],
+) {
+  require every fault in faults {
+    is_possible(findings.evidence.tests, findings.evidence.repairs, fault)
+  }
+
+  require every check in findings.evidence.tests {
+    if check.outcome is :fail {
+      any fault in faults { spoils_test(fault, check) }
+    }
+  }
+
+  claim every index, state in states(slides, findings) {
+    if state is :bad {
+      any fault in faults { fault.part == slides[index] and fault.fixed is none }
+    }
+  }
+}
