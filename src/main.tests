@@ -698,6 +698,7 @@ test "from the sheets to the outbox, every command agrees with the slow model" (
     expect message(mail.size + 1) is none
     expect without_suggestions(output_of("status")) == model_texts.status(saved)
     expect output_of("pictures") == model_texts.pictures(saved)
+    expect output_of("slides") == model_texts.slides(saved)
     for session in saved.sessions {
       expect output_of("session {session.id}") == model_texts.one_session(saved, session)
     }

@@ -1,6 +1,6 @@
 // A slow, plain model of the rules, which keeps its own records and shares no logic with the
 // program.
-import ./records { Kind, Part, Repair, Session, Test, microscope_kinds }
+import ./records { Part, Repair, Session, Test, microscope_kinds }
 import ./samples { hour }
 
 // What one run of `add` is given.
@@ -132,6 +132,17 @@ pub fn Model.is_covered(self, part: Part, session: Session) -> Bool {
 pub fn Model.status(self, session: Session) -> Text {
   if session.parts.any(part => not @doubts(part, session).is_empty()) { return "in doubt" }
   if session.parts.all(part => @is_covered(part, session)) { "cleared" } else { "unverified" }
+}
+
+pub fn Model.slide_state(self, slide: Part) -> Text {
+  unrepaired = @failed_tests().filter(check => @mends(slide).all(at => at < check.at))
+  if unrepaired.any(check => @suspects(check) == [slide]) { return "bad" }
+  if unrepaired.any(check => @suspects(check).has(slide)) { return "suspect" }
+  if @passes(slide).any(passed => @mends(slide).all(at => at < passed)) {
+    "good"
+  } else {
+    "untested"
+  }
 }
 
 // Returns the model as it would be if this combination passed tomorrow.

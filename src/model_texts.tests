@@ -70,6 +70,16 @@ pub fn pictures(model: Model, owner: Str? = none) -> Text {
   text
 }
 
+pub fn slides(model: Model) -> Text {
+  var text = ""
+  for slide in model.slides() {
+    passed = model.passes(slide).max().map(at => clock(at)) else "-"
+    text += "{slide.name}\t{model.slide_state(slide)}\t{passed}\n"
+  }
+
+  text
+}
+
 pub fn suggestion(model: Model, check: Test, combination: [Part]?) -> Text {
   start = "  {check.parts[0].microscope}: "
   parts = combination
@@ -133,8 +143,14 @@ fn failed_test(model: Model, check: Test) -> Text {
   suspects = dated_suspects(model, check)
   var text = "  {check.id} on {check.parts[0].microscope} at {clock(check.at)}: "
   if suspects.is_empty() {
+    causes = if check.parts.size == 5 {
+      "an unrecorded repair"
+    } else {
+      "a bad slide, an unrecorded repair"
+    }
+
     return "{text}contradictory\n    {names(check.parts)}: all passed then or later, with no repair\n"
-      + "    look for a bad slide, an unrecorded repair or a fault that comes and goes\n"
+      + "    look for {causes} or a fault that comes and goes\n"
   }
 
   text += if suspects.size == 1 { "1 suspect\n" } else { "{suspects.size} suspects\n" }

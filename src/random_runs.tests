@@ -2,7 +2,7 @@
 // two parts of each kind and a few hours, they often overlap and tie.
 import random { Rng }
 import ./model { Model, Run }
-import ./records { Kind, Outcome, Part, Repair, Session, Test, microscope_kinds }
+import ./records { Kind, Outcome, Part, Repair, Session, Test, microscope_kinds, slide_named }
 import ./samples { hour, imaged, repaired, tested }
 
 pub type Hour = Int where 0 <= it <= 7
@@ -43,9 +43,15 @@ fn run_of(step: Step) -> Run {
 pub const owners: List<Text> = ["Ana", "ana", "Anabel", "Ben"]
 
 // Several owners on two microscopes whose parts have the same names. A run mixes new, repeated and
-// corrected records of every kind, and some runs have to be refused.
+// corrected records of every kind, and some runs have to be refused. Half of the histories have
+// slides, which travel between the microscopes, and which some tests leave out.
 pub fn busy_runs(seed: u64) -> List<Run> {
-  var dice = Dice { rng: random.new(seed), trouble: if seed % 2 == 0 { 0.2 } else { 0.7 } }
+  var dice = Dice {
+    rng: random.new(seed),
+    trouble: if seed % 2 == 0 { 0.2 } else { 0.7 },
+    has_slides: seed % 4 >= 2,
+  }
+
   var saved = Model {}, runs = List<Run>()
   for _ in 0..10 {
     run = dice.run(saved)
@@ -53,12 +59,29 @@ pub fn busy_runs(seed: u64) -> List<Run> {
     runs.push(run)
   }
 
+  for repair in dice.rng.sample(saved.repairs, 1) {
+    runs.push(Run { ..renaming(repair.parts[0], saved), may_add_parts: dice.rng.chance(0.3) })
+  }
+
   runs
+}
+
+// Corrects the part's name in every test and session, but not in its repairs.
+fn renaming(wrong: Part, saved: Model) -> Run {
+  Run {
+    tests: saved.tests.map(check => Test { ..check, parts: renamed(wrong, check.parts) }),
+    sessions: saved.sessions.map(used => Session { ..used, parts: renamed(wrong, used.parts) }),
+  }
+}
+
+fn renamed(wrong: Part, parts: [Part]) -> List<Part> {
+  parts.map(part => if part == wrong { Part { ..part, name: "{part.name}2" } } else { part })
 }
 
 type Dice {
   rng: Rng,
   trouble: F64,  // How likely a new test is not to pass.
+  has_slides: Bool,
 }
 
 fn Dice.run(edit self, saved: Model) -> Run {
@@ -107,6 +130,12 @@ fn Dice.combination(edit self) -> List<Part> {
   microscope_kinds.map(kind => Part { microscope, kind, name: @pick(["a", "b"]) })
 }
 
+fn Dice.combination_to_test(edit self) -> List<Part> {
+  var parts = @combination()
+  if @has_slides and @rng.chance(0.8) { parts.push(slide_named(@pick(["a", "b", "d"]))) }
+  parts
+}
+
 fn spare_for(part: Part) -> Part {
   Part { ..part, name: if part.name == "a" { "b" } else { "a" } }
 }
@@ -114,17 +143,17 @@ fn spare_for(part: Part) -> Part {
 // Every part of a microscope passes, often first or last thing, or few sessions would be cleared.
 fn Dice.clean_round(edit self) -> List<Test> {
   at = if @rng.chance(0.5) { hour(@pick([0, 11])) } else { @time() }
-  check = Test { id: "", at, parts: @combination(), outcome: :pass }
+  check = Test { id: "", at, parts: @combination_to_test(), outcome: :pass }
   [check, Test { ..check, parts: check.parts.map(part => spare_for(part)) }]
 }
 
 fn Dice.check(edit self, id: Str) -> Test {
   outcome = if @rng.chance(@trouble) { @pick([Outcome.fail, :fail, :void]) } else { Outcome.pass }
-  Test { id, at: @time(), parts: @combination(), outcome }
+  Test { id, at: @time(), parts: @combination_to_test(), outcome }
 }
 
 fn Dice.repair(edit self, id: Str) -> Repair {
-  var parts = @rng.sample(@combination(), @pick([1, 1, 2]))
+  var parts = @rng.sample(@combination_to_test(), @pick([1, 1, 2]))
   if @rng.chance(0.25) { parts[0].name = "c" }  // No test or session names this one.
   parts.sort_by(part => Int(part.kind))
   Repair { id, at: @time(), parts, is_void: @rng.chance(0.2) }
@@ -164,7 +193,13 @@ test "the busy runs reach each case that they're meant to" {
 
   expect reached.keys().filter(name => reached[name] >= 15).sorted() == [
     "a contradictory test",
+    "a contradictory test with a slide",
     "a repair of a new part",
+    "a slide that's bad",
+    "a slide that's good",
+    "a slide that's suspect",
+    "a slide that's untested",
+    "a stranded repair",
     "a void repair",
     "cleared to in doubt",
     "cleared to unverified",
@@ -184,12 +219,19 @@ test "the busy runs reach each case that they're meant to" {
 fn cases_in(saved: Model, run: Run) -> List<Text> {
   needs_new_parts = saved.after(Run { ..run, may_add_parts: false }) is none
     and saved.after(Run { ..run, may_add_parts: true }) is not none
-  if needs_new_parts and not run.may_add_parts { return ["refused without --new-parts"] }
+  var cases = List<Text>()
+  if saved.after(Run { ..run, may_add_parts: true }) is some(next)
+      and saved.strands_a_repair(next) {
+    cases.push("a stranded repair")
+  }
+
+  if needs_new_parts and not run.may_add_parts { return cases + ["refused without --new-parts"] }
   now = saved.after(run)
     else return ["refused {if run.may_amend { "with" } else { "without" }} --amend"]
   changed = now.sessions.filter(session => saved.last_heard(session) != now.status(session))
   failed = now.failed_tests()
-  var cases = changed.map(session => "{saved.last_heard(session)} to {now.status(session)}")
+  cases += changed.map(session => "{saved.last_heard(session)} to {now.status(session)}")
+  cases += now.slides().map(slide => "a slide that's {now.slide_state(slide)}")
   if Set.of(changed.map(session => session.owner)).size > 1 {
     cases.push("news for several owners")
   }
@@ -201,6 +243,10 @@ fn cases_in(saved: Model, run: Run) -> List<Text> {
   if needs_new_parts { cases.push("a repair of a new part") }
   if run.repairs.any(repair => repair.is_void) { cases.push("a void repair") }
   if failed.any(check => now.suspects(check).is_empty()) { cases.push("a contradictory test") }
+  if failed.any(check => check.parts.size == 5 and now.suspects(check).is_empty()) {
+    cases.push("a contradictory test with a slide")
+  }
+
   if Set.of(failed.map(check => check.parts[0].microscope)).size > 1 {
     cases.push("failures on both microscopes")
   }

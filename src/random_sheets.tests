@@ -1,9 +1,9 @@
 // Writes a random run's records as the sheets that a facility would hand in.
 import random { Rng }
 import ./model_texts { clock }
-import ./records { Kind, Part, Repair, Session, Test, microscope_kinds }
+import ./records { Kind, Part, Repair, Session, Test }
 
-const common_columns = "id,microscope,lamp,lens,filter,detector"
+const common_columns = "id,microscope,lamp,lens,filter,detector,slide"
 
 // Each outcome is written in any of the ways that mean it.
 pub fn of_tests(tests: [Test], edit rng: Rng) -> Text {
@@ -39,8 +39,7 @@ pub fn of_sessions(sessions: [Session]) -> Text {
 }
 
 fn common_cells(id: Str, parts: [Part]) -> Text {
-  names = microscope_kinds.map(
-    kind => parts.filter(part => part.kind == kind).map(part => part.name).join(";")
-  )
+  names =
+    Kind.all.map(kind => parts.filter(part => part.kind == kind).map(part => part.name).join(";"))
   "{id},{parts[0].microscope},{names.join(",")}"
 }

@@ -45,11 +45,12 @@ test "messages and reports follow the model's changes, each exactly once" (
   })
 }
 
-test "status, session and pictures print what the model says" (steps: Steps, seed: u64) {
+test "status, session, pictures and slides print what the model says" (steps: Steps, seed: u64) {
   (history, model) = outcome_of(each(simple_runs(steps), busy_runs(seed)))
   findings = Findings.of(model.tests, model.repairs)
   expect without_suggestions(reports.status(history.records, findings)) == model_texts.status(model)
   expect reports.pictures_in_doubt(model.sessions, findings) == model_texts.pictures(model)
+  expect reports.slide_states(history.records, findings) == model_texts.slides(model)
   for session in model.sessions {
     expect reports.one_session(session, findings) == model_texts.one_session(model, session)
   }
