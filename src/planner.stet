@@ -171,6 +171,7 @@ fn Planner.advise(self, failure: Failure) -> Advice {
     inside = likeliest.count(part => on_trial.has(part))
     if on_trial.is_empty() or inside == likeliest.size { return none }
 
+    if @lacks_a_slide(on_trial, testable) { return none }
     combination = try @complete(failure.check.microscope(), [], on_trial, testable)
     others = combination.filter(part => not on_trial.has(part))
     merit = Merit {
@@ -187,6 +188,18 @@ fn Planner.advise(self, failure: Failure) -> Advice {
 
   prove every plan in plans { separates(plan, failure) }
   Advice { failure, likeliest, plan: plans.max_by(plan => plan.merit) }
+}
+
+// The slide is chosen last, so if none would do, `complete` would try every combination in vain.
+fn Planner.lacks_a_slide(self, on_trial: [Part], testable: [Part]) -> Bool {
+  if on_trial.any(part => part.is_slide()) { return @has_to_fail(on_trial) }
+  not @slides.is_empty()
+    and @slides.all(slide => testable.has(slide) or @has_to_fail(on_trial + [slide]))
+}
+
+// The parts have to be in order of kind.
+fn Planner.has_to_fail(self, parts: [Part]) -> Bool {
+  subsets(parts).any(subset => @bound_to_fail.has(subset))
 }
 
 // Extends `chosen`, a kind at a time, to a test that could pass and whose only parts from
@@ -210,7 +223,7 @@ fn Planner.complete(
       }
   }
 
-  if subsets(chosen).any(parts => @bound_to_fail.has(parts)) { return none }
+  if @has_to_fail(chosen) { return none }
   kind = Kind.all.get(chosen.size) else return chosen
   if on_trial.first_where(part => part.kind == kind) is some(suspect) {
     return @complete(microscope, chosen + [suspect], on_trial, testable)

@@ -67,6 +67,15 @@ test "a slide that's known to be bad isn't used on any microscope until it's rem
   expect suggested(tests, [repaired(4, :slide, "s")]) == ["aabbs"]
 }
 
+test "a bad slide doesn't make the planner try all of a hundred million combinations" {
+  south = [failed(1, "aaaas"), passed(2, "aaaa")].map(check => on_south(check))
+  tests = south + [failed(3, "aaaas"), failed(4, "aaaa")][..each(1, 2)]
+  spares =
+    microscope_kinds.flat_map(kind => List.filled_by(100, number => part_named(kind, "{number}")))
+  known = Set.of(spares + tests.flat_map(check => check.parts)).keys()
+  expect advise(Findings.of(tests, []), known).map(advice => advice.plan is none) == [true]
+}
+
 // Runs each suggested test on a microscope whose broken parts are known only to this function.
 fn follow_advice(broken: [Part], most_tests: Int, kinds: Size = 4) -> List<Test> {
   var tests: List<Test> = [

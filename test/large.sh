@@ -42,3 +42,19 @@ expect_line 'Sessions in doubt (2420):'
 [ "$(wc -l < out)" -eq 4840 ]
 "$PROGRAM" session S1 > out
 expect_line 'S1 is cleared.'
+
+# Every test is then given a slide, which all the microscopes share for a day. Each slide passes in
+# the same round as its failures, so nothing changes until the last one is found to have bleached.
+awk -F, '{ print $0 "," (NR == 1 ? "slide" : "s" substr($3, 1, 10)) }' tests.csv > slides.csv
+cat >> slides.csv <<END
+bleached,m0,2019-12-29 08:00,l1,x1,f1,d0,fail,s2019-12-28
+fresh,m0,2019-12-29 08:10,l1,x1,f1,d0,pass,s2019-12-29
+END
+"$PROGRAM" add --tests slides.csv --amend > out
+expect_line 'Tests: 2 new, 134400 amended'
+expect_line 'Slides not seen before (3361):'
+"$PROGRAM" status > out
+expect_line 'Sessions in doubt (2420):'
+"$PROGRAM" slides > out
+expect_line "$(printf 's2019-12-28\tbad\t2019-12-28 08:00')"
+[ "$(grep -c good out)" -eq 3360 ]
