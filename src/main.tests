@@ -659,6 +659,43 @@ test "adding or changing a saved test's slide needs --amend" with scenarios {
   })
 }
 
+// The last version without slides saved this, and printed the status that's expected below.
+const history_before_slides: [u8] = embed "../test/history-before-slides.json"
+
+test "a history from before slides has the same statuses, report and suggestion" with scenarios {
+  with_tool(() => {
+    write_file("microscope-history/history.json", history_before_slides)
+    expect output_of("status") == """
+      Sessions: 0 unverified, 0 cleared, 1 in doubt
+
+      Failed tests (1):
+        T3 on north at 2027-01-06 08:00: 4 suspects
+          lamp led: last known good at 2027-01-04 08:00; not repaired
+          lens 40x: last known good at 2027-01-04 08:00; repaired at 2027-01-06 14:00
+          filter gfp: last known good at 2027-01-04 08:00; not repaired
+          detector camera: last known good at 2027-01-04 08:00; not repaired
+
+      Sessions in doubt (1):
+        S1 by Ana on north, 2027-01-05 09:00 to 2027-01-05 11:00
+          lamp led: a suspect in failed test T3
+          lens 40x: a suspect in failed test T3
+          filter gfp: a suspect in failed test T3
+          detector camera: a suspect in failed test T3
+          pictures: fin-1.tif, fin-2.tif
+
+      Next tests (1):
+        north: lamp led, lens 20x, filter gfp, detector pmt
+          a pass would rule out lamp led, filter gfp for T3
+          that would leave lens 40x, detector camera
+
+      """
+    expect output_of("slides") == ""
+    _ = output_of("add")
+    expect read_file("microscope-history/history.json")?.bytes == history_before_slides
+    expect message(each(1, 2)) is none
+  })
+}
+
 fn hand_in(given: Run, edit rng: Rng) -> CommandResult {
   write_file("t.csv", random_sheets.of_tests(given.tests, edit rng))
   write_file("r.csv", random_sheets.of_repairs(given.repairs))
