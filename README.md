@@ -1,7 +1,7 @@
 # doubt
 
-Remembers microscope checks and imaging sessions, narrows a failed check down to the parts that
-could explain it, lists the pictures affected, and suggests the next test.
+Remembers microscope checks and imaging sessions, narrows a failed check down to the parts or
+slide that could explain it, lists the pictures affected, and suggests the next test.
 
 ## Try it
     stet build
@@ -10,9 +10,12 @@ could explain it, lists the pictures affected, and suggests the next test.
     tmp/main status
     tmp/main session S2
     tmp/main pictures --owner Ana
+    tmp/main add --tests example/slides.csv
+    tmp/main slides
 
 The first run finds four suspects, puts both sessions in doubt and suggests a test. The second
-narrows that down to the 40x lens, and clears Ben's session, which used the other lens.
+narrows that down to the 40x lens, and clears Ben's session, which used the other lens. The last
+`add` finds a bleached slide.
 
 The history is kept in `microscope-history/`, or in the folder that `--data` names. Each run writes
 one message for each owner with news, as `outbox/000001.txt` and so on in that folder. Send the
@@ -101,18 +104,26 @@ reports are put into words.
   last pass and last repair before the failure, and of its first repair since.
 - A void test clears nothing, rules out nothing and casts no doubt. That both ways of marking one
   are read as void is only tested.
-- If parts behave as assumed, the part that really made a test fail is among its suspects. It broke
-  after that last pass, and it's still broken if no repair since is given.
+- If faults behave as assumed, the part or slide that really made a test fail is among its suspects.
+  It broke after that last pass, and it's still broken if no repair since is given.
 - If parts behave as assumed, a session that used a broken part is never cleared. Once that fault
   has failed a test, the session is in doubt, unless there was a repair that didn't cure it.
 
+**Slides**
+- Each slide gets exactly the state that's defined above. Which slides are listed, and the line
+  that's printed for each, are only tested.
+- If every failure comes from a fault of one of the test's parts or its recorded slide, and faults
+  last until they're repaired, a slide that's called bad really is, and hasn't been fixed.
+- A session that's in doubt because it used a suspect part stays so, whichever slides the tests and
+  repairs name. A failure whose only suspect is its slide is never the cause of a doubt.
+
 **A run of `add`**
 - Its records are refused if it gives one id in two ways, would change a saved record without
-  `--amend`, or would repair an unknown part or strand a repair without `--new-parts`. Otherwise
-  they're accepted.
-- Without `--new-parts`, each repair that it adds or changes is void, or is only of parts that a
-  test or a session names in the history that it leaves. Nor does any repair that isn't void lose
-  the last test or session that named one of its parts.
+  `--amend`, or would repair an unknown part or slide or strand a repair without `--new-parts`.
+  Otherwise they're accepted.
+- Without `--new-parts`, each repair that it adds or changes is void, or is only of parts and slides
+  that a test or a session names in the history that it leaves. Nor does any repair that isn't void
+  lose the last test or session that named one of its parts or slides.
 - The history then holds every record that it was given. No other is added, changed or dropped, even
   with `--amend`.
 - It works out exactly one notice for each session whose status differs from what its present owner
@@ -133,28 +144,31 @@ reports are put into words.
   an earlier version's spellings, are only tested.
 - A run whose records are refused writes, releases and removes no file. That it makes no folder is
   only tested.
-- `--dry-run`, `status`, `session` and `pictures` write no file.
+- `--dry-run`, `status`, `session`, `pictures` and `slides` write no file.
 
 **A suggested test**
 - If it's run after all that's on record, its pass rules out just those suspects of its failure that
   it's meant to. That's at least one, and not all of them. That a test is suggested at all, and that
-  it has one part of each kind from the right microscope, are only tested.
+  it has one part of each kind from the right microscope, and a slide if any has been seen, are only
+  tested.
 
 ## What's only tested
 - Reading the sheets, and the text of the reports and messages. Random histories are compared with a
-  slow model, word for word: all that `add`, `status`, `session` and `pictures` report, and each
-  owner's messages. That includes which of a suspect's dates are printed, and which failures and
-  sessions a run calls new or changed. The histories have several owners, two microscopes, mixed and
-  refused runs, corrections, void records, misspelled repairs and sessions with two parts of a kind.
+  slow model, word for word: all that `add`, `status`, `session`, `pictures` and `slides` report,
+  and each owner's messages. That includes which of a suspect's dates are printed, and which
+  failures and sessions a run calls new or changed. The histories have several owners, two
+  microscopes, shared slides, mixed and refused runs, corrections, void records, misspelled and
+  stranded repairs, and sessions with two parts of a kind.
+- That a history from before slides opens with the same statuses, report and suggestion.
 - That a run saves all or nothing, that it or its repeat reports the changes, and that each message
   reaches the outbox once. This is tried under simulated kills, power cuts and disk failures, and
   the saving with two runs at once.
 - The choice of the suggested test. On the random histories it's compared with every combination of
-  the microscope's parts: one is suggested whenever one would help, it could pass, and no other
-  splits the likeliest suspects more evenly. In set examples, following the suggestions finds one or
-  two broken parts.
-- Size. With ten years of ten microscopes (134,000 tests and 67,000 sessions), a command takes about
-  a second and up to 500 MB. A script checks the answers, and those figures are measured by hand.
+  the microscope's parts and the slides: one is suggested whenever one would help, it could pass,
+  and no other splits the likeliest suspects more evenly. In set examples, following the suggestions
+  finds one or two broken parts, or a bad slide.
+- Size. With ten years of ten microscopes (134,000 tests and 67,000 sessions), a command takes up to
+  two seconds and 600 MB. A script checks the answers, and those figures are measured by hand.
 
 ## What's checked as it runs
 A saved history's shape is checked each time it's read, and one that fails is reported and left as
