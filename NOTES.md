@@ -1,9 +1,13 @@
 # Notes
 
 ## Open questions
-- **How should a slide be thrown out?** Like parts, slides can't be retired. One that's `bad` is
-  never suggested, but if its removal is recorded as a repair, it's `untested` and may be suggested
-  again. So record a repair only if a slide of that name stays in use.
+- **Should a session be cleared if a part was retired before it could pass again?** The ticket on
+  retiring says that a retired part "shouldn't hold sessions up". But the part may have been broken
+  when it was thrown out, and clearing the session would break rules 1 and 3, so those stand. As
+  after any repair, the session stays unverified, or in doubt if a failure points to it. Its entry
+  gives the repair as the reason, and doesn't say that it's waiting for a pass of that part. To get
+  such sessions cleared, test a part once more before retiring it. To take them off the `status`
+  list without that, they'd need a status of their own.
 
 ## Rules that must always hold
 1. My session is cleared only when every part that it used has passed a test both before and after
@@ -25,6 +29,9 @@
 11. Suspecting a slide never lifts the doubt that a suspect part casts on my session.
 12. A saved history with no slides opens with the statuses, reports and suggestions that it had
     before slides could be recorded.
+13. I'm never asked to test with a part or slide that's retired.
+14. A saved history with no retirements opens with the statuses, reports and suggestions that it had
+    before anything could be retired.
 
 ## Other rules
 - A contradictory failure holds sessions back, even if their parts passed before and after them.
@@ -38,8 +45,12 @@
 - Messages are files in the outbox. Sending them on is the facility's job.
 - A part belongs to one microscope. A lens that is moved counts as two parts, and a failure on one
   microscope puts no session on the other in doubt.
-- Parts aren't retired. A suggestion may name one that's gone, and an old failure of such parts can
-  keep out the suggestion for today's, until each of its suspects has a repair on record.
+- A retirement is a repair in every other way. It's only called a retirement at the end of a
+  suspect's line, if it's the first repair since the failure, or at the same time as the first.
+  That stays so if the name comes back into use.
+- A part or slide stays retired until a strictly later test, session or ordinary repair names it.
+  Void records don't count, and a session goes by its start.
+- Only a repair can retire anything, so a `retire` column is ignored in the other sheets.
 - A part that was repaired after a failed test stays a suspect in that test for good, since no later
   pass can say what state it was in.
 - A failure reaches back no further than a part's last repair, which may have been a replacement.
@@ -54,7 +65,8 @@
   The new one is told if the session's status changes in that run, or isn't what they last heard
   (unverified, if they never have). The run's report goes by the session's own status.
 - A run reports a failed test as changed if its row or its suspects changed, or a suspect's last
-  pass, last repair or next repair. That's so even if the date that changed isn't printed.
+  pass, last repair or next repair, or whether that's a retirement. That's so even if the date that
+  changed isn't printed.
 - If several failed tests put a session's part in doubt, the one that's named is the last up to the
   session's start, or else the first after that. Of those at one time, it's the first by id.
 - The names of microscopes, parts, slides and columns ignore case, invisible characters, and the
@@ -66,9 +78,10 @@
 - Tests, repairs and sessions each have their own ids. Records can be corrected, but not removed.
 - Times are taken as written, with no zone. One in the future is refused, by the computer's zone.
 - A session has to end after it starts, and to name at least one part of each kind.
-- A suggestion may combine any parts that were ever recorded on that microscope. It prefers spares
-  that aren't unrepaired suspects, and then those that passed most recently.
-- Once any slide has been seen, each suggested test ends with one, which is chosen like a part from
-  all that have been seen. So while every slide is `bad`, no test is suggested on any microscope.
+- A suggestion may combine any parts that were ever recorded on that microscope and aren't retired.
+  It prefers spares that aren't unrepaired suspects, and then those that passed most recently.
+- Each suggested test ends with a slide, chosen like a part from those that have been seen and aren't
+  retired, unless there are none. So while all of those are `bad`, no test is suggested on any
+  microscope.
 - No test is suggested that would have to fail, or whose pass would rule out all of a failure's
   likeliest suspects.
