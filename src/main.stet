@@ -27,7 +27,7 @@ type Command =
 
 data Add {
   tests: List<cli.File>,    // id, microscope, time, lamp, lens, filter, detector, [slide], result
-  repairs: List<cli.File>,  // id, microscope, time, lamp, lens, filter, detector, [slide]
+  repairs: List<cli.File>,  // id, microscope, time, lamp, lens, filter, detector, [slide], [retire]
   // id, microscope, owner, start, end, lamp, lens, filter, detector, pictures
   sessions: List<cli.File>,
   amend: Bool,      // let a row replace the saved record that has its id

@@ -659,6 +659,27 @@ test "adding or changing a saved test's slide needs --amend" with scenarios {
   })
 }
 
+const retirement_columns = "id,microscope,time,lamp,lens,filter,detector,slide,retire\n"
+
+test "a retirement is counted, checked and amended like any repair" with scenarios {
+  with_clearing_sheets(() => {
+    _ = output_of(clearing_run)
+    write_file("repairs.csv", retirement_columns + "R1,north,2027-01-07 09:00,,40×,,,,yes")
+    expect run_command("add --repairs repairs.csv") == unknown_part("R1", "lens 40× on north")
+
+    row = "R1,north,2027-01-07 09:00,,40x,,,"
+    write_file("repairs.csv", "{retirement_columns}{row},yes")
+    expect output_of("add --repairs repairs.csv")
+      == "Tests: 0 new\nRepairs: 1 new\nSessions: 0 new\n"
+    expect output_of("add --repairs repairs.csv").contains("Repairs: 0 new, 1 already saved\n")
+
+    write_file("repairs.csv", "{retirement_columns}{row},no")
+    expect run_command("add --repairs repairs.csv")
+      == refusal(1, "repair R1 differs from the saved one; to correct that, pass --amend")
+    expect output_of("add --repairs repairs.csv --amend").contains("Repairs: 0 new, 1 amended\n")
+  })
+}
+
 // The last version without slides saved this, and printed the status that's expected below.
 const history_before_slides: [u8] = embed "../test/history-before-slides.json"
 
@@ -691,7 +712,8 @@ test "a history from before slides has the same statuses, report and suggestion"
       """
     expect output_of("slides") == ""
     _ = output_of("add")
-    expect read_file("microscope-history/history.json")?.bytes == history_before_slides
+    expect read_file("microscope-history/history.json")
+      == history_before_slides.utf8_lossy().replace(`,"is_void":false`, "")
     expect message(each(1, 2)) is none
   })
 }

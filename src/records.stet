@@ -28,7 +28,17 @@ fn is_combination(parts: [Part]) -> Bool {
   }
 }
 
-pub data Repair { id: Text, at: Moment, parts: List<Part>, is_void: Bool = false }
+// A retirement is a repair that takes its parts out of use.
+pub data Repair {
+  id: Text,
+  at: Moment,
+  parts: List<Part>,
+  is_void: Bool = false,
+  is_retirement: Bool = false,
+}
+
+// Earlier versions refuse a field that they don't know, so it's only written where it's true.
+pub Repair is Json { omits_defaults = true }
 
 // A session may use several parts of one kind, such as a filter for each channel.
 pub data Session {

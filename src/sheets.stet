@@ -18,7 +18,7 @@ pub fn read_tests(text: Str, now: Moment) -> List<Test> {
 
     written = Outcome.from_name(row.required("result").lower_ascii())
       else fail row.problem("the result has to be pass, fail or void")
-    outcome = if row.is_void() { Outcome.void } else { written }
+    outcome = if row.says_yes("void") { Outcome.void } else { written }
     Test { id: row.required("id"), at: row.time("time", now), parts: row.parts() + slides, outcome }
   })
 }
@@ -31,8 +31,8 @@ pub fn read_repairs(text: Str, now: Moment) -> List<Repair> {
       not slides.is_empty() and microscope_kinds.all(kind => row.names(kind).is_empty())
     parts = if has_slides_alone { slides } else { row.parts() + slides }
     if parts.is_empty() { fail row.problem("a repair has to name a part or a slide") }
-    is_void = row.is_void()
-    Repair { id: row.required("id"), at: row.time("time", now), parts, is_void }
+    (is_void, is_retirement) = (row.says_yes("void"), row.says_yes("retire"))
+    Repair { id: row.required("id"), at: row.time("time", now), parts, is_void, is_retirement }
   })
 }
 
@@ -119,11 +119,11 @@ fn Row.list(self, column: Str) -> List<Text> {
   @cell(column).split(';').map(item => Text(unicode.trim(item))).filter(item => not item.is_empty())
 }
 
-fn Row.is_void(self) -> Bool {
-  match @cell("void").lower_ascii() {
+fn Row.says_yes(self, column: Str) -> Bool {
+  match @cell(column).lower_ascii() {
     "yes" => true
     "no" | "" => false
-    else => fail @problem("void has to be yes, no or blank")
+    else => fail @problem("{column} has to be yes, no or blank")
   }
 }
 

@@ -85,6 +85,27 @@ test "whatever voids a repair voids a test, and whatever is refused there is ref
     == read_tests("{test_columns}T,n,2027-01-04 09:00,a,b,c,d,{meant}", now())
 }
 
+test "retire is read and refused like void" (typed: Text) {
+  cell = each("yes", " YES ", "no", "No", "", " ", "y", "gone", "ye\ts", typed[..])
+  row = "R,n,2027-01-04 09:00,a,,,,\"{cell.replace("\"", "\"\"")}\""
+  sheet = repair_columns.replace("void", "Retire") + row
+  marked = read_repairs(repair_columns + row, now()) catch bad {
+    problem = bad.problem.replace("void", "retire")
+    expect read_repairs(sheet, now()) fails BadSheet { line: bad.line, problem }
+    return
+  }
+
+  expect not marked[0].is_retirement
+  expect read_repairs(sheet, now())
+    == [Repair { ..marked[0], is_void: false, is_retirement: marked[0].is_void }]
+}
+
+test "retire is ignored in the sheets of tests and sessions" {
+  (marked, plain) = (sheet_naming("n", "a", void: "retire"), sheet_naming("n", "a", void: "note"))
+  expect read_tests(marked.replace("yes", each("yes", "gone")), now()) == read_tests(plain, now())
+  expect read_sessions(marked.replace("yes", "gone"), now()) == read_sessions(plain, now())
+}
+
 test "a test that's marked void still needs a result" {
   (result, problem) =
     each(("", "the result is blank"), ("ok", "the result has to be pass, fail or void"))
