@@ -13,6 +13,12 @@ pub spec fn repaired_at(repairs: [Repair], part: Part, at: Moment) -> Bool {
   }
 }
 
+pub spec fn retired_at(repairs: [Repair], part: Part, at: Moment) -> Bool {
+  any repair in repairs {
+    not repair.is_void and repair.is_retirement and repair.at == at and repair.parts.has(part)
+  }
+}
+
 pub spec fn repaired_between(repairs: [Repair], part: Part, from: Moment, until: Moment) -> Bool {
   any at: Moment { repaired_at(repairs, part, at) and from <= at <= until }
 }

@@ -2,7 +2,9 @@
 //
 // A test fails when one of its parts is broken, and a broken part stays broken until it's repaired.
 // So a pass vouches for a part back to its last repair, but says nothing about what came later.
-import ./definitions { Fault, is_possible, is_ruled_out, passed_at, repaired_at, spoils_test }
+import ./definitions {
+  Fault, is_possible, is_ruled_out, passed_at, repaired_at, retired_at, spoils_test,
+}
 import ./records { Part, Repair, Test }
 import ./timelines { Event, Timelines }
 
@@ -10,15 +12,25 @@ pub type Evidence {
   pub readonly tests: [Test],
   pub readonly repairs: [Repair],
   pub readonly pass_times: Timelines,
-  pub readonly repair_times: Timelines,
+  pub readonly repair_times: Timelines,  // Retirements are included.
+  pub readonly retirement_times: Timelines,
 }
   claim every part: Part, at: Moment { @pass_times.has(part, at) == passed_at(@tests, part, at) }
   claim every part: Part, at: Moment {
     @repair_times.has(part, at) == repaired_at(@repairs, part, at)
   }
+  claim every part: Part, at: Moment {
+    @retirement_times.has(part, at) == retired_at(@repairs, part, at)
+  }
 
 // A part that could explain a failed test, with the events around that test that bound its fault.
-pub data Suspect { part: Part, last_pass: Moment?, last_repair: Moment?, next_repair: Moment? }
+pub data Suspect {
+  part: Part,
+  last_pass: Moment?,
+  last_repair: Moment?,
+  next_repair: Moment?,
+  was_retired: Bool,  // It was retired at the time of `next_repair`.
+}
 
 // A failed test. If it has no suspects, it contradicts the other records.
 pub data Failure { check: Test, suspects: List<Suspect> }
@@ -41,15 +53,25 @@ pub fn Evidence.of(tests: [Test], repairs: [Repair]) -> Evidence {
   mends = repairs
     .filter(repair => not repair.is_void)
     .flat_map(repair => repair.parts.map(part => Event { part, at: repair.at }))
-  Evidence { tests, repairs, pass_times: Timelines.of(passes), repair_times: Timelines.of(mends) }
+  retirements = repairs
+    .filter(repair => not repair.is_void and repair.is_retirement)
+    .flat_map(repair => repair.parts.map(part => Event { part, at: repair.at }))
+  Evidence {
+    tests,
+    repairs,
+    pass_times: Timelines.of(passes),
+    repair_times: Timelines.of(mends),
+    retirement_times: Timelines.of(retirements),
+  }
 }
 
 // The dates are the part's last pass and repair before the failure, and its first repair since.
 spec fn is_dated(tests: [Test], repairs: [Repair], suspect: Suspect, failed: Moment) -> Bool {
-  Suspect { part, last_pass, last_repair, next_repair } = suspect
+  Suspect { part, last_pass, last_repair, next_repair, was_retired } = suspect
   are_on_record = (last_pass is not some(at) or (passed_at(tests, part, at) and at < failed))
     and (last_repair is not some(at) or (repaired_at(repairs, part, at) and at < failed))
     and (next_repair is not some(at) or (repaired_at(repairs, part, at) and at >= failed))
+    and was_retired == (next_repair is some(at) and retired_at(repairs, part, at))
   has_nearest_pass = every at: Moment {
     if passed_at(tests, part, at) and at < failed { last_pass is some(last) and at <= last }
   }
@@ -147,10 +169,12 @@ fn Evidence.rules_out(self, part: Part, failed: Moment) -> Bool {
 fn Evidence.suspect(self, part: Part, failed: Moment) -> Suspect {
   claim result.part == part and is_dated(@tests, @repairs, result, failed)
 
+  next_repair = @repair_times.first_from(part, failed)
   Suspect {
     part,
     last_pass: @pass_times.last_before(part, failed),
     last_repair: @repair_times.last_before(part, failed),
-    next_repair: @repair_times.first_from(part, failed),
+    next_repair,
+    was_retired: next_repair is some(at) and @retirement_times.has_between(part, at, at),
   }
 }

@@ -48,6 +48,7 @@ test "a suspect says when it could have gone wrong" {
       last_pass: hour(3),
       last_repair: hour(1),
       next_repair: hour(7),
+      was_retired: false,
     },
   ]
 }

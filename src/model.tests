@@ -101,6 +101,12 @@ pub fn Model.mends(self, part: Part) -> List<Moment> {
   @repairs.filter(repair => not repair.is_void and repair.parts.has(part)).map(repair => repair.at)
 }
 
+pub fn Model.retirements(self, part: Part) -> List<Moment> {
+  @repairs
+    .filter(repair => repair.is_retirement and not repair.is_void and repair.parts.has(part))
+    .map(repair => repair.at)
+}
+
 fn Model.is_untouched(self, part: Part, from: Moment, until: Moment) -> Bool {
   not @mends(part).any(at => from <= at <= until)
 }

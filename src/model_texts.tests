@@ -128,7 +128,13 @@ fn new_slides(before: Model, now: Model) -> List<Text> {
   now.slides().filter(slide => not seen.has(slide)).map(slide => "  {slide.name}\n")
 }
 
-data Dated { part: Part, passed: Moment?, repaired_before: Moment?, repaired_since: Moment? }
+data Dated {
+  part: Part,
+  passed: Moment?,
+  repaired_before: Moment?,
+  repaired_since: Moment?,
+  is_retirement: Bool,
+}
 
 fn dated_suspects(model: Model, check: Test) -> List<Dated> {
   model.suspects(check).map(part => Dated {
@@ -136,6 +142,8 @@ fn dated_suspects(model: Model, check: Test) -> List<Dated> {
     passed: model.passes(part).filter(at => at < check.at).max(),
     repaired_before: model.mends(part).filter(at => at < check.at).max(),
     repaired_since: model.mends(part).filter(at => at >= check.at).min(),
+    is_retirement: model.retirements(part)
+      .any(at => at >= check.at and not model.mends(part).any(earlier => check.at <= earlier < at)),
   })
 }
 
@@ -161,7 +169,14 @@ fn failed_test(model: Model, check: Test) -> Text {
       onset = "not known good since its repair at {clock(at)}"
     }
 
-    if suspect.repaired_since is some(at) { ending = "repaired at {clock(at)}" }
+    if suspect.repaired_since is some(at) {
+      ending = if suspect.is_retirement {
+        "retired at {clock(at)}"
+      } else {
+        "repaired at {clock(at)}"
+      }
+    }
+
     text += "    {names([suspect.part])}: {onset}; {ending}\n"
   }
 

@@ -44,12 +44,14 @@ pub const owners: List<Text> = ["Ana", "ana", "Anabel", "Ben"]
 
 // Several owners on two microscopes whose parts have the same names. A run mixes new, repeated and
 // corrected records of every kind, and some runs have to be refused. Half of the histories have
-// slides, which travel between the microscopes, and which some tests leave out.
+// slides, which travel between the microscopes, and which some tests leave out. Half have
+// retirements.
 pub fn busy_runs(seed: u64) -> List<Run> {
   var dice = Dice {
     rng: random.new(seed),
     trouble: if seed % 2 == 0 { 0.2 } else { 0.7 },
     has_slides: seed % 4 >= 2,
+    has_retirements: seed % 8 >= 4,
   }
 
   var saved = Model {}, runs = List<Run>()
@@ -82,6 +84,7 @@ type Dice {
   rng: Rng,
   trouble: F64,  // How likely a new test is not to pass.
   has_slides: Bool,
+  has_retirements: Bool,
 }
 
 fn Dice.run(edit self, saved: Model) -> Run {
@@ -107,7 +110,7 @@ fn Dice.run(edit self, saved: Model) -> Run {
   }
 
   for repair in @rng.sample(saved.repairs, 1) {
-    run.repairs.push(Repair { ..repair, is_void: repair.is_void != @rng.chance(odds_of_change) })
+    run.repairs.push(if @rng.chance(odds_of_change) { @corrected_repair(repair) } else { repair })
   }
 
   for session in @rng.sample(saved.sessions, 1) {
@@ -156,7 +159,11 @@ fn Dice.repair(edit self, id: Str) -> Repair {
   var parts = @rng.sample(@combination_to_test(), @pick([1, 1, 2]))
   if @rng.chance(0.25) { parts[0].name = "c" }  // No test or session names this one.
   parts.sort_by(part => Int(part.kind))
-  Repair { id, at: @time(), parts, is_void: @rng.chance(0.2) }
+  is_retirement = @has_retirements and @rng.chance(0.6)
+
+  // Many come last thing, or few parts would stay retired.
+  at = if is_retirement and @rng.chance(0.5) { hour(11) } else { @time() }
+  Repair { id, at, parts, is_void: @rng.chance(0.2), is_retirement }
 }
 
 fn Dice.session(edit self, id: Str) -> Session {
@@ -175,6 +182,14 @@ fn Dice.session(edit self, id: Str) -> Session {
 
 fn Dice.corrected_test(edit self, check: Test) -> Test {
   if @rng.chance(0.5) { Test { ..check, outcome: @pick(Outcome.all) } } else { @check(check.id) }
+}
+
+fn Dice.corrected_repair(edit self, repair: Repair) -> Repair {
+  if @has_retirements and @rng.chance(0.5) {
+    Repair { ..repair, is_retirement: not repair.is_retirement }
+  } else {
+    Repair { ..repair, is_void: not repair.is_void }
+  }
 }
 
 fn Dice.corrected_session(edit self, session: Session) -> Session {
@@ -200,6 +215,7 @@ test "the busy runs reach each case that they're meant to" {
     "a slide that's suspect",
     "a slide that's untested",
     "a stranded repair",
+    "a suspect that was retired",
     "a void repair",
     "cleared to in doubt",
     "cleared to unverified",
@@ -245,6 +261,12 @@ fn cases_in(saved: Model, run: Run) -> List<Text> {
   if failed.any(check => now.suspects(check).is_empty()) { cases.push("a contradictory test") }
   if failed.any(check => check.parts.size == 5 and now.suspects(check).is_empty()) {
     cases.push("a contradictory test with a slide")
+  }
+
+  if failed.any(
+    check => now.suspects(check).any(part => now.retirements(part).any(at => at >= check.at))
+  ) {
+    cases.push("a suspect that was retired")
   }
 
   if Set.of(failed.map(check => check.parts[0].microscope)).size > 1 {

@@ -23,10 +23,11 @@ pub fn of_tests(tests: [Test], edit rng: Rng) -> Text {
 pub fn of_repairs(repairs: [Repair]) -> Text {
   rows = repairs.map(repair => {
     void = if repair.is_void { "yes" } else { "no" }
-    "{common_cells(repair.id, repair.parts)},{clock(repair.at)},{void}\n"
+    retire = if repair.is_retirement { "yes" } else { "no" }
+    "{common_cells(repair.id, repair.parts)},{clock(repair.at)},{void},{retire}\n"
   })
 
-  "{common_columns},time,void\n{rows.join("")}"
+  "{common_columns},time,void,retire\n{rows.join("")}"
 }
 
 pub fn of_sessions(sessions: [Session]) -> Text {

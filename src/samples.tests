@@ -39,6 +39,11 @@ pub fn repaired(at: Int, kind: Kind, name: Str) -> Repair {
   Repair { id: "{kind.name}-{name}-{at}", at: hour(at), parts: [part_named(kind, name)] }
 }
 
+pub fn retired(at: Int, kind: Kind, name: Str) -> Repair {
+  repair = repaired(at, kind, name)
+  Repair { ..repair, id: "retire-{repair.id}", is_retirement: true }
+}
+
 pub fn imaged(start: Int, end: Int, combination: Str, owner: Str = "Ana") -> Session {
   id = "{combination}-{start}"
   parts = parts_of(combination)

@@ -40,7 +40,8 @@ fn suspect_line(suspect: Suspect) -> Text {
     else => "no earlier pass"
   }
 
-  ending = suspect.next_repair.map(at => "repaired at {wall_clock.format(at)}") else "not repaired"
+  fate = if suspect.was_retired { "retired" } else { "repaired" }
+  ending = suspect.next_repair.map(at => "{fate} at {wall_clock.format(at)}") else "not repaired"
   "{suspect.part.label()}: {onset}; {ending}"
 }
 

@@ -1,4 +1,5 @@
-import ./samples { failed, imaged, passed, repaired }
+import ./records { Repair }
+import ./samples { failed, imaged, passed, repaired, retired }
 
 test "a failed test lists each suspect with its dates" {
   tests = [passed(1, "aabb"), failed(5, "aaaa"), passed(6, "bbba")]
@@ -9,6 +10,21 @@ test "a failed test lists each suspect with its dates" {
     "    lens a: not known good since its repair at 2027-01-01 02:00; not repaired",
     "    filter a: no earlier pass; not repaired",
   ]
+}
+
+test "a suspect is called retired if that's its first repair since the failure, even in a tie" {
+  mistake = Repair { ..retired(7, :lamp, "a"), is_void: true }
+  (repairs, ending) = each(
+    ([retired(7, :lamp, "a"), repaired(8, :lamp, "a")], "retired at 2027-01-01 07:00"),
+    ([retired(5, :lamp, "a"), retired(8, :lamp, "a")], "retired at 2027-01-01 05:00"),
+    ([repaired(7, :lamp, "a"), retired(7, :lamp, "a")], "retired at 2027-01-01 07:00"),
+    ([retired(7, :lamp, "a"), repaired(7, :lamp, "a")], "retired at 2027-01-01 07:00"),
+    ([repaired(7, :lamp, "a"), retired(8, :lamp, "a")], "repaired at 2027-01-01 07:00"),
+    ([repaired(7, :lamp, "a"), mistake], "repaired at 2027-01-01 07:00"),
+    ([retired(4, :lamp, "a"), retired(7, :lens, "a")], "not repaired"),
+  )
+  findings = Findings.of([failed(5, "aaaa")], repairs)
+  expect failure_entry(findings.failures[0]).lines()[1].ends_with("; {ending}")
 }
 
 test "a contradictory test is called that, in its own entry and in a session's" {
