@@ -23,6 +23,34 @@ pub spec fn repaired_between(repairs: [Repair], part: Part, from: Moment, until:
   any at: Moment { repaired_at(repairs, part, at) and from <= at <= until }
 }
 
+// A test, a session or an ordinary repair names the part after that time.
+pub spec fn is_named_after(
+  tests: [Test],
+  repairs: [Repair],
+  sessions: Map<Text, Session>,
+  part: Part,
+  at: Moment,
+) -> Bool {
+  (any check in tests {
+    check.outcome is not :void and check.at > at and check.parts.has(part)
+  })
+    or (any _, session in sessions { session.start > at and session.parts.has(part) })
+    or (any repair in repairs {
+      not repair.is_void and not repair.is_retirement and repair.at > at and repair.parts.has(part)
+    })
+}
+
+pub spec fn is_retired(
+  tests: [Test],
+  repairs: [Repair],
+  sessions: Map<Text, Session>,
+  part: Part,
+) -> Bool {
+  any at: Moment {
+    retired_at(repairs, part, at) and not is_named_after(tests, repairs, sessions, part, at)
+  }
+}
+
 // The part passed at that time or later, and no repair could be the reason.
 pub spec fn is_ruled_out(tests: [Test], repairs: [Repair], part: Part, at: Moment) -> Bool {
   any later: Moment {

@@ -107,6 +107,15 @@ pub fn Model.retirements(self, part: Part) -> List<Moment> {
     .map(repair => repair.at)
 }
 
+pub fn Model.is_retired(self, part: Part) -> Bool {
+  uses = @tests.filter(check => check.outcome is not :void).map(check => (check.at, check.parts))
+    + @sessions.map(session => (session.start, session.parts))
+    + @repairs
+      .filter(repair => not repair.is_void and not repair.is_retirement)
+      .map(repair => (repair.at, repair.parts))
+  @retirements(part).any(retired => not uses.any(((at, parts)) => at > retired and parts.has(part)))
+}
+
 fn Model.is_untouched(self, part: Part, from: Moment, until: Moment) -> Bool {
   not @mends(part).any(at => from <= at <= until)
 }
@@ -141,6 +150,7 @@ pub fn Model.status(self, session: Session) -> Text {
 }
 
 pub fn Model.slide_state(self, slide: Part) -> Text {
+  if @is_retired(slide) { return "retired" }
   unrepaired = @failed_tests().filter(check => @mends(slide).all(at => at < check.at))
   if unrepaired.any(check => @suspects(check) == [slide]) { return "bad" }
   if unrepaired.any(check => @suspects(check).has(slide)) { return "suspect" }

@@ -212,6 +212,7 @@ test "the busy runs reach each case that they're meant to" {
     "a repair of a new part",
     "a slide that's bad",
     "a slide that's good",
+    "a slide that's retired",
     "a slide that's suspect",
     "a slide that's untested",
     "a stranded repair",

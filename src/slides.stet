@@ -1,10 +1,13 @@
 // Decides which reference slides can still be trusted.
-import ./definitions { Fault, is_possible, is_ruled_out, passed_at, repaired_at, spoils_test }
+import ./definitions {
+  Fault, is_possible, is_retired, is_ruled_out, passed_at, repaired_at, spoils_test,
+}
 import ./evidence { Failure, is_diagnosis }
 import ./findings { Findings }
 import ./records { Part, Repair, Test }
+import ./retirements { retired_parts }
 
-pub type State = bad | suspect | good | untested
+pub type State = retired | bad | suspect | good | untested
 
 // Returns each slide's state, in the same order.
 pub fn states(slides: [Part], findings: Findings) -> List<State> {
@@ -13,9 +16,11 @@ pub fn states(slides: [Part], findings: Findings) -> List<State> {
   claim result.size == slides.size
   claim every index, slide in slides { result[index] == state_of(tests, repairs, slide) }
 
+  retired = retired_parts(findings.evidence, sessions: Map())  // Sessions use no slide.
   bad = unrepaired_suspects(findings, only_if_alone: true)
   suspected = unrepaired_suspects(findings, only_if_alone: false)
   slides.map(slide => {
+    if retired.has(slide) { return State.retired }
     if bad.has(slide) { return State.bad }
     if suspected.has(slide) { return State.suspect }
     passed = findings.evidence.pass_times.last(slide) else return State.untested
@@ -68,6 +73,8 @@ proof fn accuses_as_defined(
 }
 
 spec fn state_of(tests: [Test], repairs: [Repair], slide: Part) -> State {
+  if is_retired(tests, repairs, Map(), slide) { return :retired }
+
   is_bad = any check in tests {
     check.outcome is :fail
       and is_unrepaired_suspect(tests, repairs, check, slide, only_if_alone: true)

@@ -1,4 +1,4 @@
-import ./samples { failed, on_south, part_named, passed, repaired }
+import ./samples { failed, on_south, part_named, passed, repaired, retired }
 
 fn state_with(tests: [Test], repairs: [Repair] = []) -> State {
   states([part_named(:slide, "s")], Findings.of(tests, repairs))[0]
@@ -27,4 +27,13 @@ test "a remade slide is untested until it passes at a later time" {
   expect state_with(tests + [passed(6, "aaaas")], repairs) == :good
   expect state_with(tests, [Repair { ..repairs[0], is_void: true }, repaired(2, :slide, "s")])
     == :bad
+}
+
+test "a retired slide is called that, whatever else it would be, until it's named again" {
+  tests = [passed(1, "aaaas"), failed(3, "aaaas"), passed(4, "aaaat")][..each(0..=3)]
+  binned = retired(each(3, 5), :slide, "s")
+  expect state_with(tests, [binned]) == :retired
+  expect state_with(tests, [binned, repaired(6, :slide, "s")]) == :untested
+  expect state_with(tests + [passed(6, "aaaas")], [binned]) == :good
+  expect state_with(tests + [failed(6, "aaaas")], [binned]) == :suspect
 }
