@@ -169,17 +169,17 @@ pub fn Model.after_passing(self, combination: [Part]) -> Model {
   }
 }
 
-// Returns every test that could be made of the microscope's known parts. Once a slide has been
-// seen, each ends with one.
+// Returns every test that could be made of the microscope's known parts that aren't retired. If
+// there's such a slide, each ends with one.
 pub fn Model.combinations(self, microscope: Str) -> List<List<Part>> {
-  known = @parts().filter(part => part.microscope == microscope)
+  known = @parts().filter(part => part.microscope == microscope and not @is_retired(part))
   var found: List<List<Part>> = [[]]
   for kind in microscope_kinds {
     found =
       found.flat_map(start => known.filter(part => part.kind == kind).map(part => start + [part]))
   }
 
-  slides = @slides()
+  slides = @slides().filter(slide => not @is_retired(slide))
   if slides.is_empty() { return found }
   found.flat_map(start => slides.map(slide => start + [slide]))
 }

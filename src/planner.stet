@@ -6,7 +6,8 @@
 import ./definitions { is_ruled_out }
 import ./evidence { Failure, Suspect, is_diagnosis }
 import ./findings { Findings }
-import ./records { Kind, Part, Repair, Test }
+import ./records { Kind, Part, Repair, Session, Test, microscope_kinds }
+import ./retirements { retired_parts }
 
 pub data Advice {
   failure: Failure,
@@ -63,13 +64,19 @@ pub proof fn a_pass_rules_out_what_it_says(
 }
 
 // Returns advice for each microscope that has a failure left to narrow down.
-pub fn advise(findings: Findings, known_parts: [Part]) -> List<Advice> {
+pub fn advise(
+  findings: Findings,
+  known_parts: [Part],
+  sessions: Map<Text, Session>,
+) -> List<Advice> {
   claim every advice in result {
     findings.failures.has(advice.failure)
       and (advice.plan is not some(plan) or separates(plan, advice.failure))
   }
 
-  planner = Planner.of(findings, known_parts)
+  // A suspect is only put on trial if it's had no repair since, so only spares could be retired.
+  retired = retired_parts(findings.evidence, sessions)
+  planner = Planner.of(findings, known_parts.filter(part => not retired.has(part)))
 
   // A test uses one part of each kind, so any set of its suspects fits into one combination.
   prove every failure in findings.failures { has_one_of_a_kind(failure) }
@@ -112,7 +119,7 @@ type Planner {
   slides: List<Part>,
 }
 
-fn Planner.of(findings: Findings, known_parts: [Part]) -> Planner {
+fn Planner.of(findings: Findings, usable_parts: [Part]) -> Planner {
   var planner = Planner { explained: Map(), bound_to_fail: Set(), stock: Map(), slides: [] }
   for failure in findings.failures {
     for suspect in failure.suspects {
@@ -124,7 +131,7 @@ fn Planner.of(findings: Findings, known_parts: [Part]) -> Planner {
     }
   }
 
-  by_preference = known_parts.sorted_by(part => {
+  by_preference = usable_parts.sorted_by(part => {
     last_pass = findings.evidence.pass_times.last(part)
     (planner.suspicion(part), last_pass is none, -(last_pass?.ms() else 0), part.name[..])
   })
@@ -171,7 +178,10 @@ fn Planner.advise(self, failure: Failure) -> Advice {
     inside = likeliest.count(part => on_trial.has(part))
     if on_trial.is_empty() or inside == likeliest.size { return none }
 
-    if @lacks_a_slide(on_trial, testable) { return none }
+    if @lacks_a_kind(failure.check.microscope()) or @lacks_a_slide(on_trial, testable) {
+      return none
+    }
+
     combination = try @complete(failure.check.microscope(), [], on_trial, testable)
     others = combination.filter(part => not on_trial.has(part))
     merit = Merit {
@@ -188,6 +198,11 @@ fn Planner.advise(self, failure: Failure) -> Advice {
 
   prove every plan in plans { separates(plan, failure) }
   Advice { failure, likeliest, plan: plans.max_by(plan => plan.merit) }
+}
+
+// All of the microscope's parts of some kind have been retired.
+fn Planner.lacks_a_kind(self, microscope: Str) -> Bool {
+  microscope_kinds.any(kind => not @stock.has((microscope, kind)))
 }
 
 // The slide is chosen last, so if none would do, `complete` would try every combination in vain.
@@ -229,7 +244,7 @@ fn Planner.complete(
     return @complete(microscope, chosen + [suspect], on_trial, testable)
   }
 
-  // Until a slide has been seen, tests are suggested without one.
+  // Until a slide has been seen, or if all are retired, tests are suggested without one.
   if kind is :slide and @slides.is_empty() { return chosen }
 
   spares = if kind is :slide { @slides } else { @stock[(microscope, kind)] }

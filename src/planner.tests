@@ -1,8 +1,8 @@
 import ./records { Outcome, Repair, Test, microscope_kinds }
-import ./samples { failed, on_south, part_named, passed, repaired, tested }
+import ./samples { failed, on_south, part_named, passed, repaired, retired, tested }
 
 fn advice_for(tests: [Test], repairs: [Repair] = []) -> List<Advice> {
-  advise(Findings.of(tests, repairs), Set.of(tests.flat_map(check => check.parts)).keys())
+  advise(Findings.of(tests, repairs), Set.of(tests.flat_map(check => check.parts)).keys(), Map())
 }
 
 fn letters(parts: [Part]) -> Text { parts.map(part => part.name).join("") }
@@ -73,7 +73,32 @@ test "a bad slide doesn't make the planner try all of a hundred million combinat
   spares =
     microscope_kinds.flat_map(kind => List.filled_by(100, number => part_named(kind, "{number}")))
   known = Set.of(spares + tests.flat_map(check => check.parts)).keys()
-  expect advise(Findings.of(tests, []), known).map(advice => advice.plan is none) == [true]
+  expect advise(Findings.of(tests, []), known, Map()).map(advice => advice.plan is none) == [true]
+}
+
+test "a retired spare isn't used until it's named again" {
+  tests = [passed(1, "bbbb"), passed(2, "cccc"), failed(3, "aaaa")]
+  binned = retired(each(2, 4), :filter, "c")
+  expect suggested(tests, [binned]) == ["aabc"]
+  expect suggested(tests, [binned, repaired(5, :filter, "c")]) == ["aacc"]
+}
+
+test "a retired suspect is swapped for a spare, and with none there's no test" {
+  kind = each(microscope_kinds)
+  binned = [retired(each(3, 4), kind, "a")]
+  expect suggested([failed(3, "aaaa")], binned) == ["stuck"]
+  plan =
+    advice_for([passed(1, "bbbb"), failed(3, "aaaa")], binned)[0].plan else panic("there's one")
+  expect plan.combination[Int(kind)].name == "b"
+}
+
+test "tests are suggested without a slide if all are retired, but not if the rest are bad" {
+  tests = [passed(1, "bbbbs"), failed(3, "aaaa")]
+  binned = [retired(4, :slide, "s")]
+  expect suggested(tests, binned) == ["aabb"]
+  south = [failed(1, "aaaat"), passed(2, "aaaa")].map(check => on_south(check))
+  expect suggested(tests + south, binned) == ["stuck"]
+  expect suggested(tests + south, binned + [retired(4, :slide, "t")]) == ["aabb"]
 }
 
 // Runs each suggested test on a microscope whose broken parts are known only to this function.

@@ -3,7 +3,7 @@
 import random { Rng }
 import ./model { Model, Run }
 import ./records { Kind, Outcome, Part, Repair, Session, Test, microscope_kinds, slide_named }
-import ./samples { hour, imaged, repaired, tested }
+import ./samples { hour, imaged, repaired, retired, tested }
 
 pub type Hour = Int where 0 <= it <= 7
 pub type Combination = Int where 0 <= it <= 15
@@ -15,6 +15,7 @@ pub type Step =
   | fail(Hour, Combination)
   | void_failure(Hour, Combination)
   | repair(Hour, Kind)
+  | retire(Hour, Kind, is_spare: Bool)
   | session(Hour, Length, Combination)
 
 pub type Steps = List<Step> where it.size <= 16
@@ -35,6 +36,9 @@ fn run_of(step: Step) -> Run {
       tests: [Test { ..tested(at, letters(used), :fail), outcome: :void }],
     }
     :repair(at, kind) => Run { repairs: [repaired(at, kind, "a")] }
+    :retire(at, kind, is_spare) => Run {
+      repairs: [retired(at, kind, if is_spare { "b" } else { "a" })],
+    }
     :session(at, length, used) => Run { sessions: [imaged(at, at + length, letters(used))] }
   }
 }
@@ -209,7 +213,9 @@ test "the busy runs reach each case that they're meant to" {
   expect reached.keys().filter(name => reached[name] >= 15).sorted() == [
     "a contradictory test",
     "a contradictory test with a slide",
+    "a part that came back",
     "a repair of a new part",
+    "a retired part where a test is wanted",
     "a slide that's bad",
     "a slide that's good",
     "a slide that's retired",
@@ -268,6 +274,15 @@ fn cases_in(saved: Model, run: Run) -> List<Text> {
     check => now.suspects(check).any(part => now.retirements(part).any(at => at >= check.at))
   ) {
     cases.push("a suspect that was retired")
+  }
+
+  if now.parts().any(part => not now.retirements(part).is_empty() and not now.is_retired(part)) {
+    cases.push("a part that came back")
+  }
+
+  wanted = failed.filter(check => now.is_open(check)).map(check => check.parts[0].microscope)
+  if now.parts().any(part => wanted.has(part.microscope) and now.is_retired(part)) {
+    cases.push("a retired part where a test is wanted")
   }
 
   if Set.of(failed.map(check => check.parts[0].microscope)).size > 1 {

@@ -19,7 +19,7 @@ pub fn status(records: Records, findings: Findings) -> Text {
     text += section("Sessions {status.label}", entries)
   }
 
-  text + next_tests(records.parts(), findings)
+  text + next_tests(records.parts(), records.sessions, findings)
 }
 
 pub fn one_session(session: Session, findings: Findings) -> Text {
@@ -50,8 +50,9 @@ pub fn slide_states(records: Records, findings: Findings) -> Text {
   text
 }
 
-pub fn next_tests(parts: Set<Part>, findings: Findings) -> Text {
-  section("Next tests", planner.advise(findings, parts.keys()).map(advice => advice_entry(advice)))
+pub fn next_tests(parts: Set<Part>, sessions: Map<Text, Session>, findings: Findings) -> Text {
+  all_advice = planner.advise(findings, parts.keys(), sessions)
+  section("Next tests", all_advice.map(advice => advice_entry(advice)))
 }
 
 fn advice_entry(advice: Advice) -> Text {

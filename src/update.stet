@@ -100,7 +100,7 @@ pub fn apply(
     + reports.new_parts(known_parts, parts)
     + reports.changed_failures(before, findings)
     + reports.changed_sessions(old_statuses, statuses, history.records.sessions, findings)
-    + reports.next_tests(parts, findings)
+    + reports.next_tests(parts, history.records.sessions, findings)
   letters = messages.compose(news, history.records.sessions, findings)
   Update { change: Change { history, messages: letters }, notices: news, report }
 }

@@ -3,10 +3,10 @@
 import ./intake { Conflict }
 import ./model { Model, Run }
 import ./model_texts { without_suggestions }
-import ./planner
+import ./planner { Advice }
 import ./random_runs { Step, Steps, busy_runs, letters, simple_runs }
-import ./records { Kind, Part, Test, microscope_kinds }
-import ./samples { hour, tested }
+import ./records { Kind, Part, Records, Test, microscope_kinds }
+import ./samples { hour, imaged, retired, tested }
 
 // Takes each run in both the program and the model, which have to refuse the same ones and hold
 // the same records. After one that's accepted, `inspect` gets the model from before and after it.
@@ -35,6 +35,11 @@ fn outcome_of(runs: [Run]) -> (History, Model) {
   replay(runs, (_, _, _, _) => {})
 }
 
+fn advice_on(records: Records) -> List<Advice> {
+  (tests, repairs) = (records.tests.values(), records.repairs.values())
+  planner.advise(Findings.of(tests, repairs), records.parts().keys(), records.sessions)
+}
+
 test "messages and reports follow the model's changes, each exactly once" (
   steps: Steps,
   seed: u64,
@@ -61,20 +66,18 @@ test "a suggested test could pass, and would then rule out just what it says" (
   seed: u64,
 ) {
   (history, model) = outcome_of(each(simple_runs(steps), busy_runs(seed)))
-  for advice in planner.advise(
-    Findings.of(model.tests, model.repairs),
-    history.records.parts().keys(),
-  ) {
+  for advice in advice_on(history.records) {
     plan = advice.plan else continue
     after = model.after_passing(plan.combination)
     left = after.suspects(advice.failure.check)
-    kinds = if model.slides().is_empty() {
+    kinds = if model.slides().all(slide => model.is_retired(slide)) {
       microscope_kinds
     } else {
       microscope_kinds + [Kind.slide]
     }
 
     expect plan.combination.map(part => part.kind) == kinds
+    expect not plan.combination.any(part => model.is_retired(part))
     expect not plan.on_trial.is_empty()
     expect model.suspects(advice.failure.check).filter(part => not left.has(part)) == plan.on_trial
     for check in model.failed_tests() {
@@ -93,12 +96,12 @@ test "no combination splits a lone failure's suspects more evenly than the sugge
   count = model.suspects(failure).size
   split = List
       .filled_by(16, number => samples.parts_of(letters(number)))
-      .filter(parts => parts.all(part => known.has(part)))
+      .filter(parts => parts.all(part => known.has(part) and not model.is_retired(part)))
       .map(parts => model.after_passing(parts).suspects(failure).size)
       .map(left => min(left, count - left))
       .max()
     else 0
-  plan = planner.advise(Findings.of(model.tests, model.repairs), known.keys()).first()?.plan
+  plan = advice_on(history.records).first()?.plan
   expect (plan.map(chosen => min(chosen.on_trial.size, count - chosen.on_trial.size)) else 0)
     == split
 }
@@ -117,8 +120,7 @@ test "each microscope with an open failure is given the best test that there is,
   seed: u64,
 ) {
   (history, model) = outcome_of(each(simple_runs(steps), busy_runs(seed)))
-  all_advice =
-    planner.advise(Findings.of(model.tests, model.repairs), history.records.parts().keys())
+  all_advice = advice_on(history.records)
   open = model.failed_tests()
     .filter(check => model.is_open(check))
     .group_by(check => check.parts[0].microscope)
@@ -141,7 +143,8 @@ test "each microscope with an open failure is given the best test that there is,
 
 // The planner picks each test, and the model says what there is to tell about it.
 fn expected_suggestions(model: Model) -> Text {
-  entries = planner.advise(Findings.of(model.tests, model.repairs), model.parts())
+  sessions = Map.of(model.sessions, session => (session.id, session))
+  entries = planner.advise(Findings.of(model.tests, model.repairs), model.parts(), sessions)
     .map(advice => model_texts.suggestion(model, advice.failure.check, advice.plan?.combination))
   model_texts.listing("Next tests", entries)
 }
@@ -160,4 +163,14 @@ test "a run that voids the only record of some spares doesn't suggest them" {
   (history, _) = outcome_of([Run { tests: [spares, tested(2, "aaaa", :fail)] }])
   correction = Batch { tests: [Test { ..spares, outcome: :void }] }
   expect apply(history, correction, true).report.contains("north: no test of the known parts")
+}
+
+test "a session that starts after a retirement puts the part back in both commands' suggestions" {
+  (start, is_back) = each((3, false), (4, true))
+  saved = Run { tests: [tested(2, "aaaa", :fail)], repairs: [retired(3, :lens, "a")] }
+  updated = apply(outcome_of([saved]).0, Batch { sessions: [imaged(start, 5, "aaaa")] }, false)
+  status = reports.status(updated.change.history.records, Findings.of(saved.tests, saved.repairs))
+  for report in [updated.report, status] {
+    expect report.contains("Next tests (1):\n  north: lamp a, lens a,") == is_back
+  }
 }
