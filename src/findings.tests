@@ -1,4 +1,4 @@
-import ./samples { failed, hour, imaged, part_named, passed, repaired }
+import ./samples { failed, hour, imaged, part_named, passed, repaired, retired }
 
 // Returns the status of a session that used "aaaa" from hour 10 to hour 12.
 fn status_with(tests: [Test], repairs: [Repair] = []) -> Status {
@@ -39,6 +39,13 @@ test "a failure reaches back to the last pass, and on to the next repair" {
 test "a repair doesn't mend the pictures that were taken before it" {
   tests = [passed(1, "aaaa"), failed(20, "aaaa"), passed(22, "aaaa")]
   expect status_with(tests, [repaired(21, :lamp, "a")]) == :in_doubt
+}
+
+test "retiring a part neither lifts a doubt nor takes a clearing away" {
+  binned = [retired(21, :lamp, "a")]
+  expect status_with([passed(1, "aaaa"), failed(20, "aaaa"), passed(22, "baaa")], binned)
+    == :in_doubt
+  expect status_with([passed(1, "aaaa"), passed(20, "aaaa")], binned) == :cleared
 }
 
 test "a contradictory failure holds back the sessions between the same passes" {

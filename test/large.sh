@@ -58,3 +58,17 @@ expect_line 'Sessions in doubt (2420):'
 "$PROGRAM" slides > out
 expect_line "$(printf 's2019-12-28\tbad\t2019-12-28 08:00')"
 [ "$(grep -c good out)" -eq 3360 ]
+
+# Every slide is then thrown out, and so is each microscope's spare lamp.
+awk -F, 'NR == 1 { print "id,microscope,time,lamp,lens,filter,detector,slide,retire" }
+  NR > 1 && !slides[$9]++ { print "bin-" $9 ",,2019-12-30 08:00,,,,," $9 ",yes" }
+  NR > 1 && !scopes[$2]++ { print "bin-" $2 "," $2 ",2019-12-30 08:00,l1,,,,,yes" }
+' slides.csv > retired.csv
+"$PROGRAM" add --repairs retired.csv > out
+expect_line 'Repairs: 3371 new'
+expect_line 'Next tests (10):'
+[ "$(grep -c '^  m[0-9]: lamp l0, lens x., filter f., detector d.$' out)" -eq 10 ]
+"$PROGRAM" status > out
+expect_line 'Sessions in doubt (2420):'
+"$PROGRAM" slides > out
+[ "$(grep -c retired out)" -eq 3361 ]
