@@ -50,19 +50,22 @@ pub fn Evidence.of(tests: [Test], repairs: [Repair]) -> Evidence {
   passes = tests
     .filter(check => check.outcome is :pass)
     .flat_map(check => check.parts.map(part => Event { part, at: check.at }))
-  mends = repairs
-    .filter(repair => not repair.is_void)
-    .flat_map(repair => repair.parts.map(part => Event { part, at: repair.at }))
-  retirements = repairs
-    .filter(repair => not repair.is_void and repair.is_retirement)
-    .flat_map(repair => repair.parts.map(part => Event { part, at: repair.at }))
   Evidence {
     tests,
     repairs,
     pass_times: Timelines.of(passes),
-    repair_times: Timelines.of(mends),
-    retirement_times: Timelines.of(retirements),
+    repair_times: times_of(repairs),
+    retirement_times: times_of(repairs.filter(repair => repair.is_retirement)),
   }
+}
+
+fn times_of(repairs: [Repair]) -> Timelines {
+  claim every part: Part, at: Moment { result.has(part, at) == repaired_at(repairs, part, at) }
+
+  mends = repairs
+    .filter(repair => not repair.is_void)
+    .flat_map(repair => repair.parts.map(part => Event { part, at: repair.at }))
+  Timelines.of(mends)
 }
 
 // The dates are the part's last pass and repair before the failure, and its first repair since.

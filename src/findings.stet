@@ -1,7 +1,7 @@
 // Decides whether each session's pictures can be trusted.
 import ./definitions {
-  Fault, blames, is_blamed_at, is_doubted, is_possible, is_shielded, is_vouched_for, passed_at,
-  repaired_at, spoils_session, spoils_test,
+  Fault, blames, is_blamed_at, is_doubted, is_possible, is_retired, is_ruled_out, is_shielded,
+  is_vouched_for, passed_at, repaired_at, spoils_session, spoils_test,
 }
 import ./evidence { Evidence, Failure, is_diagnosis, is_oldest_first }
 import ./records { Part, Repair, Session, Test }
@@ -193,6 +193,18 @@ pub proof fn spoiled_is_in_doubt(findings: Findings, session: Session, fault: Fa
   prove not is_shielded(tests, repairs, fault.part, session, check.at)
 }
 
+// No session is said to be waiting for a pass of a part that's retired.
+pub proof fn no_retired_part_is_awaited(
+  findings: Findings,
+  sessions: Map<Text, Session>,
+  part: Part,
+  session: Session,
+) {
+  require is_retired(findings.evidence.tests, findings.evidence.repairs, sessions, part)
+
+  claim findings.standing(part, session) is not :awaiting_test
+}
+
 // Failures whose only suspects are their slides hold no session back.
 pub proof fn a_slide_alone_casts_no_doubt(findings: Findings, session: Session) {
   claim if findings.status(session) is :in_doubt {
@@ -240,6 +252,11 @@ pub proof fn slides_lift_no_doubt(
 
   prove every at: Moment {
     repaired_at(repairs, part, at) == repaired_at(findings.evidence.repairs, part, at)
+  }
+
+  prove not is_ruled_out(tests, repairs, part, failure.check.at)
+  prove any check in tests {
+    check.outcome is :fail and check.at == failure.check.at and check.parts.has(part)
   }
 
   prove is_blamed_at(tests, repairs, part, failure.check.at)

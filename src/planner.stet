@@ -3,7 +3,7 @@
 // One fault is likelier than several, so a failed test's likeliest suspects are those that would
 // explain the most failures. The best test uses half of them, which halves them whatever its
 // result.
-import ./definitions { is_ruled_out }
+import ./definitions { is_retired, is_ruled_out }
 import ./evidence { Failure, Suspect, is_diagnosis }
 import ./findings { Findings }
 import ./records { Kind, Part, Repair, Session, Test, microscope_kinds }
@@ -74,7 +74,22 @@ pub fn advise(
       and (advice.plan is not some(plan) or separates(plan, advice.failure))
   }
 
+  // Nobody is asked to test with anything that's retired.
+  claim every advice in result {
+    advice.plan is not some(plan) or every part in plan.combination {
+      not is_retired(findings.evidence.tests, findings.evidence.repairs, sessions, part)
+    }
+  }
+
   // A suspect is only put on trial if it's had no repair since, so only spares could be retired.
+  prove every failure in findings.failures {
+    every suspect in failure.suspects {
+      if is_testable(suspect) {
+        not is_retired(findings.evidence.tests, findings.evidence.repairs, sessions, suspect.part)
+      }
+    }
+  }
+
   retired = retired_parts(findings.evidence, sessions)
   planner = Planner.of(findings, known_parts.filter(part => not retired.has(part)))
 
@@ -88,7 +103,21 @@ pub fn advise(
     every failure in failures { findings.failures.has(failure) }
   }
 
-  open.filter_map((_, failures) => planner.best_advice(failures))
+  all_advice = open.filter_map((_, failures) => planner.best_advice(failures))
+  prove every advice in all_advice {
+    findings.failures.has(advice.failure)
+      and (advice.plan is not some(plan) or planner.can_supply(plan, advice.failure))
+  }
+
+  prove every part: Part {
+    if planner.has_spare(part) { not retired.has(part) }
+  }
+
+  prove every advice in all_advice {
+    advice.plan is not some(plan) or every part in plan.combination { not retired.has(part) }
+  }
+
+  all_advice
 }
 
 spec fn has_one_of_a_kind(failure: Failure) -> Bool {
@@ -120,6 +149,10 @@ type Planner {
 }
 
 fn Planner.of(findings: Findings, usable_parts: [Part]) -> Planner {
+  claim every part: Part {
+    if result.has_spare(part) { usable_parts.has(part) }
+  }
+
   var planner = Planner { explained: Map(), bound_to_fail: Set(), stock: Map(), slides: [] }
   for failure in findings.failures {
     for suspect in failure.suspects {
@@ -136,10 +169,27 @@ fn Planner.of(findings: Findings, usable_parts: [Part]) -> Planner {
     (planner.suspicion(part), last_pass is none, -(last_pass?.ms() else 0), part.name[..])
   })
 
+  prove every part in by_preference { usable_parts.has(part) }
+
   planner.stock =
     by_preference.filter(part => not part.is_slide()).group_by(part => (part.microscope, part.kind))
   planner.slides = by_preference.filter(part => part.is_slide())
+  prove every _, spares in planner.stock {
+    every part in spares { by_preference.has(part) }
+  }
+
   planner
+}
+
+spec fn Planner.has_spare(self, part: Part) -> Bool {
+  @slides.has(part) or any _, spares in @stock { spares.has(part) }
+}
+
+spec fn Planner.can_supply(self, plan: Plan, failure: Failure) -> Bool {
+  every part in plan.combination {
+    @has_spare(part)
+      or any suspect in failure.suspects { suspect.part == part and is_testable(suspect) }
+  }
 }
 
 fn Planner.suspicion(self, part: Part) -> Int { @explained.get((part, none)) else 0 }
@@ -149,6 +199,7 @@ fn Planner.best_advice(self, failures: [Failure]) -> Advice? {
   claim if result is some(advice) {
     failures.has(advice.failure)
       and (advice.plan is not some(plan) or separates(plan, advice.failure))
+      and (advice.plan is not some(plan) or @can_supply(plan, advice.failure))
   }
 
   failures
@@ -160,7 +211,7 @@ fn Planner.advise(self, failure: Failure) -> Advice {
   proved require has_one_of_a_kind(failure)
 
   claim result.failure == failure
-  claim if result.plan is some(plan) { separates(plan, failure) }
+  claim if result.plan is some(plan) { separates(plan, failure) and @can_supply(plan, failure) }
 
   counts = failure.suspects.map(suspect => @explained[(suspect.part, suspect.next_repair)])
   var likeliest = List<Part>()
@@ -193,10 +244,13 @@ fn Planner.advise(self, failure: Failure) -> Advice {
     prove any part in likeliest { not on_trial.has(part) }
     prove every part in on_trial { testable.has(part) and combination.has(part) }
     prove separates(Plan { combination, on_trial, merit }, failure)
+    prove every part in combination { testable.has(part) or @has_spare(part) }
+    prove @can_supply(Plan { combination, on_trial, merit }, failure)
     Plan { combination, on_trial, merit }
   })
 
   prove every plan in plans { separates(plan, failure) }
+  prove every plan in plans { @can_supply(plan, failure) }
   Advice { failure, likeliest, plan: plans.max_by(plan => plan.merit) }
 }
 
@@ -236,6 +290,10 @@ fn Planner.complete(
       and every part in combination {
         chosen.has(part) or on_trial.has(part) or not testable.has(part)
       }
+  }
+
+  claim if result is some(combination) {
+    every part in combination { chosen.has(part) or on_trial.has(part) or @has_spare(part) }
   }
 
   if @has_to_fail(chosen) { return none }
