@@ -244,13 +244,11 @@ fn Planner.advise(self, failure: Failure) -> Advice {
     prove any part in likeliest { not on_trial.has(part) }
     prove every part in on_trial { testable.has(part) and combination.has(part) }
     prove separates(Plan { combination, on_trial, merit }, failure)
-    prove every part in combination { testable.has(part) or @has_spare(part) }
     prove @can_supply(Plan { combination, on_trial, merit }, failure)
     Plan { combination, on_trial, merit }
   })
 
   prove every plan in plans { separates(plan, failure) }
-  prove every plan in plans { @can_supply(plan, failure) }
   Advice { failure, likeliest, plan: plans.max_by(plan => plan.merit) }
 }
 

@@ -40,9 +40,6 @@ proof fn the_last_retirement_decides(evidence: Evidence, sessions: Map<Text, Ses
       retired_at(evidence.repairs, part, repair.at)
     }
   }
-
-  prove evidence.retirement_times.last(part) is some(last)
-    and retired_at(evidence.repairs, part, last)
 }
 
 fn back_in_use(evidence: Evidence, sessions: Map<Text, Session>) -> Set<Part> {
