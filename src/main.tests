@@ -865,6 +865,33 @@ test "a history from before slides has the same statuses, report and suggestion"
   })
 }
 
+// The last version without retirements saved this, and printed what's expected below.
+const history_before_retirements: [u8] = embed "../test/history-before-retirements.json"
+
+test "in a history from before retirements, a repaired slide is still suggested" with scenarios {
+  with_tool(() => {
+    write_file("microscope-history/history.json", history_before_retirements)
+    expect output_of("status") == """
+      Sessions: 0 unverified, 0 cleared, 0 in doubt
+
+      Failed tests (1):
+        T2 on north at 2027-01-06 08:00: 5 suspects
+          lamp led: last known good at 2027-01-04 08:00; not repaired
+          lens 40x: last known good at 2027-01-04 08:00; not repaired
+          filter gfp: last known good at 2027-01-04 08:00; not repaired
+          detector camera: last known good at 2027-01-04 08:00; not repaired
+          slide beads: last known good at 2027-01-04 08:00; repaired at 2027-01-06 12:00
+
+      Next tests (1):
+        north: lamp led, lens 40x, filter gfp, detector camera, slide beads
+          a pass would rule out lamp led, lens 40x, filter gfp, detector camera for T2
+          that would leave slide beads
+
+      """
+    expect output_of("slides") == "beads\tuntested\t2027-01-04 08:00\n"
+  })
+}
+
 fn hand_in(given: Run, edit rng: Rng) -> CommandResult {
   write_file("t.csv", random_sheets.of_tests(given.tests, edit rng))
   write_file("r.csv", random_sheets.of_repairs(given.repairs))
