@@ -12,10 +12,11 @@ slide that could explain it, lists the pictures affected, and suggests the next 
     tmp/main pictures --owner Ana
     tmp/main add --tests example/slides.csv
     tmp/main slides
+    tmp/main add --repairs example/retired.csv
 
 The first run finds four suspects, puts both sessions in doubt and suggests a test. The second
-narrows that down to the 40x lens, and clears Ben's session, which used the other lens. The last
-`add` finds a bleached slide.
+narrows that down to the 40x lens, and clears Ben's session, which used the other lens. The third
+finds a bleached slide, and the last retires it.
 
 The history is kept in `microscope-history/`, or in the folder that `--data` names. Each run writes
 one message for each owner with news, as `outbox/000001.txt` and so on in that folder. Send the
@@ -35,7 +36,7 @@ They're CSV files with a header, like those in `example/`. Every sheet has the c
 | Sheet | Other columns | Parts |
 |-|-|-|
 | `--tests` | `time`, `result` (pass, fail or void), and optionally `slide` and `void` | one of each kind |
-| `--repairs` | `time`, and optionally `slide` and `void` | those repaired or replaced |
+| `--repairs` | `time`, and optionally `slide`, `retire` and `void` | those repaired, replaced or retired |
 | `--sessions` | `owner`, `start`, `end`, `pictures` | all that it used |
 
 Under `void`, write yes, no or nothing. For a test, yes is exactly like a result of void, and
@@ -60,7 +61,13 @@ taking away the last mention of its part or slide.
 A misspelling in a test or a session still makes a new part or slide, which only the report's lists
 of new ones show, so look at those. When you mend one, mend any repair with the same spelling too.
 
-Parts can't be retired, so record a part's removal as a repair.
+To throw out a part or a slide, record a repair with yes under `retire`, which is read like `void`.
+It retires all that the row names, and no suggested test uses them until a strictly later test,
+session or ordinary repair names them again. Void records don't count, and a session goes by its
+start. A suspect's line ends `retired at` if that was its first repair since the failure.
+
+Otherwise a retirement is a repair like any other, and clears no session. **So test a part once more
+before you retire it,** or the sessions that used it since its last pass can never be cleared.
 
 Don't test in the hour that repeats when the clocks go back. Times are taken as written, so a pass
 at the first 02:40 could clear a session that ended at the second 02:30.
@@ -77,12 +84,13 @@ there are no suspects, the test is **contradictory**. A session, which uses no s
 - otherwise **unverified**.
 
 The likeliest suspects are those that would explain the most failures, and the suggested test
-splits them as evenly as it can. Once any slide has been seen, it names a slide too.
+splits them as evenly as it can. If a slide has been seen that isn't retired, it names one too.
 
 `slides` prints a line for each slide that's been seen, with its name, its state and its latest pass
 (or `-`), and tabs between them. A slide is:
 
-- **bad** if it's the only suspect of a failure, and hasn't been repaired since;
+- **retired** if it's been retired, and hasn't been named again;
+- otherwise **bad** if it's the only suspect of a failure, and hasn't been repaired since;
 - otherwise **suspect** if it's a suspect of a failure, and hasn't been repaired since;
 - otherwise **good** if it has a pass that's later than all of its repairs;
 - otherwise **untested**.
@@ -101,13 +109,15 @@ reports are put into words.
   history. The failed test that's looked up as the reason for a doubt is one that causes it.
 - The list of failed tests that the reports draw on has every failed test and no other, oldest
   first. Each has exactly the suspects that are defined above, and each suspect has the dates of its
-  last pass and last repair before the failure, and of its first repair since.
+  last pass and last repair before the failure, and of its first repair since, and is marked as
+  retired just if it was retired at that time.
 - A void test clears nothing, rules out nothing and casts no doubt. That both ways of marking one
   are read as void is only tested.
 - If faults behave as assumed, the part or slide that really made a test fail is among its suspects.
   It broke after that last pass, and it's still broken if no repair since is given.
 - If parts behave as assumed, a session that used a broken part is never cleared. Once that fault
   has failed a test, the session is in doubt, unless there was a repair that didn't cure it.
+- A pass of a retired part is never given as what a session is waiting for.
 
 **Slides**
 - Each slide gets exactly the state that's defined above. Which slides are listed, and the line
@@ -149,8 +159,10 @@ reports are put into words.
 **A suggested test**
 - If it's run after all that's on record, its pass rules out just those suspects of its failure that
   it's meant to. That's at least one, and not all of them. That a test is suggested at all, and that
-  it has one part of each kind from the right microscope, and a slide if any has been seen, are only
+  it has one part of each kind from the right microscope, and a slide if there's one to use, are only
   tested.
+- It uses no part or slide that's retired, as that's defined above. That each report hands the
+  planner all of the history's sessions for this is only tested.
 
 ## What's only tested
 - Reading the sheets, and the text of the reports and messages. Random histories are compared with a
@@ -158,15 +170,16 @@ reports are put into words.
   and each owner's messages. That includes which of a suspect's dates are printed, and which
   failures and sessions a run calls new or changed. The histories have several owners, two
   microscopes, shared slides, mixed and refused runs, corrections, void records, misspelled and
-  stranded repairs, and sessions with two parts of a kind.
-- That a history from before slides opens with the same statuses, report and suggestion.
+  stranded repairs, retirements, and sessions with two parts of a kind.
+- That a history from before slides, or before retirements, opens with the same statuses, report and
+  suggestion.
 - That a run saves all or nothing, that it or its repeat reports the changes, and that each message
   reaches the outbox once. This is tried under simulated kills, power cuts and disk failures, and
   the saving with two runs at once.
 - The choice of the suggested test. On the random histories it's compared with every combination of
-  the microscope's parts and the slides: one is suggested whenever one would help, it could pass,
-  and no other splits the likeliest suspects more evenly. In set examples, following the suggestions
-  finds one or two broken parts, or a bad slide.
+  the microscope's parts and the slides that aren't retired: one is suggested whenever one would
+  help, it could pass, and no other splits the likeliest suspects more evenly. In set examples,
+  following the suggestions finds one or two broken parts, or a bad slide.
 - Size. With ten years of ten microscopes (134,000 tests and 67,000 sessions), a command takes up to
   two seconds and 600 MB. A script checks the answers, and those figures are measured by hand.
 
