@@ -80,8 +80,8 @@
 - A session has to end after it starts, and to name at least one part of each kind.
 - A suggestion may combine any parts that were ever recorded on that microscope and aren't retired.
   It prefers spares that aren't unrepaired suspects, and then those that passed most recently.
-- Each suggested test ends with a slide, chosen like a part from those that have been seen and aren't
-  retired, unless there are none. So while all of those are `bad`, no test is suggested on any
-  microscope.
+- Each suggested test ends with a slide, chosen like a part from those that have been seen and
+  aren't retired, unless there are none. So while all of those are `bad`, no test is suggested on
+  any microscope.
 - No test is suggested that would have to fail, or whose pass would rule out all of a failure's
   likeliest suspects.

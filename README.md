@@ -159,8 +159,8 @@ reports are put into words.
 **A suggested test**
 - If it's run after all that's on record, its pass rules out just those suspects of its failure that
   it's meant to. That's at least one, and not all of them. That a test is suggested at all, and that
-  it has one part of each kind from the right microscope, and a slide if there's one to use, are only
-  tested.
+  it has one part of each kind from the right microscope, and a slide if there's one to use, are
+  only tested.
 - It uses no part or slide that's retired, as that's defined above. That each report hands the
   planner all of the history's sessions for this is only tested.
 
