@@ -101,68 +101,66 @@ slide once more before replacing it.
 NOTES.md has the finer rules, and the open questions.
 
 ## What's proved
-These hold for any records. The proofs start once the sheets have been read, and stop before the
-reports are put into words.
+These hold for any records, taken as they're written, so a misspelled part counts as another part.
+Some rules need faults to **behave as assumed**: a broken part or bad slide fails every test that
+uses it, until a recorded repair cures it.
+
+The proofs cover what the program works out. Reading the sheets is only tested, and so is getting
+the answers into a report: which sessions, pictures, failures, slides and suggestions it lists, and
+what it says of them.
 
 **Sessions and failed tests**
 - Each session gets exactly the status that's defined above, going by every test and repair in the
-  history. The failed test that's looked up as the reason for a doubt is one that causes it.
-- The list of failed tests that the reports draw on has every failed test and no other, oldest
-  first. Each has exactly the suspects that are defined above, and each suspect has the dates of its
-  last pass and last repair before the failure, and of its first repair since, and is marked as
-  retired just if it was retired at that time.
-- A void test clears nothing, rules out nothing and casts no doubt. That both ways of marking one
-  are read as void is only tested.
+  history. The failed test that's given as the reason for a doubt is one that causes it.
+- Every failed test is found, oldest first, with exactly the suspects that are defined above.
+- Each suspect has the right dates: its last pass and last repair before the failure, and its first
+  repair since. It's marked as retired exactly when it was retired at that first repair's time.
+- A void test clears nothing, rules out nothing and casts no doubt.
 - If faults behave as assumed, the part or slide that really made a test fail is among its suspects.
-  It broke after that last pass, and it's still broken if no repair since is given.
-- If parts behave as assumed, a session that used a broken part is never cleared. Once that fault
+  It broke after that last pass, and it's still broken if it's had no repair since.
+- If faults behave as assumed, a session that used a broken part is never cleared. Once that fault
   has failed a test, the session is in doubt, unless there was a repair that didn't cure it.
-- A pass of a retired part is never given as what a session is waiting for.
+- A session is never said to be waiting for a retired part to pass. That part can still keep it from
+  being cleared.
 
 **Slides**
-- Each slide gets exactly the state that's defined above. Which slides are listed, and the line
-  that's printed for each, are only tested.
-- If every failure comes from a fault of one of the test's parts or its recorded slide, and faults
-  last until they're repaired, a slide that's called bad really is, and hasn't been fixed.
+- Each slide gets exactly the state that's defined above.
+- A slide that's called bad really is, and hasn't been fixed. That's if faults behave as assumed,
+  and every failure comes from one of the test's parts or its recorded slide.
 - A session that's in doubt because it used a suspect part stays so, whichever slides the tests and
-  repairs name. A failure whose only suspect is its slide is never the cause of a doubt.
+  repairs name. But if the doubt comes from a contradictory test, naming its slide can lift it.
+- A failure whose only suspect is its slide puts no session in doubt.
 
 **A run of `add`**
 - Its records are refused if it gives one id in two ways, would change a saved record without
   `--amend`, or would repair an unknown part or slide or strand a repair without `--new-parts`.
   Otherwise they're accepted.
-- Without `--new-parts`, each repair that it adds or changes is void, or is only of parts and slides
-  that a test or a session names in the history that it leaves. Nor does any repair that isn't void
-  lose the last test or session that named one of its parts or slides.
-- The history then holds every record that it was given. No other is added, changed or dropped, even
-  with `--amend`.
-- It works out exactly one notice for each session whose status differs from what its present owner
-  had been told before the run, or from what its owner until then had been. There's no other notice.
-  It then has the present owners down as told.
-- Each notice, with the old status and the new, is in a message that's addressed to its owner, and
-  there are only as many messages as owners with news. The rest of a message's text is only tested.
+- So without `--new-parts`, a run never leaves a repair in force for a part or slide that no test or
+  session names, unless it was already so.
+- After an accepted run, the history holds every record that it was given. No other is added,
+  changed or dropped, even with `--amend`.
+- It works out one notice for each session whose status has changed, and one for a corrected owner
+  whose last news is out of date. No session gets two, and there are no others. This goes by what
+  the saved history says that owners were told.
+- Each notice, with the old status and the new, is in a message that's addressed to its owner. Each
+  owner with news has one message. The rest of its text is only tested.
 
 **Saving**
-- A history is only saved as a run left it, starting from the one that it loaded, and only after the
-  step that drafts that run's messages has succeeded. What that step and the release of the drafts
-  do on the disk is only tested.
-- A run is only saved once its report has been printed.
-- Unless it's a dry run, an `add` only succeeds once it has saved, and its step that releases the
-  drafts has succeeded.
-- What's written is that history's JSON, which reads back as the same history. A history that can't
-  be read is never taken for an empty one. Which file is used, and that loading changes nothing but
-  an earlier version's spellings, are only tested.
+- What's saved is the history that the run loaded, with that run's changes, in a form that reads
+  back the same.
+- A run only saves once its report has been printed.
+- Unless it's a dry run, an `add` only succeeds once it has drafted its messages, saved, and
+  released the drafts, in that order. That the messages then really are in the outbox, once each, is
+  only tested.
 - A run whose records are refused writes, releases and removes no file. That it makes no folder is
   only tested.
 - `--dry-run`, `status`, `session`, `pictures` and `slides` write no file.
 
 **A suggested test**
-- If it's run after all that's on record, its pass rules out just those suspects of its failure that
-  it's meant to. That's at least one, and not all of them. That a test is suggested at all, and that
-  it has one part of each kind from the right microscope, and a slide if there's one to use, are
-  only tested.
-- It uses no part or slide that's retired, as that's defined above. That each report hands the
-  planner all of the history's sessions for this is only tested.
+- If it's run after all that's on record and passes, it rules out just the suspects that it's meant
+  to. That's at least one of its failure's suspects, and not all of them.
+- It uses no part or slide that's retired in the records that it's worked out from. That a report
+  works it out from the latest records is only tested.
 
 ## What's only tested
 - Reading the sheets, and the text of the reports and messages. Random histories are compared with a
@@ -171,12 +169,14 @@ reports are put into words.
   failures and sessions a run calls new or changed. The histories have several owners, two
   microscopes, shared slides, mixed and refused runs, corrections, void records, misspelled and
   stranded repairs, retirements, and sessions with two parts of a kind.
-- That a history from before slides, or before retirements, opens with the same statuses, report and
-  suggestion.
+- Loading the history: that the right file is read, that a damaged one is never taken for an empty
+  one, and that nothing changes but an earlier version's spellings. A history from before slides, or
+  before retirements, opens with the same statuses, report and suggestion.
 - That a run saves all or nothing, that it or its repeat reports the changes, and that each message
   reaches the outbox once. This is tried under simulated kills, power cuts and disk failures, and
   the saving with two runs at once.
-- The choice of the suggested test. On the random histories it's compared with every combination of
+- The choice of the suggested test, and that it has one part of each kind from the right microscope,
+  and a slide if there's one to use. On the random histories it's compared with every combination of
   the microscope's parts and the slides that aren't retired: one is suggested whenever one would
   help, it could pass, and no other splits the likeliest suspects more evenly. In set examples,
   following the suggestions finds one or two broken parts, or a bad slide.
