@@ -50,3 +50,51 @@ session S1 uses them on the 5th.
 9. **The "no test" entry can mislead.** It says "swap in a spare, or repair one of them" of a list
    that includes a retired lens. And while every slide is bad, it doesn't say that a slide is what's
    needed.
+
+## 2027-01-08, a second look (443c636)
+**No bug found.**
+
+### What was tried
+All of it was on the built program, in places where the review above didn't look.
+- A disk error, Ctrl-C, a hangup or a kill at each file call of an `add`, 2,328 runs in all. Each
+  time the outbox was emptied and the run repeated. The history came out the same, the change was
+  reported, and each message arrived once.
+- 600 random histories saved by two much older builds (fd9ebc4 and 8debbc8), with names that look
+  alike. Each gave the same `status` as a fresh one and took the same sheets as already saved, and
+  its owners ended up told the right status. Adding the rows one at a time, shuffled, gave the same
+  `status` too, and `--dry-run` gave the real run's report.
+- Following the suggestions in 3,000 simulated facilities, with one to three broken parts or slides.
+  They always came to an end, and within five rounds for one fault. But see 13 below.
+- 160,000 names with odd letters and accents, saved and handed in again; odd ids, owners and
+  pictures; ten settings of `TZ`; odd folder names; and sheets from pipes, including a slow one.
+- Lopsided sizes: a million pictures in one session, 100,000 sessions of one owner, 5,000 owners,
+  100,000 unsent messages, and 3,000 open failures among 60 parts. None took more than 8 s.
+
+### For the owner to decide
+These follow from a written rule or a usual convention, but they could hurt someone. They go on from
+the list above, with the same pass on 4 January and the same session S1. The worst is first.
+
+10. **A reused id can erase a failure.** T2 fails on the 6th. A new sheet calls a pass on
+    the 7th T2 as well, and the refusal says to pass `--amend`. That replaces the failure, and Ana
+    is told that S1 is cleared. The report says "1 amended", but not which record or what it held.
+    In the same way, amending from a sheet with no `void` column brings a voided pass back.
+11. **Last year's date, typed in January, can let a session be cleared.** A failure and a repair of
+    40x on the 6th are dated 2026. They pass on the 7th, and Ana is told that S1 is cleared. Only a
+    time in the future is refused.
+12. **A part that's moved takes no doubt back with it.** 40x goes to another microscope on the 6th,
+    is the only suspect of a failure there, and is repaired. It comes back and passes on the 7th,
+    and S1 is cleared across both.
+13. **If every test fails, every combination is suggested in turn,** as it would be for a broken
+    stage or mirror. With 2 lamps, 4 lenses, 4 filters and 2 detectors, that's 63 more tests. It
+    then says to swap or repair a sound lamp or detector, and never hints at another cause.
+14. **`pictures --owner` can print nothing for someone whose pictures are in doubt.** With
+    `--owner Ana --owner Ben`, only Ben counts, though the options for sheets can be repeated. And
+    an owner written `Ana;Ben` is a third person, whose pictures `--owner Ana` leaves out.
+15. **Ditto marks in a hand-typed sheet can hide a row.** If two rows running have a bare `"` in a
+    last column of notes, CSV makes the second row part of the first one's note. When that row was
+    the failure on the 6th, a pass on the 7th cleared S1. Only the count of new tests showed it.
+16. **`n/a` under `slide` is a slide's name.** So gap 4 can happen with no real slide on record.
+17. **Nobody is told of pictures that are added to a session in doubt.** Amending S1 to list
+    `eye.tif` too sends no message, so Ana's only warning names just `fin.tif`.
+18. **A misspelled `--data` starts a new history.** A failure is saved there, the run succeeds, and
+    Ana hears nothing. Only the list of new parts hints at it.
