@@ -892,6 +892,34 @@ test "in a history from before retirements, a repaired slide is still suggested"
   })
 }
 
+const one_pass = test_columns + "T1,north,2027-01-04 08:00,led,40x,gfp,camera,pass\n"
+
+// The history has one pass, and Ana's session on the day after it.
+fn with_unverified_session(scene: fn()) {
+  with_clearing_sheets(() => {
+    write_file("tests.csv", one_pass)
+    _ = output_of(clearing_run)
+    scene()
+  })
+}
+
+fn unseen_names(names: Str) -> CommandResult {
+  refusal(1, "no saved record names {names}; check the spelling, or pass --new-parts")
+}
+
+test "a misspelled failure is refused, so the next pass can't clear the session" with scenarios {
+  with_unverified_session(() => {
+    write_file("tests.csv", two_passes + "\nT3,north,2027-01-05 10:00,led,40×,gfp,camera,fail")
+    before = whole_disk()
+    for option in ["", "--amend", "--dry-run"] {
+      expect run_command("add --tests tests.csv {option}")
+        == unseen_names("lens 40× on north (test T3)")
+    }
+
+    expect whole_disk() == before
+  })
+}
+
 fn hand_in(given: Run, edit rng: Rng) -> CommandResult {
   write_file("t.csv", random_sheets.of_tests(given.tests, edit rng))
   write_file("r.csv", random_sheets.of_repairs(given.repairs))
