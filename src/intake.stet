@@ -63,6 +63,28 @@ pub spec fn strands_no_repair(was: Records, now: Records) -> Bool {
   }
 }
 
+// Here a repair counts, and a void record doesn't.
+spec fn is_seen(records: Records, part: Part) -> Bool {
+  (any _, check in records.tests { check.outcome is not :void and check.parts.has(part) })
+    or (any _, repair in records.repairs { not repair.is_void and repair.parts.has(part) })
+    or (any _, session in records.sessions { session.parts.has(part) })
+}
+
+spec fn has_no_records(records: Records) -> Bool {
+  records.tests.size == 0 and records.repairs.size == 0 and records.sessions.size == 0
+}
+
+// Once there are records, no test or session that counts has a part or slide that's new to them.
+pub spec fn brings_in_no_part(was: Records, now: Records) -> Bool {
+  has_no_records(was)
+    or ((every _, check in now.tests {
+      check.outcome is :void or every part in check.parts { is_seen(was, part) }
+    })
+      and every _, session in now.sessions {
+        every part in session.parts { is_seen(was, part) }
+      })
+}
+
 // No id is given in two ways. Without leave, no record differs from its saved version, no new or
 // amended repair is of an unknown part, and no repair that stays as it was is stranded.
 pub spec fn is_acceptable(

@@ -35,6 +35,7 @@ pub fn Model.after(self, run: Run) -> Model? {
   }
 
   if not run.may_add_parts and @strands_a_repair(next) { return none }
+  if not run.may_add_parts and not @unseen_names(run).is_empty() { return none }
 
   for session in copy next.sessions {
     next.heard[(session.owner, session.id)] = next.status(session)
@@ -53,6 +54,20 @@ pub fn Model.strands_a_repair(self, next: Model) -> Bool {
     repair => not repair.is_void
       and repair.parts.any(part => before.has(part) and not now.has(part))
   )
+}
+
+// Returns each name that the run's new or amended tests and sessions would bring in, with the
+// record that has it.
+pub fn Model.unseen_names(self, run: Run) -> List<(Part, Text)> {
+  if @tests.size + @repairs.size + @sessions.size == 0 { return [] }
+  tested = run.tests
+    .filter(check => check.outcome is not :void and not @tests.has(check))
+    .flat_map(check => check.parts.map(part => (part, "test {check.id}")))
+  used = run.sessions
+    .filter(session => not @sessions.has(session))
+    .flat_map(session => session.parts.map(part => (part, "session {session.id}")))
+  seen = @parts()
+  (tested + used).filter(((part, _)) => not seen.has(part))
 }
 
 fn merged<T: Equal + Copy + Owned>(

@@ -125,6 +125,8 @@ fn Dice.run(edit self, saved: Model) -> Run {
     }
   }
 
+  // Most new names are meant, or few histories would grow.
+  if not saved.unseen_names(run).is_empty() and @rng.chance(0.6) { run.may_add_parts = true }
   run
 }
 
@@ -224,6 +226,8 @@ test "the busy runs reach each case that they're meant to" {
     "a stranded repair",
     "a suspect that was retired",
     "a void repair",
+    "an unseen name in a session",
+    "an unseen name in a test",
     "cleared to in doubt",
     "cleared to unverified",
     "cleared with two parts of a kind",
@@ -248,7 +252,12 @@ fn cases_in(saved: Model, run: Run) -> List<Text> {
     cases.push("a stranded repair")
   }
 
-  if needs_new_parts and not run.may_add_parts { return cases + ["refused without --new-parts"] }
+  unseen = saved.unseen_names(run)
+  if needs_new_parts and not run.may_add_parts {
+    cases += Set.of(unseen.map(((_, record)) => "an unseen name in a {record.cut(' ').0}")).keys()
+    return cases + ["refused without --new-parts"]
+  }
+
   now = saved.after(run)
     else return ["refused {if run.may_amend { "with" } else { "without" }} --amend"]
   changed = now.sessions.filter(session => saved.last_heard(session) != now.status(session))
@@ -263,7 +272,7 @@ fn cases_in(saved: Model, run: Run) -> List<Text> {
     cases.push("cleared with two parts of a kind")
   }
 
-  if needs_new_parts { cases.push("a repair of a new part") }
+  if needs_new_parts and unseen.is_empty() { cases.push("a repair of a new part") }
   if run.repairs.any(repair => repair.is_void) { cases.push("a void repair") }
   if failed.any(check => now.suspects(check).is_empty()) { cases.push("a contradictory test") }
   if failed.any(check => check.parts.size == 5 and now.suspects(check).is_empty()) {

@@ -3,8 +3,8 @@ import ./definitions { is_doubted, is_vouched_for }
 import ./findings { Findings, Status }
 import ./history { Change, History }
 import ./intake {
-  Batch, adds_no_stray_repair, holds_batch, is_acceptable, keeps_all, leaves_the_rest,
-  strands_no_repair,
+  Batch, adds_no_stray_repair, brings_in_no_part, holds_batch, is_acceptable, keeps_all,
+  leaves_the_rest, strands_no_repair,
 }
 import ./messages { tells }
 import ./notices { Notice, Subject, is_news }
@@ -50,6 +50,10 @@ pub fn apply(
   claim if succeeds and not may_add_parts {
     adds_no_stray_repair(old history.records, result.change.history.records)
       and strands_no_repair(old history.records, result.change.history.records)
+  }
+
+  claim if succeeds and not may_add_parts {
+    brings_in_no_part(old history.records, result.change.history.records)
   }
 
   // The notices take each owner from what they were told before the run to the present status.
