@@ -32,6 +32,8 @@
 13. I'm never asked to test with a part or slide that's retired.
 14. A saved history with no retirements opens with the statuses, reports and suggestions that it had
     before anything could be retired.
+15. Once my history has records, no test or session brings in a new part or slide unless I pass
+    `--new-parts`.
 
 ## Other rules
 - A contradictory failure holds sessions back, even if their parts passed before and after them.
@@ -39,6 +41,10 @@
 - A slide is a suspect by the same rules as a part, going by its passes on every microscope. A
   failure whose only suspect is its slide holds no session back.
 - A slide has been seen once a test or a repair that isn't void names it.
+- A history whose records are all void still has records, so its first real names need
+  `--new-parts`. So does taking a test out of void, if no other record has its names.
+- The refusal for new names comes after every other. It gives each name once, with the first test
+  that has it, or else the first session.
 - A slide that's repaired at the very time of a test counts as repaired since. That failure doesn't
   make it `bad` or `suspect`, and that pass doesn't make it `good`.
 - Sessions can't be void and use no slide, so those columns are ignored in a sessions sheet.

@@ -10,7 +10,7 @@ slide that could explain it, lists the pictures affected, and suggests the next 
     tmp/main status
     tmp/main session S2
     tmp/main pictures --owner Ana
-    tmp/main add --tests example/slides.csv
+    tmp/main add --tests example/slides.csv --new-parts
     tmp/main slides
     tmp/main add --repairs example/retired.csv
 
@@ -58,8 +58,13 @@ leave it. A void test counts, and another repair doesn't. If the part or slide r
 `--new-parts` for that run. A correction is refused in the same way if it would strand a repair, by
 taking away the last mention of its part or slide.
 
-A misspelling in a test or a session still makes a new part or slide, which only the report's lists
-of new ones show, so look at those. When you mend one, mend any repair with the same spelling too.
+A new or amended test or session needs `--new-parts` too, if it names a part or slide that no record
+named before the run. The refusal gives every such name. Here a saved repair counts. A void record
+doesn't, and is never refused for this.
+
+**A history with no records takes any names,** and so does a run with `--new-parts`. A misspelling
+there makes a new part or slide, which later runs accept, and which only the report's lists of new
+ones show, so look at those. When you mend one, mend any repair with the same spelling too.
 
 To throw out a part or a slide, record a repair with yes under `retire`, which is read like `void`.
 It retires all that the row names, and no suggested test uses them until a strictly later test,
@@ -133,9 +138,11 @@ what it says of them.
 
 **A run of `add`**
 - Its records are refused if it gives one id in two ways, would change a saved record without
-  `--amend`, or would repair an unknown part or slide or strand a repair without `--new-parts`.
-  Otherwise they're accepted.
-- So without `--new-parts`, a run never leaves a repair in force for a part or slide that no test or
+  `--amend`, or would repair an unknown part or slide, strand a repair, or bring in a name by a test
+  or a session without `--new-parts`. Otherwise they're accepted.
+- So once the history has records, a run without `--new-parts` leaves no test or session with a part
+  or slide that no record named before it. Void records count on neither side.
+- Nor does a run without `--new-parts` leave a repair in force for a part or slide that no test or
   session names, unless it was already so.
 - After an accepted run, the history holds every record that it was given. No other is added,
   changed or dropped, even with `--amend`.

@@ -4,7 +4,8 @@
 // passed over. One that differs from its saved version is only taken as a correction on request.
 // A repair of a part that no test or session names may be misspelled, so it needs a request too.
 // So does a correction that strands a repair, by taking away the last mention of its part.
-import ./records { Part, Records, Repair, Session, Test }
+// And so does a test or a session that names a part which no saved record does.
+import ./records { Part, Records, Repair, Session, Test, is_seen }
 
 pub data Batch { tests: List<Test> = [], repairs: List<Repair> = [], sessions: List<Session> = [] }
 
@@ -12,6 +13,10 @@ pub type Conflict =
   | given_twice(noun: Text, id: Text)
   | differs_from_saved(noun: Text, id: Text)
   | unknown_part(repair_id: Text, part: Part)
+  | unseen_parts(mentions: List<Mention>)
+
+// A part, and a record that names it.
+pub data Mention { part: Part, noun: Text, id: Text }
 
 pub data Tally { new: Int, amended: Int, known: Int }
 pub data Tallies { tests: Tally, repairs: Tally, sessions: Tally }
@@ -63,13 +68,6 @@ pub spec fn strands_no_repair(was: Records, now: Records) -> Bool {
   }
 }
 
-// Here a repair counts, and a void record doesn't.
-spec fn is_seen(records: Records, part: Part) -> Bool {
-  (any _, check in records.tests { check.outcome is not :void and check.parts.has(part) })
-    or (any _, repair in records.repairs { not repair.is_void and repair.parts.has(part) })
-    or (any _, session in records.sessions { session.parts.has(part) })
-}
-
 spec fn has_no_records(records: Records) -> Bool {
   records.tests.size == 0 and records.repairs.size == 0 and records.sessions.size == 0
 }
@@ -86,7 +84,8 @@ pub spec fn brings_in_no_part(was: Records, now: Records) -> Bool {
 }
 
 // No id is given in two ways. Without leave, no record differs from its saved version, no new or
-// amended repair is of an unknown part, and no repair that stays as it was is stranded.
+// amended repair is of an unknown part, no repair that stays as it was is stranded, and no test or
+// session names an unseen part.
 pub spec fn is_acceptable(
   saved: Records,
   batch: Batch,
@@ -108,6 +107,14 @@ pub spec fn is_acceptable(
           if is_tested_or_used(saved, part) { will_be_named(saved, batch, part) }
         }
     })
+    and (may_add_parts or every part: Part { not is_unseen(saved, batch, part) })
+}
+
+// A record that's given again as it was saved has only seen parts, so it needs no exception.
+spec fn is_unseen(saved: Records, batch: Batch, part: Part) -> Bool {
+  is_given = (any check in batch.tests { check.outcome is not :void and check.parts.has(part) })
+    or any session in batch.sessions { session.parts.has(part) }
+  is_given and not is_seen(saved, part) and not has_no_records(saved)
 }
 
 // A test or a session in the batch names the part, or a saved one that the batch doesn't replace.
@@ -147,11 +154,13 @@ pub fn add_batch(
   claim if not may_amend { keeps_all(old saved, saved) }
   claim if succeeds and not may_add_parts { adds_no_stray_repair(old saved, saved) }
   claim if succeeds and not may_add_parts { strands_no_repair(old saved, saved) }
+  claim if succeeds and not may_add_parts { brings_in_no_part(old saved, saved) }
 
   // Only a correction can strand a repair, so other runs needn't go through the history for this.
   known_before = if may_amend and not may_add_parts { tested_or_used_parts(saved) } else { none }
   taking_effect =
     batch.repairs.filter(repair => not repair.is_void and saved.repairs.get(repair.id) != repair)
+  unseen = if may_add_parts { List<Mention>() } else { unseen_parts(saved, batch) }
   tallies = Tallies {
     tests: merge(edit saved.tests, batch.tests, "test", may_amend, check => check.id),
     repairs: merge(edit saved.repairs, batch.repairs, "repair", may_amend, repair => repair.id),
@@ -168,9 +177,54 @@ pub fn add_batch(
     is_tested_or_used(saved, part) == will_be_named(old saved, batch, part)
   }
 
+  prove if unseen.first() is some(mention) { is_unseen(old saved, batch, mention.part) }
+
   if not may_add_parts { refuse_unknown_parts(saved, taking_effect) }
   if known_before is some(known) { refuse_stranded_repairs(saved, known) }
+  if not unseen.is_empty() { fail Conflict.unseen_parts(unseen) }
   tallies
+}
+
+// Gives each such part once, with the first record that names it.
+fn unseen_parts(saved: Records, batch: Batch) -> List<Mention> {
+  claim every part: Part {
+    result.any(mention => mention.part == part) == is_unseen(saved, batch, part)
+  }
+
+  if saved.tests.is_empty() and saved.repairs.is_empty() and saved.sessions.is_empty() { return [] }
+
+  seen = saved.parts()
+  in_tests = batch.tests.flat_map(check => {
+    check.parts
+      .filter(part => check.outcome is not :void and not seen.has(part))
+      .map(part => Mention { part, noun: "test", id: check.id })
+  })
+
+  in_sessions = batch.sessions.flat_map(session => {
+    session.parts
+      .filter(part => not seen.has(part))
+      .map(part => Mention { part, noun: "session", id: session.id })
+  })
+
+  first_mentions(in_tests + in_sessions)
+}
+
+fn first_mentions(mentions: [Mention]) -> List<Mention> {
+  claim every part: Part {
+    result.any(mention => mention.part == part) == mentions.any(mention => mention.part == part)
+  }
+
+  var named = Set<Part>(), first = List<Mention>()
+  for done, mention in mentions {
+    invariant every part: Part {
+      named.has(part) == first.any(kept => kept.part == part)
+        and named.has(part) == mentions[..done].any(earlier => earlier.part == part)
+    }
+
+    if named.add(mention.part) { first.push(mention) }
+  }
+
+  first
 }
 
 fn refuse_unknown_parts(records: Records, repairs: [Repair]) {

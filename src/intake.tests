@@ -97,6 +97,7 @@ test "a correction only strands a repair on request, and later ones needn't ask 
 
 test "a repair isn't stranded if it's mended or voided too, or its part is still named" {
   var saved = with_repaired_lamp()
+  _ = add_batch(edit saved, Batch { tests: [passed(0, "baaa")] }, false, may_add_parts: true)
   (check, repair) = (with_other_lamp(), repaired(6, :lamp, "a"))
   correction = each(
     Batch { tests: [check], repairs: [Repair { ..repair, parts: [part_named(:lamp, "b")] }] },
@@ -105,4 +106,25 @@ test "a repair isn't stranded if it's mended or voided too, or its part is still
     Batch { tests: [voided(passed(1, "aaaa"))] },
   )
   expect add_batch(edit saved, correction, true).tests.amended == 1
+}
+
+test "a void record makes no name known, though a history that has one isn't empty" {
+  (check, repair) = (passed(1, "aaaa"), repaired(6, :lamp, "a"))
+  var saved = Records {}
+  mistake =
+    each(Batch { tests: [voided(check)] }, Batch { repairs: [Repair { ..repair, is_void: true }] })
+  _ = add_batch(edit saved, mistake, false)
+  mentions = check.parts.map(part => Mention { part, noun: "test", id: check.id })
+  expect add_batch(edit saved, Batch { tests: [check] }, true) fails :unseen_parts(mentions)
+}
+
+test "a saved repair makes a name known, and one in the same run doesn't" {
+  var saved = with_repaired_lamp()
+  (tests, repairs) = ([passed(8, "baaa")], [repaired(7, :lamp, "b")])
+  if each(false, true) {
+    _ = add_batch(edit saved, Batch { repairs }, false, may_add_parts: true)
+    expect add_batch(edit saved, Batch { tests }, false).tests.new == 1
+  } else {
+    expect add_batch(edit saved, Batch { tests, repairs }, false) fails :unseen_parts(_)
+  }
 }

@@ -5,7 +5,7 @@ import system
 import zone
 import ./findings { Findings }
 import ./history { Damaged, History }
-import ./intake { Batch, Conflict }
+import ./intake { Batch, Conflict, Mention }
 import ./outbox
 import ./records { Part, Records }
 import ./reports
@@ -31,7 +31,7 @@ data Add {
   // id, microscope, owner, start, end, lamp, lens, filter, detector, pictures
   sessions: List<cli.File>,
   amend: Bool,      // let a row replace the saved record that has its id
-  new_parts: Bool,  // accept repairs of parts or slides that no test or session names
+  new_parts: Bool,  // accept parts and slides that the history doesn't know yet
   dry_run: Bool,    // print the report, but save nothing
 }
 
@@ -103,6 +103,10 @@ fn main() -> u8 {
         complain(1, "{noun} {id} differs from the saved one; to correct that, pass --amend")
       Conflict(:unknown_part(id, part)) =>
         complain(1, "repair {id} is of {unknown(part)}; check the spelling, or pass --new-parts")
+      Conflict(:unseen_parts(mentions)) => complain(
+        1,
+        "no saved record names {listed(mentions)}; check the spelling, or pass --new-parts",
+      )
       Damaged(damaged) => complain(2, "history.json is damaged: {damaged.reason}")
       Unreported(lost) => complain(3, "nothing was saved, since the report was lost: {lost.cause}")
       io.Error(reason) => complain(2, "{reason}")
@@ -115,8 +119,15 @@ fn main() -> u8 {
 }
 
 fn unknown(part: Part) -> Text {
-  if part.is_slide() { return "{part.label()}, which no test names" }
-  "{part.label()} on {part.microscope}, which no test or session names"
+  "{located(part)}, which no {if part.is_slide() { "test" } else { "test or session" }} names"
+}
+
+fn listed(mentions: [Mention]) -> Text {
+  mentions.map(mention => "{located(mention.part)} ({mention.noun} {mention.id})").join(", ")
+}
+
+fn located(part: Part) -> Text {
+  if part.is_slide() { part.label() } else { "{part.label()} on {part.microscope}" }
 }
 
 fn complain(exit_code: u8, message: Str) -> u8 {

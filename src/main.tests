@@ -233,7 +233,7 @@ test "both commands suggest a test, or say that none would help" with scenarios 
     expect output_of(first_run).contains(suggestion) and output_of("status").contains(suggestion)
 
     write_file("south.csv", test_columns + "T9,south,2020-01-08 08:00,led,40x,gfp,cam,fail")
-    expect output_of("add --tests south.csv")
+    expect output_of("add --tests south.csv --new-parts")
       .contains("  south: no test of the known parts is likely to narrow down T9\n")
   })
 }
@@ -279,7 +279,7 @@ test "a run reports a session's own change of status, whatever its corrected own
 // Corrects S1's owner and lens, and returns how each "Sessions newly" heading ends.
 fn newly_after_correction(owner: Str, lens: Str) -> List<Text> {
   write_file("corrected.csv", first_sessions.replace("Ana", owner).replace("40x", lens))
-  report = output_of("add --sessions corrected.csv --amend")
+  report = output_of("add --sessions corrected.csv --amend --new-parts")
   report.lines().filter_map(line => Text(try line.strip_prefix("Sessions newly ")))
 }
 
@@ -288,7 +288,7 @@ test "a session that stops being cleared is news, even in the run that corrects 
   with_tool(() => {
     _ = output_of("{first_run} --tests second.csv")
     write_file("corrected.csv", first_sessions.replace("Ben", "Benn").replace("20x", "10x"))
-    _ = output_of("add --sessions corrected.csv --amend")
+    _ = output_of("add --sessions corrected.csv --amend --new-parts")
     expect message(3) is some(text)
       and text.starts_with("To: Benn\n")
       and text.contains("S2 was cleared, and is now unverified.")
@@ -551,7 +551,7 @@ test "a slide is suspected, ruled out on another microscope and found to have be
 
     south_pass = "T4,south,2027-01-07 08:00,arc,20x,rfp,pmt,beads,pass\n"
     write_file("south.csv", slide_test_columns + south_pass)
-    expect output_of("add --tests south.csv") == """
+    expect output_of("add --tests south.csv --new-parts") == """
       Tests: 1 new
       Repairs: 0 new
       Sessions: 0 new
@@ -654,7 +654,8 @@ test "adding or changing a saved test's slide needs --amend" with scenarios {
       write_file("tests.csv", "{slide_test_columns}{row},{slide},pass")
       expect run_command("add --tests tests.csv")
         == refusal(1, "test T1 differs from the saved one; to correct that, pass --amend")
-      expect output_of("add --tests tests.csv --amend").starts_with("Tests: 0 new, 1 amended\n")
+      expect output_of("add --tests tests.csv --amend --new-parts")
+        .starts_with("Tests: 0 new, 1 amended\n")
     }
   })
 }
@@ -917,6 +918,30 @@ test "a misspelled failure is refused, so the next pass can't clear the session"
     }
 
     expect whole_disk() == before
+  })
+}
+
+test "each unseen name is given once, with a record, and --new-parts lets them in" with scenarios {
+  with_unverified_session(() => {
+    rows = "T2,north,2027-01-06 08:00,led,20x,gfp,camera,beads,pass\n"
+      + "T3,north,2027-01-06 09:00,arc,20x,gfp,camera,beads,fail\n"
+      + "T4,north,2027-01-06 10:00,led,63x,gfp,camera,grid,void\n"
+    write_file("tests.csv", slide_test_columns + rows)
+    write_file("sessions.csv", session_between.replace("gfp", `"gfp, rfp"`))
+    expect run_command("{clearing_run} --amend") == unseen_names(
+      "lens 20x on north (test T2), slide beads (test T2), lamp arc on north (test T3), "
+        + "filter gfp, rfp on north (session S1)"
+    )
+
+    _ = output_of("{clearing_run} --amend --new-parts")
+    expect output_of(clearing_run).starts_with("Tests: 0 new, 3 already saved\n")
+  })
+}
+
+test "any names may start a history that was saved with no records" with scenarios {
+  with_clearing_sheets(() => {
+    _ = output_of("add")
+    expect output_of(clearing_run).contains("Sessions newly cleared (1):")
   })
 }
 

@@ -21,6 +21,11 @@ pub data Model {
 
 // Returns none if the run is refused.
 pub fn Model.after(self, run: Run) -> Model? {
+  if not run.may_add_parts and not @unseen_names(run).is_empty() { return none }
+  @after_ignoring_unseen_names(run)
+}
+
+pub fn Model.after_ignoring_unseen_names(self, run: Run) -> Model? {
   var next = Model {
     tests: try merged(@tests, run.tests, run.may_amend, check => check.id),
     repairs: try merged(@repairs, run.repairs, run.may_amend, repair => repair.id),
@@ -35,7 +40,6 @@ pub fn Model.after(self, run: Run) -> Model? {
   }
 
   if not run.may_add_parts and @strands_a_repair(next) { return none }
-  if not run.may_add_parts and not @unseen_names(run).is_empty() { return none }
 
   for session in copy next.sessions {
     next.heard[(session.owner, session.id)] = next.status(session)

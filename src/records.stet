@@ -71,18 +71,45 @@ pub fn Session.microscope(self) -> Str { @parts[0].microscope }
 
 pub fn Session.is_owned_by(self, name: Str) -> Bool { plain_name(@owner) == plain_name(name) }
 
+pub spec fn is_seen(records: Records, part: Part) -> Bool {
+  (any _, check in records.tests { check.outcome is not :void and check.parts.has(part) })
+    or (any _, repair in records.repairs { not repair.is_void and repair.parts.has(part) })
+    or (any _, session in records.sessions { session.parts.has(part) })
+}
+
 // Returns every part that a record names, apart from the void ones.
 pub fn Records.parts(self) -> Set<Part> {
+  claim every part: Part { result.has(part) == is_seen(self, part) }
+
   var parts = Set<Part>()
   for _, check in @tests {
+    invariant every id, earlier in @tests {
+      _rest.has(id) or earlier.outcome is :void or every part in earlier.parts { parts.has(part) }
+    }
+
+    invariant every part in parts { is_seen(self, part) }
+
     if check.outcome is not :void { parts.extend(check.parts) }
   }
 
+  spec tested = parts
   for _, repair in @repairs {
+    invariant parts.has_all(tested)
+    invariant every id, earlier in @repairs {
+      _rest.has(id) or earlier.is_void or every part in earlier.parts { parts.has(part) }
+    }
+
+    invariant every part in parts { is_seen(self, part) }
+
     if not repair.is_void { parts.extend(repair.parts) }
   }
 
-  for _, session in @sessions { parts.extend(session.parts) }
+  for _, session in @sessions {
+    invariant every part in parts { is_seen(self, part) }
+
+    parts.extend(session.parts)
+  }
+
   parts
 }
 

@@ -1,6 +1,6 @@
 // Feeds random histories in, a run at a time and in any order of time, and compares the results
 // with a slow model that shares no code with the program.
-import ./intake { Conflict }
+import ./intake { Conflict, Mention }
 import ./model { Model, Run }
 import ./model_texts { without_suggestions }
 import ./planner { Advice }
@@ -14,8 +14,9 @@ fn replay(runs: [Run], inspect: fn(Model, Run, Model, Update)) -> (History, Mode
   var history = History.new(), model = Model {}
   for run in runs {
     batch = Batch { tests: run.tests, repairs: run.repairs, sessions: run.sessions }
-    updated = apply(history, batch, run.may_amend, run.may_add_parts) catch Conflict(_) {
+    updated = apply(history, batch, run.may_amend, run.may_add_parts) catch Conflict(conflict) {
       expect model.after(run) is none
+      if conflict is :unseen_parts(mentions) { expect_every_unseen_name(model, run, mentions) }
       continue
     }
 
@@ -29,6 +30,14 @@ fn replay(runs: [Run], inspect: fn(Model, Run, Model, Update)) -> (History, Mode
   }
 
   (history, model)
+}
+
+// That refusal also has to come after every other.
+fn expect_every_unseen_name(model: Model, run: Run, mentions: [Mention]) {
+  unseen = model.unseen_names(run)
+  expect mentions.map(mention => mention.part) == Set.of(unseen.map(((part, _)) => part)).keys()
+  expect mentions.all(mention => unseen.has((mention.part, "{mention.noun} {mention.id}")))
+  expect model.after_ignoring_unseen_names(run) is not none
 }
 
 fn outcome_of(runs: [Run]) -> (History, Model) {

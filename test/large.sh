@@ -50,7 +50,9 @@ cat >> slides.csv <<END
 bleached,m0,2019-12-29 08:00,l1,x1,f1,d0,fail,s2019-12-28
 fresh,m0,2019-12-29 08:10,l1,x1,f1,d0,pass,s2019-12-29
 END
-"$PROGRAM" add --tests slides.csv --amend > out
+"$PROGRAM" add --tests slides.csv --amend 2> out && exit 1
+[ "$(grep -o 'slide s[0-9-]* (test ' out | wc -l)" -eq 3361 ]
+"$PROGRAM" add --tests slides.csv --amend --new-parts > out
 expect_line 'Tests: 2 new, 134400 amended'
 expect_line 'Slides not seen before (3361):'
 "$PROGRAM" status > out
