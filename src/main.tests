@@ -945,6 +945,28 @@ test "any names may start a history that was saved with no records" with scenari
   })
 }
 
+test "a correction that replaces a failure says what it replaced" with scenarios {
+  with_unverified_session(() => {
+    write_file("tests.csv", test_columns + "T2,north,2027-01-06 08:00,led,40x,gfp,camera,fail")
+    _ = output_of("add --tests tests.csv")
+    write_file("tests.csv", test_columns + "T2,north,2027-01-07 08:00,led,40x,gfp,camera,pass")
+    for option in ["--dry-run", ""] {
+      expect output_of("add --tests tests.csv --amend {option}").starts_with("""
+        Tests: 0 new, 1 amended
+        Repairs: 0 new
+        Sessions: 0 new
+
+        Amended records (1):
+          test T2
+            time: was 2027-01-06 08:00, now 2027-01-07 08:00
+            result: was fail, now pass
+
+        Sessions newly cleared (1):
+        """)
+    }
+  })
+}
+
 fn hand_in(given: Run, edit rng: Rng) -> CommandResult {
   write_file("t.csv", random_sheets.of_tests(given.tests, edit rng))
   write_file("r.csv", random_sheets.of_repairs(given.repairs))
