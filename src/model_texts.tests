@@ -1,7 +1,7 @@
 // What the commands should print and send, worked out from the slow model alone. The reports leave
 // out the suggested tests, since several may be equally good.
 import ./model { Model, Run }
-import ./records { Part, Session, Test }
+import ./records { Part, Repair, Session, Test }
 import ./samples { hour }
 
 pub fn without_suggestions(report: Str) -> Text {
@@ -13,6 +13,7 @@ pub fn run_report(before: Model, run: Run, now: Model) -> Text {
   var text = tally("Tests", before.tests, run.tests, now.tests)
     + tally("Repairs", before.repairs, run.repairs, now.repairs)
     + tally("Sessions", before.sessions, run.sessions, now.sessions)
+    + listing("Amended records", amended_records(before, now))
     + listing("Microscopes with parts not seen before", new_parts(before, now))
     + listing("Slides not seen before", new_slides(before, now))
   changed = now.failed_tests().filter(
@@ -111,6 +112,70 @@ fn tally<T: Equal + Copy>(heading: Str, saved: [T], given: [T], now: [T]) -> Tex
   if amended > 0 { text += ", {amended} amended" }
   if known > 0 { text += ", {known} already saved" }
   "{text}\n"
+}
+
+// This goes by the two histories alone, so no change escapes it, whatever made that change.
+pub fn amended_records(before: Model, now: Model) -> List<Text> {
+  amended("test", before.tests, now.tests, check => test_row(check))
+    + amended("repair", before.repairs, now.repairs, repair => repair_row(repair))
+    + amended("session", before.sessions, now.sessions, session => session_row(session))
+}
+
+const amendable_columns =
+  "microscope owner time start end lamp lens filter detector slide result void retire pictures"
+
+// Each column has its values, and one that's blank is left out.
+type Row = Map<Text, List<Text>>
+
+fn amended<T: Equal + Copy>(noun: Str, saved: [T], now: [T], row_of: fn(T) -> Row) -> List<Text> {
+  old_rows = saved.filter(record => not now.has(record)).map(record => row_of(record))
+  old_rows.sorted_by(row => row["id"]).map(was => {
+    row = now.map(record => row_of(record)).first_where(other => other["id"] == was["id"])
+      else panic("no record is removed")
+    var text = "  {noun} {was["id"][0]}\n"
+    for column in amendable_columns.words() {
+      if was.get(column) == row.get(column) { continue }
+      (from, to) = (was.get(column)?.join(";") else "-", row.get(column)?.join(";") else "-")
+      text += "    {column}: was {from}, now {to}\n"
+    }
+
+    text
+  })
+}
+
+fn row_with(id: Str, parts: [Part]) -> Row {
+  var row = Row()
+  row["id"] = [id]
+  for part in parts {
+    row.get_or_insert(part.kind.name, []).push(part.name)
+    if part.kind is not :slide { row["microscope"] = [part.microscope] }
+  }
+
+  row
+}
+
+fn test_row(check: Test) -> Row {
+  var row = row_with(check.id, check.parts)
+  row["time"] = [clock(check.at)]
+  row["result"] = [check.outcome.name]
+  row
+}
+
+fn repair_row(repair: Repair) -> Row {
+  var row = row_with(repair.id, repair.parts)
+  row["time"] = [clock(repair.at)]
+  row["void"] = [if repair.is_void { "yes" } else { "no" }]
+  row["retire"] = [if repair.is_retirement { "yes" } else { "no" }]
+  row
+}
+
+fn session_row(session: Session) -> Row {
+  var row = row_with(session.id, session.parts)
+  row["owner"] = [session.owner]
+  row["start"] = [clock(session.start)]
+  row["end"] = [clock(session.end)]
+  for picture in session.pictures { row.get_or_insert("pictures", []).push(picture) }
+  row
 }
 
 fn new_parts(before: Model, now: Model) -> List<Text> {

@@ -2,6 +2,7 @@
 // two parts of each kind and a few hours, they often overlap and tie.
 import random { Rng }
 import ./model { Model, Run }
+import ./model_texts { amended_records }
 import ./records { Kind, Outcome, Part, Repair, Session, Test, microscope_kinds, slide_named }
 import ./samples { hour, imaged, repaired, retired, tested }
 
@@ -117,7 +118,10 @@ fn Dice.run(edit self, saved: Model) -> Run {
     run.repairs.push(if @rng.chance(odds_of_change) { @corrected_repair(repair) } else { repair })
   }
 
-  for session in @rng.sample(saved.sessions, 1) {
+  // Likewise a cleared session, or few would stop being cleared.
+  cleared = saved.sessions.filter(session => saved.last_heard(session) == "cleared")
+  sessions = if cleared.is_empty() or @rng.chance(0.5) { saved.sessions } else { cleared }
+  for session in @rng.sample(sessions, 1) {
     for _ in 0..@pick([1, 1, 1, 1, 1, 2]) {
       run.sessions.push(
         if @rng.chance(odds_of_change) { @corrected_session(session) } else { session }
@@ -191,6 +195,7 @@ fn Dice.corrected_test(edit self, check: Test) -> Test {
 }
 
 fn Dice.corrected_repair(edit self, repair: Repair) -> Repair {
+  if @rng.chance(0.3) { return @repair(repair.id) }
   if @has_retirements and @rng.chance(0.5) {
     Repair { ..repair, is_retirement: not repair.is_retirement }
   } else {
@@ -241,6 +246,31 @@ test "the busy runs reach each case that they're meant to" {
     "unverified to cleared",
     "unverified to in doubt",
   ]
+}
+
+test "the busy runs amend every column of every kind of record" {
+  var columns = Map<Text, Set<Text>>()
+  for seed in 0..100 {
+    var saved = Model {}
+    for run in busy_runs(u64(seed)) {
+      now = saved.after(run) else continue
+      for entry in amended_records(saved, now) {
+        [title, ..] = entry.words().list() else panic("an entry has a title")
+        changed = entry.lines()[1..].map(line => Text(line.trim().cut(':').0))
+        columns.get_or_insert(title, Set()).extend(changed)
+      }
+
+      saved = now
+    }
+  }
+
+  (noun, own_columns) = each(
+    ("test", "time slide result"),
+    ("repair", "time slide void retire"),
+    ("session", "owner start end pictures"),
+  )
+  expected = "microscope lamp lens filter detector {own_columns}"
+  expect columns[noun] == Set.of(expected.words().map(column => Text(column)))
 }
 
 fn cases_in(saved: Model, run: Run) -> List<Text> {
