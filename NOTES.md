@@ -34,6 +34,7 @@
     before anything could be retired.
 15. Once my history has records, no test or session brings in a new part or slide unless I pass
     `--new-parts`.
+16. Every change to a saved record is in that run's report, with the old value and the new.
 
 ## Other rules
 - A contradictory failure holds sessions back, even if their parts passed before and after them.
@@ -82,6 +83,11 @@
 - What owners were told is kept in history.json, so restoring an older copy, or removing it, makes
   the next runs repeat the messages since.
 - Tests, repairs and sessions each have their own ids. Records can be corrected, but not removed.
+- Amended records come straight after the counts: tests, repairs and then sessions, each by id as
+  text. Their changed columns are in this order: microscope, owner, time, start, end, lamp, lens,
+  filter, detector, slide, result, void, retire, pictures.
+- Their values are shown as saved, with `;` between several and `-` for none. A void test has the
+  result `void`, and a repair of slides alone has no microscope. Reordering pictures is a change.
 - Times are taken as written, with no zone. One in the future is refused, by the computer's zone.
 - A session has to end after it starts, and to name at least one part of each kind.
 - A suggestion may combine any parts that were ever recorded on that microscope and aren't retired.

@@ -49,8 +49,9 @@ well, its microscope is ignored and may be blank. Giving a saved test its slide 
 
 Put `;` between several parts, slides or pictures in a cell. Records may come in any order, and rows
 that are already saved are passed over, so you can hand in the same growing sheets every day. To
-correct a row, or to void a test or a repair, change it and pass `--amend`. `--dry-run` previews a
-run.
+correct a row, or to void a test or a repair, change it and pass `--amend`. The report then lists
+each amended record, with the old and new value of each column that changed. A different record
+needs a new id, or it would replace the saved one. `--dry-run` previews a run.
 
 A new or amended repair is refused, unless it's void, if it names a part that no test or session on
 that microscope names, or a slide that no test names. That goes by the history as the run would
@@ -146,6 +147,8 @@ what it says of them.
   session names, unless it was already so.
 - After an accepted run, the history holds every record that it was given. No other is added,
   changed or dropped, even with `--amend`.
+- It works out the list of amended records from the old and new versions of just those that changed.
+  Which columns it prints, and that the list is in the report, is only tested.
 - It works out one notice for each session whose status has changed, and one for a corrected owner
   whose last news is out of date. No session gets two, and there are no others. This goes by what
   the saved history says that owners were told.

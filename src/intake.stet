@@ -18,8 +18,26 @@ pub type Conflict =
 // A part, and a record that names it.
 pub data Mention { part: Part, noun: Text, id: Text }
 
-pub data Tally { new: Int, amended: Int, known: Int }
-pub data Tallies { tests: Tally, repairs: Tally, sessions: Tally }
+// `amended` has the records that were replaced, as they were, by id.
+pub data Tally<T> { new: Int, amended: Map<Text, T>, known: Int }
+pub data Tallies { tests: Tally<Test>, repairs: Tally<Repair>, sessions: Tally<Session> }
+
+// The tallies have the old version of every saved record that changed, and of no other.
+pub spec fn notes_every_change(was: Records, now: Records, tallies: Tallies) -> Bool {
+  has_the_replaced(was.tests, now.tests, tallies.tests.amended)
+    and has_the_replaced(was.repairs, now.repairs, tallies.repairs.amended)
+    and has_the_replaced(was.sessions, now.sessions, tallies.sessions.amended)
+}
+
+spec fn has_the_replaced<T: Equal + Copy + Owned>(
+  was: Map<Text, T>,
+  now: Map<Text, T>,
+  amended: Map<Text, T>,
+) -> Bool {
+  every id: Text {
+    if now.get(id) == was.get(id) { not amended.has(id) } else { amended.get(id) == was.get(id) }
+  }
+}
 
 pub spec fn holds_batch(records: Records, batch: Batch) -> Bool {
   (every check in batch.tests { records.tests.get(check.id) == check })
@@ -151,6 +169,7 @@ pub fn add_batch(
   claim succeeds == is_acceptable(old saved, batch, may_amend, may_add_parts)
   claim if succeeds { holds_batch(saved, batch) }
   claim leaves_the_rest(old saved, saved, batch)
+  claim if succeeds { notes_every_change(old saved, saved, result) }
   claim if not may_amend { keeps_all(old saved, saved) }
   claim if succeeds and not may_add_parts { adds_no_stray_repair(old saved, saved) }
   claim if succeeds and not may_add_parts { strands_no_repair(old saved, saved) }
@@ -283,7 +302,7 @@ fn merge<T: Equal + Copy + Owned>(
   noun: Str,
   may_amend: Bool,
   id_of: fn(T) -> Text,
-) -> Tally {
+) -> Tally<T> {
   claim succeeds == has_no_conflict(old saved, incoming, may_amend, id_of)
   claim if succeeds {
     every record in incoming { saved.get(id_of(record)) == record }
@@ -297,13 +316,16 @@ fn merge<T: Equal + Copy + Owned>(
     every id, record in old saved { saved.get(id) == record }
   }
 
-  var tally = Tally { new: 0, amended: 0, known: 0 }, seen = Set<Text>()
+  claim if succeeds { has_the_replaced(old saved, saved, result.amended) }
+
+  var tally = Tally<T> { new: 0, amended: Map(), known: 0 }, seen = Set<Text>()
   for done, record in incoming {
     invariant every id: Text {
       seen.has(id) == incoming[..done].any(taken => id_of(taken) == id)
     }
 
     invariant every id: Text { seen.has(id) or saved.get(id) == (old saved).get(id) }
+    invariant has_the_replaced(old saved, saved, tally.amended)
     invariant every taken in incoming[..done] { saved.get(id_of(taken)) == taken }
     invariant if not may_amend {
       every id, kept in old saved { saved.get(id) == kept }
@@ -322,7 +344,7 @@ fn merge<T: Equal + Copy + Owned>(
       tally.new += 1
       saved[id] = record
     } else if may_amend {
-      tally.amended += 1
+      tally.amended[id] = saved[id]
       saved[id] = record
     } else {
       fail Conflict.differs_from_saved(noun, id)

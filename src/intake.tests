@@ -12,10 +12,10 @@ fn voided(check: Test) -> Test { Test { ..check, outcome: :void } }
 
 test "handing in the same records again changes nothing" {
   var saved = Records {}
-  expect add_batch(edit saved, batch(), false).tests == Tally { new: 2, amended: 0, known: 0 }
+  expect add_batch(edit saved, batch(), false).tests == Tally { new: 2, amended: Map(), known: 0 }
   before = copy saved
   expect add_batch(edit saved, batch(), each(false, true)).tests
-    == Tally { new: 0, amended: 0, known: 2 }
+    == Tally { new: 0, amended: Map(), known: 2 }
   expect saved == before
 }
 
@@ -24,7 +24,8 @@ test "a saved record is only corrected on request, and the others stay" {
   _ = add_batch(edit saved, batch(), false)
   correction = Batch { tests: [voided(failed(5, "aaaa"))] }
   expect add_batch(edit saved, correction, false) fails :differs_from_saved("test", "fail-aaaa-5")
-  expect add_batch(edit saved, correction, true).tests == Tally { new: 0, amended: 1, known: 0 }
+  expect add_batch(edit saved, correction, true).tests
+    == Tally { new: 0, amended: Map.of([failed(5, "aaaa")], check => (check.id, check)), known: 0 }
   expect saved.tests.values() == [passed(1, "aaaa"), voided(failed(5, "aaaa"))]
 }
 
@@ -32,7 +33,7 @@ test "one run can repeat a record, but can't give two versions of it" {
   var saved = Records {}
   check = passed(1, "aaaa")
   expect add_batch(edit saved, Batch { tests: [check, check] }, false).tests
-    == Tally { new: 1, amended: 0, known: 0 }
+    == Tally { new: 1, amended: Map(), known: 0 }
   expect add_batch(
     edit saved,
     Batch { tests: [check, voided(check)] },
@@ -67,7 +68,7 @@ test "a void repair of an unknown part only comes into force on request" {
   _ = add_batch(edit saved, Batch { repairs: [Repair { ..repair, is_void: true }] }, false)
   revival = Batch { repairs: [repair] }
   if each(false, true) {
-    expect add_batch(edit saved, revival, true, may_add_parts: true).repairs.amended == 1
+    expect add_batch(edit saved, revival, true, may_add_parts: true).repairs.amended.size == 1
   } else {
     expect add_batch(edit saved, revival, true) fails :unknown_part("lamp-a-6", _)
   }
@@ -90,9 +91,9 @@ test "a correction only strands a repair on request, and later ones needn't ask 
   expect add_batch(edit saved, correction, true) fails :unknown_part("lamp-a-6", _)
 
   saved = with_repaired_lamp()
-  expect add_batch(edit saved, correction, true, may_add_parts: true).tests.amended == 1
+  expect add_batch(edit saved, correction, true, may_add_parts: true).tests.amended.size == 1
   later = Batch { tests: [voided(with_other_lamp())], repairs }
-  expect add_batch(edit saved, later, true).tests.amended == 1
+  expect add_batch(edit saved, later, true).tests.amended.size == 1
 }
 
 test "a repair isn't stranded if it's mended or voided too, or its part is still named" {
@@ -105,7 +106,7 @@ test "a repair isn't stranded if it's mended or voided too, or its part is still
     Batch { tests: [check], sessions: [imaged(2, 3, "aaaa")] },
     Batch { tests: [voided(passed(1, "aaaa"))] },
   )
-  expect add_batch(edit saved, correction, true).tests.amended == 1
+  expect add_batch(edit saved, correction, true).tests.amended.size == 1
 }
 
 test "a void record makes no name known, though a history that has one isn't empty" {

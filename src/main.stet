@@ -99,8 +99,11 @@ fn main() -> u8 {
     return match e {
       Refused(refused) => complain(1, refused.message)
       Conflict(:given_twice(noun, id)) => complain(1, "{noun} {id} is given in two different ways")
-      Conflict(:differs_from_saved(noun, id)) =>
-        complain(1, "{noun} {id} differs from the saved one; to correct that, pass --amend")
+      Conflict(:differs_from_saved(noun, id)) => complain(
+        1,
+        "{noun} {id} differs from the saved one; to correct that, pass --amend; "
+          + "a different record needs a new id",
+      )
       Conflict(:unknown_part(id, part)) =>
         complain(1, "repair {id} is of {unknown(part)}; check the spelling, or pass --new-parts")
       Conflict(:unseen_parts(mentions)) => complain(

@@ -49,6 +49,14 @@ fn refusal(exit_code: Int, message: Str) -> CommandResult {
   CommandResult { exit_code, stderr: "doubt: {message}\n" }
 }
 
+fn differs(record: Str) -> CommandResult {
+  refusal(
+    1,
+    "{record} differs from the saved one; to correct that, pass --amend; "
+      + "a different record needs a new id",
+  )
+}
+
 test "a second run narrows the failure down, and reports only what changed" with scenarios {
   with_tool(() => {
     first = output_of(first_run)
@@ -99,8 +107,7 @@ test "a refused run or a dry run saves nothing, and a correction needs --amend" 
     write_file("bad.csv", test_columns + "T9,north,soon,led,40x,gfp,cam,pass")
     expect run_command("{second_run} --tests bad.csv")
       == refusal(1, "bad.csv:2: the time has to look like 2027-01-04 09:30")
-    expect run_command("{second_run} --tests void.csv")
-      == refusal(1, "test T3 differs from the saved one; to correct that, pass --amend")
+    expect run_command("{second_run} --tests void.csv") == differs("test T3")
     expect run_command("{first_run} --tests void.csv --amend")
       == refusal(1, "test T3 is given in two different ways")
     expect output_of("{second_run} --dry-run").contains("Sessions newly cleared (1)")
@@ -463,8 +470,7 @@ test "marking a saved test as void needs --amend" with scenarios {
   with_clearing_sheets(() => {
     _ = output_of(clearing_run)
     write_file("tests.csv", marked_void)
-    expect run_command(clearing_run)
-      == refusal(1, "test T2 differs from the saved one; to correct that, pass --amend")
+    expect run_command(clearing_run) == differs("test T2")
     _ = output_of("{clearing_run} --amend")
     expect message(2) is some(text) and text.contains("S1 was cleared, and is now unverified.")
   })
@@ -652,8 +658,7 @@ test "adding or changing a saved test's slide needs --amend" with scenarios {
     expect output_of("add --tests tests.csv").starts_with("Tests: 0 new, 1 already saved\n")
     for slide in ["beads", "grid", ""] {
       write_file("tests.csv", "{slide_test_columns}{row},{slide},pass")
-      expect run_command("add --tests tests.csv")
-        == refusal(1, "test T1 differs from the saved one; to correct that, pass --amend")
+      expect run_command("add --tests tests.csv") == differs("test T1")
       expect output_of("add --tests tests.csv --amend --new-parts")
         .starts_with("Tests: 0 new, 1 amended\n")
     }
@@ -675,8 +680,7 @@ test "a retirement is counted, checked and amended like any repair" with scenari
     expect output_of("add --repairs repairs.csv").contains("Repairs: 0 new, 1 already saved\n")
 
     write_file("repairs.csv", "{retirement_columns}{row},no")
-    expect run_command("add --repairs repairs.csv")
-      == refusal(1, "repair R1 differs from the saved one; to correct that, pass --amend")
+    expect run_command("add --repairs repairs.csv") == differs("repair R1")
     expect output_of("add --repairs repairs.csv --amend").contains("Repairs: 0 new, 1 amended\n")
   })
 }
@@ -950,6 +954,7 @@ test "a correction that replaces a failure says what it replaced" with scenarios
     write_file("tests.csv", test_columns + "T2,north,2027-01-06 08:00,led,40x,gfp,camera,fail")
     _ = output_of("add --tests tests.csv")
     write_file("tests.csv", test_columns + "T2,north,2027-01-07 08:00,led,40x,gfp,camera,pass")
+    expect run_command("add --tests tests.csv") == differs("test T2")
     for option in ["--dry-run", ""] {
       expect output_of("add --tests tests.csv --amend {option}").starts_with("""
         Tests: 0 new, 1 amended

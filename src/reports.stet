@@ -80,8 +80,8 @@ pub fn intake_summary(tallies: Tallies) -> Text {
     + tally_line("Sessions", tallies.sessions)
 }
 
-fn tally_line(heading: Str, tally: Tally) -> Text {
-  amended = if tally.amended > 0 { ", {tally.amended} amended" } else { "" }
+fn tally_line<T>(heading: Str, tally: Tally<T>) -> Text {
+  amended = if tally.amended.size > 0 { ", {tally.amended.size} amended" } else { "" }
   known = if tally.known > 0 { ", {tally.known} already saved" } else { "" }
   "{heading}: {tally.new} new{amended}{known}\n"
 }

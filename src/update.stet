@@ -1,10 +1,11 @@
 // One run of `add`, apart from its reading and saving.
+import ./amendments
 import ./definitions { is_doubted, is_vouched_for }
 import ./findings { Findings, Status }
 import ./history { Change, History }
 import ./intake {
   Batch, adds_no_stray_repair, brings_in_no_part, holds_batch, is_acceptable, keeps_all,
-  leaves_the_rest, strands_no_repair,
+  leaves_the_rest, notes_every_change, strands_no_repair,
 }
 import ./messages { tells }
 import ./notices { Notice, Subject, is_news }
@@ -56,6 +57,13 @@ pub fn apply(
     brings_in_no_part(old history.records, result.change.history.records)
   }
 
+  // The list of amended records is made from every change to a saved record.
+  claim before amendments.report(noted, now) { notes_every_change(old history.records, now, noted) }
+
+  claim if succeeds {
+    last amendments.report(_, now) returned _ and identical(now, result.change.history.records)
+  }
+
   // The notices take each owner from what they were told before the run to the present status.
   claim if succeeds { is_up_to_date(result.change.history) }
   claim if succeeds {
@@ -101,6 +109,7 @@ pub fn apply(
 
   parts = history.records.parts()
   report = reports.intake_summary(tallies)
+    + amendments.report(tallies, history.records)
     + reports.new_parts(known_parts, parts)
     + reports.changed_failures(before, findings)
     + reports.changed_sessions(old_statuses, statuses, history.records.sessions, findings)

@@ -54,6 +54,8 @@ END
 [ "$(grep -o 'slide s[0-9-]* (test ' out | wc -l)" -eq 3361 ]
 "$PROGRAM" add --tests slides.csv --amend --new-parts > out
 expect_line 'Tests: 2 new, 134400 amended'
+expect_line 'Amended records (134400):'
+[ "$(grep -c '^    slide: was -, now s20' out)" -eq 134400 ]
 expect_line 'Slides not seen before (3361):'
 "$PROGRAM" status > out
 expect_line 'Sessions in doubt (2420):'
