@@ -972,6 +972,26 @@ test "a correction that replaces a failure says what it replaced" with scenarios
   })
 }
 
+test "a sheet in which ditto marks would swallow a failure is refused" with scenarios {
+  with_unverified_session(() => {
+    sheet = """
+      id,microscope,time,lamp,lens,filter,detector,result,notes
+      T2,north,2027-01-04 09:00,led,40x,gfp,camera,pass,weekly
+      T3,north,2027-01-04 10:00,led,40x,gfp,camera,pass,"
+      T4,north,2027-01-06 09:00,led,40x,gfp,camera,fail,"
+      T5,north,2027-01-07 09:00,led,40x,gfp,camera,pass,
+      """
+    write_file("tests.csv", sheet)
+    before = whole_disk()
+    expect run_command("add --tests tests.csv") == refusal(
+      1,
+      "tests.csv:3: a quote here seems to swallow another row; "
+        + "remove any ditto marks, or keep the note on one line",
+    )
+    expect whole_disk() == before
+  })
+}
+
 fn hand_in(given: Run, edit rng: Rng) -> CommandResult {
   write_file("t.csv", random_sheets.of_tests(given.tests, edit rng))
   write_file("r.csv", random_sheets.of_repairs(given.repairs))
