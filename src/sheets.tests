@@ -222,16 +222,7 @@ test "a sheet of the wrong shape is refused" {
 type SheetKind = tests | repairs | sessions
 
 fn is_read_as(kind: SheetKind, text: Str) -> Bool {
-  {
-    match kind {
-      :tests => _ = read_tests(text, now())
-      :repairs => _ = read_repairs(text, now())
-      :sessions => _ = read_sessions(text, now())
-    }
-  } catch BadSheet(_) {
-    return false
-  }
-
+  _ = ids_read_as(kind, text) catch BadSheet(_) { return false }
   true
 }
 
@@ -247,6 +238,75 @@ test "a sheet is only read as its own kind, however its header is typed" (seed: 
   var columns = header.split(',').map(column => retyped(column, edit rng))
   rng.shuffle(edit columns)
   expect SheetKind.all.filter(reader => is_read_as(reader, columns.join(","))) == [kind]
+}
+
+fn ids_read_as(kind: SheetKind, text: Str) -> List<Text> {
+  match kind {
+    :tests => read_tests(text, now()).map(check => check.id)
+    :repairs => read_repairs(text, now()).map(repair => repair.id)
+    :sessions => read_sessions(text, now()).map(session => session.id)
+  }
+}
+
+// Returns a header and four rows, whose ids are 1 to 4.
+fn typed_rows(kind: SheetKind) -> List<List<Text>> {
+  (header, row) = match kind {
+    :tests => (test_columns, "n,2027-01-04 09:00,a,b,c,d,pass")
+    :repairs => (repair_columns, "n,2027-01-04 09:00,a,,,,")
+    :sessions => (session_columns, "n,Ana,2027-01-04 09:00,2027-01-04 10:00,a,b,c,d,a.tif")
+  }
+
+  lines = [Text(header.trim())] + List.filled_by(4, at => "{at + 1},{row}")
+  lines.map(line => line.split(',').map(cell => Text(cell)))
+}
+
+test "wherever quotes stray in two columns of notes, every row is read or the sheet is refused" (
+  seed: u64,
+) {
+  var rng = random.new(seed)
+  kind = each(SheetKind.all)
+  notes = ["", "", "", "weekly", `"`, `"`, `"`, `""`, `"dim`, `dim"`, `"dim, very"`]
+  var rows = typed_rows(kind)
+  for _ in 0..each(1, 2) {
+    column = rng.below(rows[0].size + 1)
+    for edit row in rows { row.insert(column, notes[rng.below(notes.size)]) }
+  }
+
+  sheet = rows.map(row => row.join(",")).join(each("\n", "\r\n"))
+  ids = ids_read_as(kind, sheet) catch BadSheet(_) { return }
+  expect ids == ["1", "2", "3", "4"]
+}
+
+fn line_with_bad_quote(kind: SheetKind, text: Str) -> Int? {
+  _ = ids_read_as(kind, text) catch BadSheet(bad) {
+    return if bad.problem.contains("quote") { bad.line } else { none }
+  }
+
+  none
+}
+
+test "a note is refused just if it has a line break and as many commas as the header" {
+  kind = each(SheetKind.all)
+  var rows = typed_rows(kind)
+  (line_break, spare_commas, noted) = (each("", "\n", "\r\n", "\r"), each(-1, 0, 1), each(0, 2))
+  note = `"dim` + ",".repeat(rows[0].size + spare_commas) + line_break + `very"`
+  for at, edit row in rows {
+    row.push(if at == noted { note } else { "" })
+  }
+
+  sheet = "\n" + rows.map(row => row.join(",")).join("\n")
+  if line_break.is_empty() or spare_commas < 0 {
+    expect ids_read_as(kind, sheet) == ["1", "2", "3", "4"]
+  } else {
+    expect line_with_bad_quote(kind, sheet) == noted + 2
+  }
+}
+
+test "a quote is blamed for a swallowed row, even if that spoils the row in some other way" {
+  start = "n,Ana,2027-01-04 09:00,2027-01-04 10:00,a,b,c,d"
+  (first, second) = each((`",`, `",`), (`",`, `,"`))
+  sheet = "{session_columns.trim()},notes\nS1,{start},{first}\nS2,{start},{second}\n"
+  expect line_with_bad_quote(:sessions, sheet) == 2
 }
 
 test "a damaged sheet is read or refused, and never panics" (position: u16, byte: u8) {
