@@ -8,6 +8,10 @@
   gives the repair as the reason, and doesn't say that it's waiting for a pass of that part. To get
   such sessions cleared, test a part once more before retiring it. To take them off the `status`
   list without that, they'd need a status of their own.
+- **Should ditto marks in three columns be refused too?** If two rows running end in `",","`, in
+  three unused columns, the second row still vanishes. The cell that swallows it has two commas
+  fewer than the header, and the ticket says that such notes are accepted. Refusing any cell with
+  a line break would stop that, but would rule out notes of several lines.
 
 ## Rules that must always hold
 1. My session is cleared only when every part that it used has passed a test both before and after
@@ -49,6 +53,8 @@
 - A slide that's repaired at the very time of a test counts as repaired since. That failure doesn't
   make it `bad` or `suspect`, and that pass doesn't make it `good`.
 - Sessions can't be void and use no slide, so those columns are ignored in a sessions sheet.
+- A cell that could hold a swallowed row is refused even in the header, and ahead of its sheet's
+  other faults, unless the CSV is broken before that row ends. A lone CR counts as a line break.
 - Messages are files in the outbox. Sending them on is the facility's job.
 - A part belongs to one microscope. A lens that is moved counts as two parts, and a failure on one
   microscope puts no session on the other in doubt.

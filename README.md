@@ -43,6 +43,12 @@ Under `void`, write yes, no or nothing. For a test, yes is exactly like a result
 otherwise the result stands. A repairs sheet with a column called `result` is refused, since it's
 probably a sheet of tests. Other unused columns are ignored.
 
+Don't use a bare `"` as a ditto mark, since CSV takes all that lies between two of them as one cell.
+A sheet is refused if any cell, even in an unused column, has both a line break and at least as many
+commas as separate the header's columns. **That refuses a real note of that shape too,** so keep it
+on one line, or use fewer commas. And a swallowed row that leaves fewer commas in the cell still goes
+unseen. That can happen with ditto marks in three columns at once, so check the report's counts.
+
 Under `slide`, a test has its reference slide's name, or nothing. One name is one slide on every
 microscope. A repair lists there the slides that were remade or replaced. If it names no part as
 well, its microscope is ignored and may be blank. Giving a saved test its slide needs `--amend`.

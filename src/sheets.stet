@@ -65,6 +65,14 @@ fn read_rows<T: Owned>(
   foreign_columns: [Str],
   read_row: fn(Row) -> T fails BadSheet,
 ) -> List<T> {
+  if line_that_swallows_a_row(text) is some(line) {
+    fail BadSheet {
+      line,
+      problem: "a quote here seems to swallow another row; "
+        + "remove any ditto marks, or keep the note on one line",
+    }
+  }
+
   var records = List<T>()
   {
     var reader = csv.named_reader(text, ',')
@@ -94,6 +102,29 @@ fn read_rows<T: Owned>(
   }
 
   records
+}
+
+// To CSV, all that lies between two ditto marks is one cell, so the second one's row would vanish.
+// This has its own reader, so that it also sees the header and any row of the wrong length.
+fn line_that_swallows_a_row(text: Str) -> Int? {
+  if not text.has('"') { return none }
+
+  var reader = csv.reader(text, ',')
+  {
+    if not reader.next() { return none }
+    header_commas = reader.row.size - 1
+    while not reader.row.any(cell => could_hold_a_row(cell, header_commas)) {
+      if not reader.next() { return none }
+    }
+  } catch csv.ParseError(_) {
+    return none  // Reading the rows meets the same error, and reports it in its turn.
+  }
+
+  reader.line
+}
+
+fn could_hold_a_row(cell: Str, header_commas: Int) -> Bool {
+  (cell.has('\n') or cell.has('\r')) and cell.count(",") >= header_commas
 }
 
 fn Row.problem(self, problem: Str) -> BadSheet { BadSheet { line: @line, problem } }
