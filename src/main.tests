@@ -992,6 +992,17 @@ test "a sheet in which ditto marks would swallow a failure is refused" with scen
   })
 }
 
+test "pictures lists those of every owner that's named, once each" with scenarios {
+  with_tool(() => {
+    _ = output_of(first_run)
+    expect output_of("pictures --owner ben --owner Ana --owner Ben")
+      == "S1\tAna\tfin1.tif\nS1\tAna\tfin2.tif\nS2\tBen\teye.tif\n"
+    for owners in ["--owner Bem --owner Ana", "--owner Ana --owner Bem"] {
+      expect run_command("pictures {owners}") == refusal(1, "no session belongs to Bem")
+    }
+  })
+}
+
 fn hand_in(given: Run, edit rng: Rng) -> CommandResult {
   write_file("t.csv", random_sheets.of_tests(given.tests, edit rng))
   write_file("r.csv", random_sheets.of_repairs(given.repairs))
