@@ -6,7 +6,7 @@ import server/scenarios {
 }
 import ./model { Model, Run }
 import ./model_texts { without_suggestions }
-import ./random_runs { busy_runs }
+import ./random_runs { busy_runs, owners }
 import ./random_sheets
 
 const test_columns = "id,microscope,time,lamp,lens,filter,detector,result\n"
@@ -997,8 +997,8 @@ test "pictures lists those of every owner that's named, once each" with scenario
     _ = output_of(first_run)
     expect output_of("pictures --owner ben --owner Ana --owner Ben")
       == "S1\tAna\tfin1.tif\nS1\tAna\tfin2.tif\nS2\tBen\teye.tif\n"
-    for owners in ["--owner Bem --owner Ana", "--owner Ana --owner Bem"] {
-      expect run_command("pictures {owners}") == refusal(1, "no session belongs to Bem")
+    for options in ["--owner Bem --owner Ana", "--owner Ana --owner Bem"] {
+      expect run_command("pictures {options}") == refusal(1, "no session belongs to Bem")
     }
   })
 }
@@ -1048,7 +1048,18 @@ test "from the sheets to the outbox, every command agrees with the slow model" (
     }
 
     for owner in Set.of(saved.sessions.map(session => session.owner)) {
-      expect output_of("pictures --owner {owner}") == model_texts.pictures(saved, owner)
+      expect output_of("pictures --owner {owner}") == model_texts.pictures(saved, [owner])
+    }
+
+    for count in 2..=4 {
+      names = List.filled_by(count, _ => owners[rng.below(owners.size)])
+      stranger = names.first_where(
+        name => not saved.sessions.any(session => model_texts.owns(name, session))
+      )
+      expect run_command("pictures --owner {names.join(" --owner ")}") == match stranger {
+        some(name) => refusal(1, "no session belongs to {name}")
+        none => CommandResult { exit_code: 0, stdout: model_texts.pictures(saved, names) }
+      }
     }
   })
 }

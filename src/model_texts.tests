@@ -61,14 +61,18 @@ pub fn one_session(model: Model, session: Session) -> Text {
   "{session.id} is {model.status(session)}.\n{described(model, session)}"
 }
 
-pub fn pictures(model: Model, owner: Str? = none) -> Text {
+pub fn pictures(model: Model, owners: [Text] = []) -> Text {
   var text = ""
   for session in with_status(model, "in doubt") {
-    if owner is some(name) and name.lower_ascii() != session.owner.lower_ascii() { continue }
+    if not owners.is_empty() and not owners.any(name => owns(name, session)) { continue }
     for picture in session.pictures { text += "{session.id}\t{session.owner}\t{picture}\n" }
   }
 
   text
+}
+
+pub fn owns(name: Str, session: Session) -> Bool {
+  name.lower_ascii() == session.owner.lower_ascii()
 }
 
 pub fn slides(model: Model) -> Text {
