@@ -85,6 +85,8 @@
 - The names of microscopes, parts, slides and columns ignore case, invisible characters, and the
   kind and number of spaces between words. They're printed in lower case. Ids and owners are exact,
   except that `pictures --owner` ignores those things too.
+- `pictures` lists the pictures of every owner that `--owner` names, once each, in the usual order.
+  If any of those names has no session, it lists none, and the error gives the first such name.
 - If a run is cut short after saving, its messages wait for the next `add` that isn't refused.
 - What owners were told is kept in history.json, so restoring an older copy, or removing it, makes
   the next runs repeat the messages since.

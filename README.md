@@ -9,7 +9,7 @@ slide that could explain it, lists the pictures affected, and suggests the next 
     tmp/main add --tests example/retests.csv --repairs example/repairs.csv
     tmp/main status
     tmp/main session S2
-    tmp/main pictures --owner Ana
+    tmp/main pictures --owner Ana --owner Ben
     tmp/main add --tests example/slides.csv --new-parts
     tmp/main slides
     tmp/main add --repairs example/retired.csv

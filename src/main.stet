@@ -6,8 +6,9 @@ import zone
 import ./findings { Findings }
 import ./history { Damaged, History }
 import ./intake { Batch, Conflict, Mention }
+import ./names { plain_name }
 import ./outbox
-import ./records { Part, Records }
+import ./records { Part, Records, Session }
 import ./reports
 import ./sheets { BadSheet }
 import ./update
@@ -36,7 +37,7 @@ data Add {
 }
 
 data Pictures {
-  owner: Text?,  // only this person's
+  owners: List<Text>,  // only this person's; repeat it for several people
 }
 
 Options is cli.Cli { folder as "--data DIR", command as "COMMAND" }
@@ -45,7 +46,7 @@ Add is cli.Cli {
   tests as "--tests FILE", repairs as "--repairs FILE", sessions as "--sessions FILE"
 }
 
-Pictures is cli.Cli { owner as "--owner NAME" }
+Pictures is cli.Cli { owners as "--owner NAME" }
 
 // The input was understood, and is wrong.
 type Refused { message: Text }
@@ -149,18 +150,27 @@ fn run(folder: Path, command: Command) -> Text {
       reports.one_session(session, findings)
     })
     :pictures(options) => inspect(folder, (records, findings) => {
-      sessions = records.sessions.values()
-        .filter(session => options.owner is not some(name) or session.is_owned_by(name))
-
-      // An empty list for a misspelled name would read as good news.
-      if sessions.is_empty() and options.owner is some(name) {
-        fail Refused { message: "no session belongs to {name}" }
-      }
-
-      reports.pictures_in_doubt(sessions, findings)
+      reports.pictures_in_doubt(sessions_of(options.owners, records), findings)
     })
     :slides => inspect(folder, (records, findings) => reports.slide_states(records, findings))
   }
+}
+
+// If no owner is named, that's everyone's sessions.
+fn sessions_of(owners: [Text], records: Records) -> List<Session> {
+  sessions = records.sessions.values()
+  if owners.is_empty() { return sessions }
+
+  wanted = Set.of(owners.map(name => plain_name(name)))
+  theirs = sessions.filter(session => wanted.has(session.plain_owner()))
+  found = Set.of(theirs.map(session => session.plain_owner()))
+
+  // An empty list for a misspelled name would read as good news.
+  if owners.first_where(name => not found.has(plain_name(name))) is some(stranger) {
+    fail Refused { message: "no session belongs to {stranger}" }
+  }
+
+  theirs
 }
 
 fn inspect<E>(folder: Path, report: fn(Records, Findings) -> Text fails E) -> Text {

@@ -69,7 +69,7 @@ pub fn Test.microscope(self) -> Str { @parts[0].microscope }
 
 pub fn Session.microscope(self) -> Str { @parts[0].microscope }
 
-pub fn Session.is_owned_by(self, name: Str) -> Bool { plain_name(@owner) == plain_name(name) }
+pub fn Session.plain_owner(self) -> Text { plain_name(@owner) }
 
 pub spec fn is_seen(records: Records, part: Part) -> Bool {
   (any _, check in records.tests { check.outcome is not :void and check.parts.has(part) })

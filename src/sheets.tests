@@ -156,7 +156,8 @@ test "names that look alike are the same name, in every sheet" (seed: u64) {
   session = read_sessions(typed, now())[0]
   expect session.parts
     == microscope_kinds.map(kind => Part { microscope: "room 2", kind, name: "40x öl" })
-  expect session.is_owned_by(retyped("Ana Li", edit rng)) and not session.is_owned_by("AnaLi")
+  expect session.plain_owner() == plain_name(retyped("Ana Li", edit rng))
+  expect session.plain_owner() != plain_name("AnaLi")
 }
 
 test "a name that can't be seen is blank" {

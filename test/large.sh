@@ -40,6 +40,7 @@ expect_line 'Sessions: 0 new, 67200 already saved'
 expect_line 'Sessions in doubt (2420):'
 "$PROGRAM" pictures > out
 [ "$(wc -l < out)" -eq 4840 ]
+"$PROGRAM" pictures $(seq -f '--owner owner%g' 0 198) | cmp - out
 "$PROGRAM" session S1 > out
 expect_line 'S1 is cleared.'
 
