@@ -1003,6 +1003,37 @@ test "pictures lists those of every owner that's named, once each" with scenario
   })
 }
 
+test "when no test would help, the advice says that the slides are bad, or a suspect is retired"
+    with scenarios {
+  with_unverified_session(() => {
+    rows = """
+      T3,north,2027-01-07 09:00,led,40x,gfp,camera,beads,fail
+      T4,north,2027-01-07 09:10,led,40x,gfp,camera,,pass
+      T5,north,2027-01-07 09:20,led,20x,gfp,camera,,pass
+      T6,north,2027-01-07 10:00,led,40x,gfp,camera,,fail
+      """
+    write_file("tests.csv", slide_test_columns + rows)
+    for command in ["add --tests tests.csv --new-parts", "status"] {
+      expect output_of(command).contains("""
+        Next tests (1):
+          north: no test of the known parts is likely to narrow down T6
+            the likeliest suspects: lamp led, lens 40x, filter gfp, detector camera
+            every slide in use is bad: replace one, and test again
+        """)
+    }
+
+    write_file("repairs.csv", retirement_columns + "R1,north,2027-01-07 11:00,,20x;40x,,,beads,yes")
+    for command in ["add --repairs repairs.csv", "status"] {
+      expect output_of(command).contains("""
+        Next tests (1):
+          north: no test of the known parts is likely to narrow down T6
+            the likeliest suspects: lamp led, lens 40x (retired), filter gfp, detector camera
+            swap in a spare, or repair one of them, and test again
+        """)
+    }
+  })
+}
+
 fn hand_in(given: Run, edit rng: Rng) -> CommandResult {
   write_file("t.csv", random_sheets.of_tests(given.tests, edit rng))
   write_file("r.csv", random_sheets.of_repairs(given.repairs))
