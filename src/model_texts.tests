@@ -89,13 +89,25 @@ pub fn suggestion(model: Model, check: Test, combination: [Part]?) -> Text {
   start = "  {check.parts[0].microscope}: "
   parts = combination
     else return "{start}no test of the known parts is likely to narrow down {check.id}\n"
-      + "    the likeliest suspects: {names(model.likeliest(check))}\n"
-      + "    swap in a spare, or repair one of them, and test again\n"
+      + way_out(model, check)
 
   left = model.after_passing(parts).suspects(check)
   ruled_out = model.suspects(check).filter(part => not left.has(part))
   "{start}{names(parts)}\n    a pass would rule out {names(ruled_out)} for {check.id}\n"
     + "    that would leave {names(left)}\n"
+}
+
+fn way_out(model: Model, check: Test) -> Text {
+  suspects = model.likeliest(check)
+    .map(part => if model.is_retired(part) { "{names([part])} (retired)" } else { names([part]) })
+  states = model.slides().map(slide => model.slide_state(slide))
+  remedy = if states.has("bad") and states.all(state => state is "bad" | "retired") {
+    "every slide in use is bad: replace one"
+  } else {
+    "swap in a spare, or repair one of them"
+  }
+
+  "    the likeliest suspects: {suspects.join(", ")}\n    {remedy}, and test again\n"
 }
 
 // The random histories keep to whole hours of one day.

@@ -6,7 +6,7 @@ import ./model_texts { without_suggestions }
 import ./planner { Advice }
 import ./random_runs { Step, Steps, busy_runs, letters, simple_runs }
 import ./records { Kind, Part, Records, Test, microscope_kinds }
-import ./samples { hour, imaged, retired, tested }
+import ./samples { failed, hour, imaged, on_south, passed, repaired, retired, tested }
 
 // Takes each run in both the program and the model, which have to refuse the same ones and hold
 // the same records. After one that's accepted, `inspect` gets the model from before and after it.
@@ -165,6 +165,36 @@ test "each report ends with the suggestions for the records as they now are" (se
 
   status = reports.status(history.records, Findings.of(model.tests, model.repairs))
   expect status == without_suggestions(status) + expected_suggestions(model)
+}
+
+type Fate = unseen | good | suspect | bad | remade | retired | bought_again
+
+// Takes a slide through its fate on the other microscope, with a lamp of its own.
+fn runs_for(slide: Str, fate: Fate) -> List<Run> {
+  (used, unused) = ("{slide}aaa{slide}", "{slide}aaa")
+  found_bad = Run { tests: [on_south(failed(1, used)), on_south(passed(2, unused))] }
+  binned = Run { repairs: [retired(3, :slide, slide)] }
+  match fate {
+    :unseen => []
+    :good => [Run { tests: [on_south(passed(1, used))] }]
+    :suspect => [Run { tests: [on_south(failed(1, used))] }]
+    :bad => [found_bad]
+    :remade => [found_bad, Run { repairs: [repaired(3, :slide, slide)] }]
+    :retired => [found_bad, binned]
+    :bought_again => [found_bad, binned, Run { tests: [on_south(passed(4, used))] }]
+  }
+}
+
+// The random histories seldom leave no slide to use.
+test "the advice fits whatever has become of the slides and the suspects" {
+  failure = Run { tests: [failed(5, each("aaaa", "aaaas"))] }
+  kind = each(Kind.lens, Kind.slide)
+  binned = Run { repairs: [retired(6, kind, if kind is :slide { "s" } else { "a" })] }
+  afterwards = [failure, binned, Run { sessions: [imaged(7, 8, "aaaa")] }][..each(1..=3)]
+  runs = runs_for("s", each(Fate.all)) + runs_for("t", each(Fate.all)) + afterwards
+  _ = replay(runs, (_, _, now, updated) => {
+    expect updated.report == without_suggestions(updated.report) + expected_suggestions(now)
+  })
 }
 
 test "a run that voids the only record of some spares doesn't suggest them" {
