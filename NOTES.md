@@ -35,7 +35,7 @@
     before slides could be recorded.
 13. I'm never asked to test with a part or slide that's retired.
 14. A saved history with no retirements opens with the statuses, reports and suggestions that it had
-    before anything could be retired.
+    before anything could be retired, except that I'm now told when every slide in use is bad.
 15. Once my history has records, no test or session brings in a new part or slide unless I pass
     `--new-parts`.
 16. Every change to a saved record is in that run's report, with the old value and the new.
@@ -105,3 +105,5 @@
   any microscope.
 - No test is suggested that would have to fail, or whose pass would rule out all of a failure's
   likeliest suspects.
+- Every slide in use is bad if at least one is `bad` and the rest are `bad` or `retired`. Each entry
+  that suggests no test then says so, even if its microscope also lacks some other part.

@@ -96,7 +96,9 @@ there are no suspects, the test is **contradictory**. A session, which uses no s
 - otherwise **unverified**.
 
 The likeliest suspects are those that would explain the most failures, and the suggested test
-splits them as evenly as it can. If a slide has been seen that isn't retired, it names one too.
+splits them as evenly as it can. If a slide has been seen that isn't retired, it names one too. If no
+test would help, the report lists the likeliest suspects, with `(retired)` after each that's retired
+now. It then says to replace a slide if every one in use is bad, or else to swap or repair a suspect.
 
 `slides` prints a line for each slide that's been seen, with its name, its state and its latest pass
 (or `-`), and tabs between them. A slide is:

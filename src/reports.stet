@@ -1,8 +1,9 @@
 // What each command prints.
 import ./findings { Findings, Status }
 import ./intake { Tallies, Tally }
-import ./planner { Advice }
+import ./planner { Advice, Plan }
 import ./records { Part, Records, Session }
+import ./retirements { retired_parts }
 import ./slides
 import ./wall_clock
 import ./wording { entry, failure_entry, labels, section, session_entry, session_title }
@@ -52,20 +53,40 @@ pub fn slide_states(records: Records, findings: Findings) -> Text {
 
 pub fn next_tests(parts: Set<Part>, sessions: Map<Text, Session>, findings: Findings) -> Text {
   all_advice = planner.advise(findings, parts.keys(), sessions)
-  section("Next tests", all_advice.map(advice => advice_entry(advice)))
+
+  // Only an entry with no test needs these, so most reports needn't work them out.
+  is_stuck = all_advice.any(advice => advice.plan is none)
+  retired = if is_stuck { retired_parts(findings.evidence, sessions) } else { Set<Part>() }
+  needs_a_slide =
+    is_stuck and slides.are_all_in_use_bad(parts.keys().filter(part => part.is_slide()), findings)
+  section("Next tests", all_advice.map(advice => match advice.plan {
+    some(plan) => plan_entry(advice, plan)
+    none => no_test_entry(advice, retired, needs_a_slide)
+  }))
 }
 
-fn advice_entry(advice: Advice) -> Text {
+fn no_test_entry(advice: Advice, retired: Set<Part>, needs_a_slide: Bool) -> Text {
   check = advice.failure.check
-  plan = advice.plan
-    else return entry(
-      "{check.microscope()}: no test of the known parts is likely to narrow down {check.id}",
-      [
-        "the likeliest suspects: {labels(advice.likeliest)}",
-        "swap in a spare, or repair one of them, and test again",
-      ],
-    )
+  suspects = advice.likeliest.map(part => if retired.has(part) {
+    "{part.label()} (retired)"
+  } else {
+    part.label()
+  })
 
+  remedy = if needs_a_slide {
+    "every slide in use is bad: replace one, and test again"
+  } else {
+    "swap in a spare, or repair one of them, and test again"
+  }
+
+  entry("{check.microscope()}: no test of the known parts is likely to narrow down {check.id}", [
+    "the likeliest suspects: {suspects.join(", ")}",
+    remedy,
+  ])
+}
+
+fn plan_entry(advice: Advice, plan: Plan) -> Text {
+  check = advice.failure.check
   left =
     advice.failure.suspects.map(suspect => suspect.part).filter(part => not plan.on_trial.has(part))
   entry("{check.microscope()}: {labels(plan.combination)}", [

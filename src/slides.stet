@@ -28,6 +28,17 @@ pub fn states(slides: [Part], findings: Findings) -> List<State> {
   })
 }
 
+pub fn are_all_in_use_bad(slides: [Part], findings: Findings) -> Bool {
+  spec tests = findings.evidence.tests
+  spec repairs = findings.evidence.repairs
+  claim result
+    == ((any slide in slides { state_of(tests, repairs, slide) is :bad })
+      and every slide in slides { state_of(tests, repairs, slide) is :bad | :retired })
+
+  found = states(slides, findings)
+  found.has(:bad) and found.all(state => state is :bad | :retired)
+}
+
 fn unrepaired_suspects(findings: Findings, only_if_alone: Bool) -> Set<Part> {
   spec tests = findings.evidence.tests
   spec repairs = findings.evidence.repairs
