@@ -37,7 +37,7 @@ data Add {
 }
 
 data Pictures {
-  owners: List<Text>,  // only this person's; repeat it for several people
+  owners: List<Text>,  // only this person's
 }
 
 Options is cli.Cli { folder as "--data DIR", command as "COMMAND" }

@@ -972,6 +972,103 @@ test "a correction that replaces a failure says what it replaced" with scenarios
   })
 }
 
+test "notes with a line break or many commas are read, and corrections of two kinds are listed"
+    with scenarios {
+  with_tool(() => {
+    write_file(
+      "tests.csv",
+      """
+        id,microscope,time,lamp,lens,filter,detector,result,notes
+        T1,north,2027-01-04 08:00,led,40x,gfp,camera,pass,"bright,
+        and even"
+        T2,north,2027-01-06 08:00,led,40x,gfp,camera,fail,"dim, dim, dim, dim, dim, dim, dim, dim, dim"
+        """,
+    )
+    write_file(
+      "sessions.csv",
+      """
+        id,microscope,owner,start,end,lamp,lens,filter,detector,pictures
+        S1,north,Ana,2027-01-05 09:00,2027-01-05 11:00,led,40x,gfp,camera,fin.tif
+        S2,north,Ben,2027-01-05 13:00,2027-01-05 14:00,led,40x,gfp,camera,eye.tif
+        """,
+    )
+    expect output_of(clearing_run) == """
+      Tests: 2 new
+      Repairs: 0 new
+      Sessions: 2 new
+
+      Microscopes with parts not seen before (1):
+        north: lamp led, lens 40x, filter gfp, detector camera
+
+      Failed tests, new or changed (1):
+        T2 on north at 2027-01-06 08:00: 4 suspects
+          lamp led: last known good at 2027-01-04 08:00; not repaired
+          lens 40x: last known good at 2027-01-04 08:00; not repaired
+          filter gfp: last known good at 2027-01-04 08:00; not repaired
+          detector camera: last known good at 2027-01-04 08:00; not repaired
+
+      Sessions newly in doubt (2):
+        S1 by Ana on north, 2027-01-05 09:00 to 2027-01-05 11:00
+          lamp led: a suspect in failed test T2
+          lens 40x: a suspect in failed test T2
+          filter gfp: a suspect in failed test T2
+          detector camera: a suspect in failed test T2
+          pictures: fin.tif
+        S2 by Ben on north, 2027-01-05 13:00 to 2027-01-05 14:00
+          lamp led: a suspect in failed test T2
+          lens 40x: a suspect in failed test T2
+          filter gfp: a suspect in failed test T2
+          detector camera: a suspect in failed test T2
+          pictures: eye.tif
+
+      Next tests (1):
+        north: no test of the known parts is likely to narrow down T2
+          the likeliest suspects: lamp led, lens 40x, filter gfp, detector camera
+          swap in a spare, or repair one of them, and test again
+
+      Wrote 2 messages to microscope-history/outbox.
+
+      """
+
+    write_file(
+      "tests.csv",
+      """
+        id,microscope,time,lamp,lens,filter,detector,result
+        T2,north,2027-01-07 08:00,led,40x,gfp,camera,pass
+        """,
+    )
+    write_file(
+      "sessions.csv",
+      """
+        id,microscope,owner,start,end,lamp,lens,filter,detector,pictures
+        S2,north,Ben,2027-01-05 13:00,2027-01-05 14:00,led,40x,gfp,camera,
+        S1,north,Ana,2027-01-05 09:00,2027-01-05 11:00,led,40x,gfp,camera,fin.tif;tail.tif
+        """,
+    )
+    expect output_of("{clearing_run} --amend") == """
+      Tests: 0 new, 1 amended
+      Repairs: 0 new
+      Sessions: 0 new, 2 amended
+
+      Amended records (3):
+        test T2
+          time: was 2027-01-06 08:00, now 2027-01-07 08:00
+          result: was fail, now pass
+        session S1
+          pictures: was fin.tif, now fin.tif;tail.tif
+        session S2
+          pictures: was eye.tif, now -
+
+      Sessions newly cleared (2):
+        S1 by Ana on north, 2027-01-05 09:00 to 2027-01-05 11:00
+        S2 by Ben on north, 2027-01-05 13:00 to 2027-01-05 14:00
+
+      Wrote 2 messages to microscope-history/outbox.
+
+      """
+  })
+}
+
 test "a sheet in which ditto marks would swallow a failure is refused" with scenarios {
   with_unverified_session(() => {
     sheet = """
