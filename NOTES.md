@@ -1,17 +1,13 @@
 # Notes
 
 ## Open questions
-- **Should a session be cleared if a part was retired before it could pass again?** The ticket on
-  retiring says that a retired part "shouldn't hold sessions up". But the part may have been broken
-  when it was thrown out, and clearing the session would break rules 1 and 3, so those stand. As
-  after any repair, the session stays unverified, or in doubt if a failure points to it. Its entry
-  gives the repair as the reason, and doesn't say that it's waiting for a pass of that part. To get
-  such sessions cleared, test a part once more before retiring it. To take them off the `status`
-  list without that, they'd need a status of their own.
 - **Should ditto marks in three columns be refused too?** If two rows running end in `",","`, in
   three unused columns, the second row still vanishes. The cell that swallows it has two commas
   fewer than the header, and the ticket says that such notes are accepted. Refusing any cell with
   a line break would stop that, but would rule out notes of several lines.
+- **Should a void test still let a repair in?** It does under rule 8, which the ticket on new names
+  doesn't change. But that repair then makes the name known. So if a void test and a repair share a
+  misspelling, later tests and sessions can use it without `--new-parts`.
 
 ## Rules that must always hold
 1. My session is cleared only when every part that it used has passed a test both before and after
@@ -58,6 +54,10 @@
 - Messages are files in the outbox. Sending them on is the facility's job.
 - A part belongs to one microscope. A lens that is moved counts as two parts, and a failure on one
   microscope puts no session on the other in doubt.
+- A retirement never stands in for a pass, so throwing a part out clears no session and lifts no
+  doubt. Its sessions stay unverified or in doubt, and get no status of their own. Only its date
+  counts, as any repair's does: it can come between a session and a later failure, or explain a
+  contradictory test, if the name is used again.
 - A retirement is a repair in every other way. It's only called a retirement at the end of a
   suspect's line, if it's the first repair since the failure, or at the same time as the first.
   That stays so if the name comes back into use.

@@ -46,8 +46,9 @@ probably a sheet of tests. Other unused columns are ignored.
 Don't use a bare `"` as a ditto mark, since CSV takes all that lies between two of them as one cell.
 A sheet is refused if any cell, even in an unused column, has both a line break and at least as many
 commas as separate the header's columns. **That refuses a real note of that shape too,** so keep it
-on one line, or use fewer commas. And a swallowed row that leaves fewer commas in the cell still goes
-unseen. That can happen with ditto marks in three columns at once, so check the report's counts.
+on one line, or use fewer commas. And a swallowed row that leaves fewer commas in the cell still
+goes unseen. That can happen with ditto marks in three columns at once, so check the report's
+counts.
 
 Under `slide`, a test has its reference slide's name, or nothing. One name is one slide on every
 microscope. A repair lists there the slides that were remade or replaced. If it names no part as
@@ -95,10 +96,10 @@ there are no suspects, the test is **contradictory**. A session, which uses no s
 - otherwise **cleared** if every part passed before and after it, with no repair in between;
 - otherwise **unverified**.
 
-The likeliest suspects are those that would explain the most failures, and the suggested test
-splits them as evenly as it can. If a slide has been seen that isn't retired, it names one too. If no
-test would help, the report lists the likeliest suspects, with `(retired)` after each that's retired
-now. It then says to replace a slide if every one in use is bad, or else to swap or repair a suspect.
+The likeliest suspects are those that would explain the most failures, and the suggested test splits
+them as evenly as it can. If a slide has been seen that isn't retired, it names one too. If no test
+would help, the report lists the likeliest suspects, with `(retired)` after each that's retired now.
+It then says to replace a slide if every one in use is bad, or else to swap or repair a suspect.
 
 `slides` prints a line for each slide that's been seen, with its name, its state and its latest pass
 (or `-`), and tabs between them. A slide is:
@@ -144,11 +145,13 @@ what it says of them.
 - A session that's in doubt because it used a suspect part stays so, whichever slides the tests and
   repairs name. But if the doubt comes from a contradictory test, naming its slide can lift it.
 - A failure whose only suspect is its slide puts no session in doubt.
+- Of the slides that it's given, it works out rightly whether every one in use is bad.
 
 **A run of `add`**
-- Its records are refused if it gives one id in two ways, would change a saved record without
-  `--amend`, or would repair an unknown part or slide, strand a repair, or bring in a name by a test
-  or a session without `--new-parts`. Otherwise they're accepted.
+- Its records are refused if it gives one id in two ways, or would change a saved record without
+  `--amend`. Without `--new-parts`, they're also refused if it would repair an unknown part or
+  slide, strand a repair, or add a test or session with a new name to a history that has records.
+  Otherwise they're accepted.
 - So once the history has records, a run without `--new-parts` leaves no test or session with a part
   or slide that no record named before it. Void records count on neither side.
 - Nor does a run without `--new-parts` leave a repair in force for a part or slide that no test or
@@ -186,7 +189,9 @@ what it says of them.
   and each owner's messages. That includes which of a suspect's dates are printed, and which
   failures and sessions a run calls new or changed. The histories have several owners, two
   microscopes, shared slides, mixed and refused runs, corrections, void records, misspelled and
-  stranded repairs, retirements, and sessions with two parts of a kind.
+  stranded repairs, unseen names, retirements, and sessions with two parts of a kind.
+- That the refusal for new names prints each of them, with a record that has it, and comes last.
+- That stray quotes in one or two columns of notes never hide a row.
 - Loading the history: that the right file is read, that a damaged one is never taken for an empty
   one, and that nothing changes but an earlier version's spellings. A history from before slides, or
   before retirements, opens with the same statuses, report and suggestion.
@@ -199,7 +204,7 @@ what it says of them.
   help, it could pass, and no other splits the likeliest suspects more evenly. In set examples,
   following the suggestions finds one or two broken parts, or a bad slide.
 - Size. With ten years of ten microscopes (134,000 tests and 67,000 sessions), a command takes up to
-  two seconds and 600 MB. A script checks the answers, and those figures are measured by hand.
+  two seconds and about 600 MB. A script checks the answers, and those figures are measured by hand.
 
 ## What's checked as it runs
 A saved history's shape is checked each time it's read, and one that fails is reported and left as

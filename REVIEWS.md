@@ -1,4 +1,6 @@
 # Reviews
+Each review describes the program as it was then. Gaps 2, 3, 9, 10, 14 and 15 have since been closed
+or narrowed, and the owner has accepted gap 7. README.md and NOTES.md say what holds today.
 
 ## 2027-01-08, after retirements (35d2ea0)
 **No bug found.**
