@@ -72,10 +72,15 @@ fn read_marked_test(result: Str, mark: Str) -> List<Test> {
 test "whatever voids a repair voids a test, and whatever is refused there is refused here" (
   typed: Text,
 ) {
-  cell = each("yes", " YES ", "no", "No", "", " ", "y", "void", "ye\ts", typed[..])
+  cell = each("yes", " YES ", "no", "No", "", " ", "y", "void", "ye\ts", ",,,,,,,\n", typed[..])
   mark = "\"{cell.replace("\"", "\"\"")}\""
   result = each(Outcome.all).name
-  repairs = read_repairs("{repair_columns}R,n,2027-01-04 09:00,a,,,,{mark}", now()) catch bad {
+
+  // The note makes both sheets as wide, since that decides if a cell could hold a swallowed row.
+  repairs = read_repairs(
+    "note,{repair_columns},R,n,2027-01-04 09:00,a,,,,{mark}",
+    now(),
+  ) catch bad {
     expect read_marked_test(result, mark) fails BadSheet { line: bad.line, problem: bad.problem }
     return
   }
