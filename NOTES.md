@@ -3,8 +3,9 @@
 ## Open questions
 - **Should ditto marks in three columns be refused too?** If two rows running end in `",","`, in
   three unused columns, the second row still vanishes. The cell that swallows it has two commas
-  fewer than the header, and the ticket says that such notes are accepted. Refusing any cell with
-  a line break would stop that, but would rule out notes of several lines.
+  fewer than the header, and the ticket says that such notes are accepted. A stray quote in the
+  header can do the same, by making it seem to have more columns. Refusing any cell with a line
+  break would stop both, but would rule out notes of several lines.
 - **Should a void test still let a repair in?** It does under rule 8, which the ticket on new names
   doesn't change. But that repair then makes the name known. So if a void test and a repair share a
   misspelling, later tests and sessions can use it without `--new-parts`.

@@ -47,8 +47,8 @@ Don't use a bare `"` as a ditto mark, since CSV takes all that lies between two 
 A sheet is refused if any cell, even in an unused column, has both a line break and at least as many
 commas as separate the header's columns. **That refuses a real note of that shape too,** so keep it
 on one line, or use fewer commas. And a swallowed row that leaves fewer commas in the cell still
-goes unseen. That can happen with ditto marks in three columns at once, so check the report's
-counts.
+goes unseen. That can happen with ditto marks in three columns at once, or a stray quote in the
+header, so check the report's counts.
 
 Under `slide`, a test has its reference slide's name, or nothing. One name is one slide on every
 microscope. A repair lists there the slides that were remade or replaced. If it names no part as
@@ -191,7 +191,7 @@ what it says of them.
   microscopes, shared slides, mixed and refused runs, corrections, void records, misspelled and
   stranded repairs, unseen names, retirements, and sessions with two parts of a kind.
 - That the refusal for new names prints each of them, with a record that has it, and comes last.
-- That stray quotes in one or two columns of notes never hide a row.
+- That stray quotes in one or two columns of notes never hide a row, unless one is in the header.
 - Loading the history: that the right file is read, that a damaged one is never taken for an empty
   one, and that nothing changes but an earlier version's spellings. A history from before slides, or
   before retirements, opens with the same statuses, report and suggestion.
