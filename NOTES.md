@@ -1,15 +1,5 @@
 # Notes
 
-## Open questions
-- **Should ditto marks in three columns be refused too?** If two rows running end in `",","`, in
-  three unused columns, the second row still vanishes. The cell that swallows it has two commas
-  fewer than the header, and the ticket says that such notes are accepted. A stray quote in the
-  header can do the same, by making it seem to have more columns. Refusing any cell with a line
-  break would stop both, but would rule out notes of several lines.
-- **Should a void test still let a repair in?** It does under rule 8, which the ticket on new names
-  doesn't change. But that repair then makes the name known. So if a void test and a repair share a
-  misspelling, later tests and sessions can use it without `--new-parts`.
-
 ## Rules that must always hold
 1. My session is cleared only when every part that it used has passed a test both before and after
    it, with no repair in between.
@@ -19,23 +9,22 @@
    until they're repaired.
 4. I'm told once about each change in my session's status: never twice, and never not at all, even
    if a run crashes or is repeated.
-5. A run adds all of its records or none, and changes no saved record unless it's asked to.
-6. A suggested test can always tell us something that we don't know yet.
-7. Every change that's saved has been in a run's report.
-8. No repair comes into force for a part or slide that no test or session names, and no correction
-   leaves a repair in force for one, unless I pass `--new-parts` in that run.
+5. A run adds all of its records or none, and changes no saved record unless it's asked to. One
+   that's refused changes nothing and tells nobody.
+6. A suggested test can always tell us something that we don't know yet, and never uses a part or
+   slide that's retired.
+7. Every change that's saved has been in that run's report. For a change to a saved record, the
+   report has the old value and the new.
+8. Unless I pass `--new-parts` in that run:
+   - no test or session brings a new part or slide into a history that has records;
+   - no repair comes into force for a part or slide that no test or session names, and no correction
+     leaves a repair in force for one.
 9. A test that I've marked void, in either way, clears nothing, rules out nothing and casts no
    doubt.
-10. A refused run changes nothing and tells nobody.
-11. Suspecting a slide never lifts the doubt that a suspect part casts on my session.
-12. A saved history with no slides opens with the statuses, reports and suggestions that it had
-    before slides could be recorded.
-13. I'm never asked to test with a part or slide that's retired.
-14. A saved history with no retirements opens with the statuses, reports and suggestions that it had
-    before anything could be retired, except that I'm now told when every slide in use is bad.
-15. Once my history has records, no test or session brings in a new part or slide unless I pass
-    `--new-parts`.
-16. Every change to a saved record is in that run's report, with the old value and the new.
+10. Suspecting a slide never lifts the doubt that a suspect part casts on my session.
+11. A saved history with no slides, or with no retirements, opens with the statuses, reports and
+    suggestions that it had before those could be recorded, except that I'm told when every slide in
+    use is bad.
 
 ## Other rules
 - A contradictory failure holds sessions back, even if their parts passed before and after them.

@@ -73,14 +73,16 @@ doesn't, and is never refused for this.
 **A history with no records takes any names,** and so does a run with `--new-parts`. A misspelling
 there makes a new part or slide, which later runs accept, and which only the report's lists of new
 ones show, so look at those. When you mend one, mend any repair with the same spelling too.
+A misspelling that a void test and a repair share gets in as well, even without `--new-parts`.
 
 To throw out a part or a slide, record a repair with yes under `retire`, which is read like `void`.
 It retires all that the row names, and no suggested test uses them until a strictly later test,
 session or ordinary repair names them again. Void records don't count, and a session goes by its
 start. A suspect's line ends `retired at` if that was its first repair since the failure.
 
-Otherwise a retirement is a repair like any other, and clears no session. **So test a part once more
-before you retire it,** or the sessions that used it since its last pass can never be cleared.
+Otherwise a retirement is a repair like any other, and never stands in for a pass. **So test a part
+once more before you retire it,** or the sessions that used it since its last pass can never be
+cleared. Like any repair's, its date can explain a contradictory test, and so clear a session.
 
 Don't test in the hour that repeats when the clocks go back. Times are taken as written, so a pass
 at the first 02:40 could clear a session that ended at the second 02:30.
@@ -113,7 +115,7 @@ It then says to replace a slide if every one in use is bad, or else to swap or r
 A fault that comes and goes may be blamed on a slide, and then holds no session back. So try a bad
 slide once more before replacing it.
 
-NOTES.md has the finer rules, and the open questions.
+NOTES.md has the finer rules.
 
 ## What's proved
 These hold for any records, taken as they're written, so a misspelled part counts as another part.
