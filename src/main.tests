@@ -57,6 +57,147 @@ fn differs(record: Str) -> CommandResult {
   )
 }
 
+// In these sheets, the 40x lens is repaired between Ana's two sessions, and then fails.
+const lab_tests = """
+  id,microscope,time,lamp,lens,filter,detector,result
+  T1,north,2027-01-04 08:00,led,40x,gfp,camera,pass
+  T2,north,2027-01-04 08:10,led,20x,rfp,camera,pass
+  T3,north,2027-01-06 08:00,led,40x,gfp,camera,fail
+  T4,north,2027-01-06 08:10,led,20x,gfp,camera,pass
+  """
+
+const lab_repairs = """
+  id,microscope,time,lamp,lens,filter,detector
+  R1,north,2027-01-04 12:00,,40x,,
+  """
+
+const lab_sessions = """
+  id,microscope,owner,start,end,lamp,lens,filter,detector,pictures
+  S1,north,Ana,2027-01-05 09:00,2027-01-05 11:00,led,40x,gfp,camera,fin.tif
+  S2,north,Ben,2027-01-05 13:00,2027-01-05 14:00,led,20x,gfp,camera,eye.tif
+  S3,north,Ana,2027-01-04 09:00,2027-01-04 10:00,led,40x,rfp;dapi,camera,
+  """
+
+// Hands those sheets in to the history in the folder lab, and returns what the run prints.
+fn add_to_lab(options: Str = "") -> Text {
+  write_file("tests.csv", lab_tests)
+  write_file("repairs.csv", lab_repairs)
+  write_file("sessions.csv", lab_sessions)
+  sheet_options = "--tests tests.csv --repairs repairs.csv --sessions sessions.csv"
+  output_of("add --data lab {sheet_options} {options}")
+}
+
+test "a dry run prints the real run's report, and starts no history" with scenarios {
+  with_tool(() => {
+    report = """
+      Tests: 4 new
+      Repairs: 1 new
+      Sessions: 3 new
+
+      Microscopes with parts not seen before (1):
+        north: lamp led, lens 20x, lens 40x, filter dapi, filter gfp, filter rfp, detector camera
+
+      Failed tests, new or changed (1):
+        T3 on north at 2027-01-06 08:00: 1 suspect
+          lens 40x: not known good since its repair at 2027-01-04 12:00; not repaired
+
+      Sessions newly in doubt (1):
+        S1 by Ana on north, 2027-01-05 09:00 to 2027-01-05 11:00
+          lens 40x: the only suspect in failed test T3
+          pictures: fin.tif
+
+      Sessions newly cleared (1):
+        S2 by Ben on north, 2027-01-05 13:00 to 2027-01-05 14:00
+
+      """
+    expect add_to_lab("--dry-run") == "{report}\nThis was a dry run, so nothing was saved.\n"
+    expect run_command("status --data lab") == refusal(1, "there's no history in lab yet")
+    expect add_to_lab() == "{report}\nWrote 2 messages to lab/outbox.\n"
+  })
+}
+
+test "an id that's given in two ways, or a missing sheet, stops the whole run" with scenarios {
+  with_tool(() => {
+    _ = add_to_lab()
+    saved = read_file("lab/history.json")
+    row = "T5,north,2027-01-07 08:00,led,20x,rfp,camera"
+    write_file("more.csv", "{test_columns}{row},pass\n{row},fail\n")
+    expect run_command("add --data lab --tests more.csv --amend")
+      == refusal(1, "test T5 is given in two different ways")
+
+    write_file("more.csv", "{test_columns}{row},pass\n")
+    expect run_command("add --data lab --tests more.csv --repairs missing.csv")
+      == refusal(2, "\"missing.csv\": no such file or folder")
+    expect read_file("lab/history.json") == saved
+  })
+}
+
+test "status and session say what holds each session back" with scenarios {
+  with_tool(() => {
+    _ = add_to_lab()
+    expect output_of("status --data lab") == """
+      Sessions: 1 unverified, 1 cleared, 1 in doubt
+
+      Failed tests (1):
+        T3 on north at 2027-01-06 08:00: 1 suspect
+          lens 40x: not known good since its repair at 2027-01-04 12:00; not repaired
+
+      Sessions in doubt (1):
+        S1 by Ana on north, 2027-01-05 09:00 to 2027-01-05 11:00
+          lens 40x: the only suspect in failed test T3
+          pictures: fin.tif
+
+      Sessions unverified (1):
+        S3 by Ana on north, 2027-01-04 09:00 to 2027-01-04 10:00
+          lens 40x: its repair at 2027-01-04 12:00 leaves no pass on one side of the session
+          filter dapi: no pass before the session
+          filter rfp: waiting for a pass after the session
+
+      """
+    expect output_of("--data lab session S3") == """
+      S3 is unverified.
+        S3 by Ana on north, 2027-01-04 09:00 to 2027-01-04 10:00
+          lens 40x: its repair at 2027-01-04 12:00 leaves no pass on one side of the session
+          filter dapi: no pass before the session
+          filter rfp: waiting for a pass after the session
+
+      """
+  })
+}
+
+test "voiding a repair lets a failure reach back to the session before it" with scenarios {
+  with_tool(() => {
+    _ = add_to_lab()
+    voided = """
+      id,microscope,time,lamp,lens,filter,detector,void
+      R1,north,2027-01-04 12:00,,40x,,,yes
+      """
+    write_file("repairs.csv", voided)
+    expect output_of("add --data lab --repairs repairs.csv --amend") == """
+      Tests: 0 new
+      Repairs: 0 new, 1 amended
+      Sessions: 0 new
+
+      Amended records (1):
+        repair R1
+          void: was no, now yes
+
+      Failed tests, new or changed (1):
+        T3 on north at 2027-01-06 08:00: 1 suspect
+          lens 40x: last known good at 2027-01-04 08:00; not repaired
+
+      Sessions newly in doubt (1):
+        S3 by Ana on north, 2027-01-04 09:00 to 2027-01-04 10:00
+          lens 40x: the only suspect in failed test T3
+          filter dapi: no pass before the session
+          filter rfp: waiting for a pass after the session
+
+      Wrote 1 message to lab/outbox.
+
+      """
+  })
+}
+
 test "a second run narrows the failure down, and reports only what changed" with scenarios {
   with_tool(() => {
     first = output_of(first_run)
