@@ -1,10 +1,10 @@
 import ./intake { Batch, add_batch }
-import ./samples { hour, imaged, passed, repaired, retired }
+import ./samples { amend_and_new_parts, hour, imaged, new_parts_only, passed, repaired, retired }
 
 fn lines_for(first: Batch, correction: Batch) -> List<Text> {
   var saved = Records {}
-  _ = add_batch(edit saved, first, false, may_add_parts: true)
-  tallies = add_batch(edit saved, correction, true, may_add_parts: true)
+  _ = add_batch(edit saved, first, new_parts_only)
+  tallies = add_batch(edit saved, correction, amend_and_new_parts)
   report(tallies, saved).lines()[1..].map(line => Text(line))
 }
 

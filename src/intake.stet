@@ -9,6 +9,12 @@ import ./records { Part, Records, Repair, Session, Test, is_seen }
 
 pub data Batch { tests: List<Test> = [], repairs: List<Repair> = [], sessions: List<Session> = [] }
 
+// What the user has allowed one run to do.
+pub data Permissions {
+  may_amend: Bool,      // `--amend`
+  may_add_parts: Bool,  // `--new-parts`
+}
+
 pub type Conflict =
   | given_twice(noun: Text, id: Text)
   | differs_from_saved(noun: Text, id: Text)
@@ -104,12 +110,8 @@ pub spec fn brings_in_no_part(was: Records, now: Records) -> Bool {
 // No id is given in two ways. Without leave, no record differs from its saved version, no new or
 // amended repair is of an unknown part, no repair that stays as it was is stranded, and no test or
 // session names an unseen part.
-pub spec fn is_acceptable(
-  saved: Records,
-  batch: Batch,
-  may_amend: Bool,
-  may_add_parts: Bool,
-) -> Bool {
+pub spec fn is_acceptable(saved: Records, batch: Batch, permissions: Permissions) -> Bool {
+  Permissions { may_amend, may_add_parts } = permissions
   has_no_conflict(saved.tests, batch.tests, may_amend, check => check.id)
     and has_no_conflict(saved.repairs, batch.repairs, may_amend, repair => repair.id)
     and has_no_conflict(saved.sessions, batch.sessions, may_amend, session => session.id)
@@ -160,34 +162,40 @@ spec fn has_no_conflict<T: Equal + Copy + Owned>(
 }
 
 // After a failure, `saved` may hold part of the batch, and has to be thrown away.
-pub fn add_batch(
-  edit saved: Records,
-  batch: Batch,
-  may_amend: Bool,
-  may_add_parts: Bool = false,
-) -> Tallies {
-  claim succeeds == is_acceptable(old saved, batch, may_amend, may_add_parts)
+pub fn add_batch(edit saved: Records, batch: Batch, permissions: Permissions) -> Tallies {
+  claim succeeds == is_acceptable(old saved, batch, permissions)
   claim if succeeds { holds_batch(saved, batch) }
   claim leaves_the_rest(old saved, saved, batch)
   claim if succeeds { notes_every_change(old saved, saved, result) }
-  claim if not may_amend { keeps_all(old saved, saved) }
-  claim if succeeds and not may_add_parts { adds_no_stray_repair(old saved, saved) }
-  claim if succeeds and not may_add_parts { strands_no_repair(old saved, saved) }
-  claim if succeeds and not may_add_parts { brings_in_no_part(old saved, saved) }
+  claim if not permissions.may_amend { keeps_all(old saved, saved) }
+  claim if succeeds and not permissions.may_add_parts { adds_no_stray_repair(old saved, saved) }
+  claim if succeeds and not permissions.may_add_parts { strands_no_repair(old saved, saved) }
+  claim if succeeds and not permissions.may_add_parts { brings_in_no_part(old saved, saved) }
 
   // Only a correction can strand a repair, so other runs needn't go through the history for this.
-  known_before = if may_amend and not may_add_parts { tested_or_used_parts(saved) } else { none }
+  known_before = if permissions.may_amend and not permissions.may_add_parts {
+    tested_or_used_parts(saved)
+  } else {
+    none
+  }
+
   taking_effect =
     batch.repairs.filter(repair => not repair.is_void and saved.repairs.get(repair.id) != repair)
-  unseen = if may_add_parts { List<Mention>() } else { unseen_parts(saved, batch) }
+  unseen = if permissions.may_add_parts { List<Mention>() } else { unseen_parts(saved, batch) }
   tallies = Tallies {
-    tests: merge(edit saved.tests, batch.tests, "test", may_amend, check => check.id),
-    repairs: merge(edit saved.repairs, batch.repairs, "repair", may_amend, repair => repair.id),
+    tests: merge(edit saved.tests, batch.tests, "test", permissions.may_amend, check => check.id),
+    repairs: merge(
+      edit saved.repairs,
+      batch.repairs,
+      "repair",
+      permissions.may_amend,
+      repair => repair.id,
+    ),
     sessions: merge(
       edit saved.sessions,
       batch.sessions,
       "session",
-      may_amend,
+      permissions.may_amend,
       session => session.id,
     ),
   }
@@ -198,7 +206,7 @@ pub fn add_batch(
 
   prove if unseen.first() is some(mention) { is_unseen(old saved, batch, mention.part) }
 
-  if not may_add_parts { refuse_unknown_parts(saved, taking_effect) }
+  if not permissions.may_add_parts { refuse_unknown_parts(saved, taking_effect) }
   if known_before is some(known) { refuse_stranded_repairs(saved, known) }
   if not unseen.is_empty() { fail Conflict.unseen_parts(unseen) }
   tallies

@@ -1,4 +1,7 @@
-import ./samples { failed, imaged, part_named, parts_of, passed, repaired }
+import ./samples {
+  amend_and_new_parts, amend_only, failed, imaged, new_parts_only, no_permissions, part_named,
+  parts_of, passed, repaired,
+}
 
 fn batch() -> Batch {
   Batch {
@@ -12,19 +15,23 @@ fn voided(check: Test) -> Test { Test { ..check, outcome: :void } }
 
 test "handing in the same records again changes nothing" {
   var saved = Records {}
-  expect add_batch(edit saved, batch(), false).tests == Tally { new: 2, amended: Map(), known: 0 }
+  expect add_batch(edit saved, batch(), no_permissions).tests
+    == Tally { new: 2, amended: Map(), known: 0 }
   before = copy saved
-  expect add_batch(edit saved, batch(), each(false, true)).tests
+  expect add_batch(edit saved, batch(), each(no_permissions, amend_only)).tests
     == Tally { new: 0, amended: Map(), known: 2 }
   expect saved == before
 }
 
 test "a saved record is only corrected on request, and the others stay" {
   var saved = Records {}
-  _ = add_batch(edit saved, batch(), false)
+  _ = add_batch(edit saved, batch(), no_permissions)
   correction = Batch { tests: [voided(failed(5, "aaaa"))] }
-  expect add_batch(edit saved, correction, false) fails :differs_from_saved("test", "fail-aaaa-5")
-  expect add_batch(edit saved, correction, true).tests
+  expect add_batch(edit saved, correction, no_permissions) fails :differs_from_saved(
+    "test",
+    "fail-aaaa-5",
+  )
+  expect add_batch(edit saved, correction, amend_only).tests
     == Tally { new: 0, amended: Map.of([failed(5, "aaaa")], check => (check.id, check)), known: 0 }
   expect saved.tests.values() == [passed(1, "aaaa"), voided(failed(5, "aaaa"))]
 }
@@ -32,12 +39,12 @@ test "a saved record is only corrected on request, and the others stay" {
 test "one run can repeat a record, but can't give two versions of it" {
   var saved = Records {}
   check = passed(1, "aaaa")
-  expect add_batch(edit saved, Batch { tests: [check, check] }, false).tests
+  expect add_batch(edit saved, Batch { tests: [check, check] }, no_permissions).tests
     == Tally { new: 1, amended: Map(), known: 0 }
   expect add_batch(
     edit saved,
     Batch { tests: [check, voided(check)] },
-    each(false, true),
+    each(no_permissions, amend_only),
   ) fails :given_twice("test", "pass-aaaa-1")
 }
 
@@ -51,12 +58,16 @@ test "a void test or a session makes a part known, until a run corrects it" {
     ),
   )
   var saved = Records {}
-  _ = add_batch(edit saved, naming, false)
-  expect add_batch(edit saved, Batch { repairs: [repaired(6, :lamp, "a")] }, false).repairs.new == 1
+  _ = add_batch(edit saved, naming, no_permissions)
+  expect add_batch(
+    edit saved,
+    Batch { repairs: [repaired(6, :lamp, "a")] },
+    no_permissions,
+  ).repairs.new == 1
 
   repairs = [repaired(6, :lamp, "a"), repaired(7, :lamp, "b"), repaired(8, :lamp, "a")]
   part = part_named(:lamp, "a")
-  expect add_batch(edit saved, Batch { ..correction, repairs }, true) fails :unknown_part(
+  expect add_batch(edit saved, Batch { ..correction, repairs }, amend_only) fails :unknown_part(
     "lamp-a-8",
     part,
   )
@@ -65,12 +76,12 @@ test "a void test or a session makes a part known, until a run corrects it" {
 test "a void repair of an unknown part only comes into force on request" {
   var saved = Records {}
   repair = repaired(6, :lamp, "a")
-  _ = add_batch(edit saved, Batch { repairs: [Repair { ..repair, is_void: true }] }, false)
+  _ = add_batch(edit saved, Batch { repairs: [Repair { ..repair, is_void: true }] }, no_permissions)
   revival = Batch { repairs: [repair] }
   if each(false, true) {
-    expect add_batch(edit saved, revival, true, may_add_parts: true).repairs.amended.size == 1
+    expect add_batch(edit saved, revival, amend_and_new_parts).repairs.amended.size == 1
   } else {
-    expect add_batch(edit saved, revival, true) fails :unknown_part("lamp-a-6", _)
+    expect add_batch(edit saved, revival, amend_only) fails :unknown_part("lamp-a-6", _)
   }
 }
 
@@ -78,7 +89,7 @@ test "a void repair of an unknown part only comes into force on request" {
 fn with_repaired_lamp() -> Records {
   var saved = Records {}
   given = Batch { tests: [passed(1, "aaaa")], repairs: [repaired(6, :lamp, "a")] }
-  _ = add_batch(edit saved, given, false)
+  _ = add_batch(edit saved, given, no_permissions)
   saved
 }
 
@@ -88,17 +99,17 @@ test "a correction only strands a repair on request, and later ones needn't ask 
   var saved = with_repaired_lamp()
   repairs = [repaired(6, :lamp, "a")][..each(0, 1)]
   correction = Batch { tests: [with_other_lamp()], repairs }
-  expect add_batch(edit saved, correction, true) fails :unknown_part("lamp-a-6", _)
+  expect add_batch(edit saved, correction, amend_only) fails :unknown_part("lamp-a-6", _)
 
   saved = with_repaired_lamp()
-  expect add_batch(edit saved, correction, true, may_add_parts: true).tests.amended.size == 1
+  expect add_batch(edit saved, correction, amend_and_new_parts).tests.amended.size == 1
   later = Batch { tests: [voided(with_other_lamp())], repairs }
-  expect add_batch(edit saved, later, true).tests.amended.size == 1
+  expect add_batch(edit saved, later, amend_only).tests.amended.size == 1
 }
 
 test "a repair isn't stranded if it's mended or voided too, or its part is still named" {
   var saved = with_repaired_lamp()
-  _ = add_batch(edit saved, Batch { tests: [passed(0, "baaa")] }, false, may_add_parts: true)
+  _ = add_batch(edit saved, Batch { tests: [passed(0, "baaa")] }, new_parts_only)
   (check, repair) = (with_other_lamp(), repaired(6, :lamp, "a"))
   correction = each(
     Batch { tests: [check], repairs: [Repair { ..repair, parts: [part_named(:lamp, "b")] }] },
@@ -106,7 +117,7 @@ test "a repair isn't stranded if it's mended or voided too, or its part is still
     Batch { tests: [check], sessions: [imaged(2, 3, "aaaa")] },
     Batch { tests: [voided(passed(1, "aaaa"))] },
   )
-  expect add_batch(edit saved, correction, true).tests.amended.size == 1
+  expect add_batch(edit saved, correction, amend_only).tests.amended.size == 1
 }
 
 test "a void record makes no name known, though a history that has one isn't empty" {
@@ -114,18 +125,18 @@ test "a void record makes no name known, though a history that has one isn't emp
   var saved = Records {}
   mistake =
     each(Batch { tests: [voided(check)] }, Batch { repairs: [Repair { ..repair, is_void: true }] })
-  _ = add_batch(edit saved, mistake, false)
+  _ = add_batch(edit saved, mistake, no_permissions)
   mentions = check.parts.map(part => Mention { part, noun: "test", id: check.id })
-  expect add_batch(edit saved, Batch { tests: [check] }, true) fails :unseen_parts(mentions)
+  expect add_batch(edit saved, Batch { tests: [check] }, amend_only) fails :unseen_parts(mentions)
 }
 
 test "a saved repair makes a name known, and one in the same run doesn't" {
   var saved = with_repaired_lamp()
   (tests, repairs) = ([passed(8, "baaa")], [repaired(7, :lamp, "b")])
   if each(false, true) {
-    _ = add_batch(edit saved, Batch { repairs }, false, may_add_parts: true)
-    expect add_batch(edit saved, Batch { tests }, false).tests.new == 1
+    _ = add_batch(edit saved, Batch { repairs }, new_parts_only)
+    expect add_batch(edit saved, Batch { tests }, no_permissions).tests.new == 1
   } else {
-    expect add_batch(edit saved, Batch { tests, repairs }, false) fails :unseen_parts(_)
+    expect add_batch(edit saved, Batch { tests, repairs }, no_permissions) fails :unseen_parts(_)
   }
 }

@@ -5,7 +5,7 @@ import system
 import zone
 import ./findings { Findings }
 import ./history { Damaged, History }
-import ./intake { Batch, Conflict, Mention }
+import ./intake { Batch, Conflict, Mention, Permissions }
 import ./names { plain_name }
 import ./outbox
 import ./records { Part, Records, Session }
@@ -89,7 +89,7 @@ claim never uses files except [
   io.sync,
 ]
 
-claim before update.apply(was, _, _, _) {
+claim before update.apply(was, _, _) {
   last history.load returned loaded and identical(was, loaded else History.new())
 }
 
@@ -190,12 +190,12 @@ fn inspect<E>(folder: Path, report: fn(Records, Findings) -> Text fails E) -> Te
 fn add(folder: Path, options: Add) -> Text {
   claim if options.dry_run { history.commit never called }
   claim if succeeds and not options.dry_run { history.commit returned _ }
-  claim before update.apply(_, _, may_amend, may_add_parts) {
-    may_amend == options.amend and may_add_parts == options.new_parts
+  claim before update.apply(_, _, given) {
+    given.may_amend == options.amend and given.may_add_parts == options.new_parts
   }
 
-  claim before intake.add_batch(_, _, may_amend, may_add_parts) {
-    may_amend == options.amend and may_add_parts == options.new_parts
+  claim before intake.add_batch(_, _, given) {
+    given.may_amend == options.amend and given.may_add_parts == options.new_parts
   }
 
   clock = zone.local(system.time_zone()).to_local(Clock.now())
@@ -206,21 +206,22 @@ fn add(folder: Path, options: Add) -> Text {
     sessions: read_sheets(options.sessions, text => sheets.read_sessions(text, now)),
   }
 
+  permissions = Permissions { may_amend: options.amend, may_add_parts: options.new_parts }
   if options.dry_run {
     saved = history.load(folder) else History.new()
-    preview = update.apply(saved, batch, options.amend, options.new_parts)
+    preview = update.apply(saved, batch, permissions)
     return "{preview.report}\nThis was a dry run, so nothing was saved.\n"
   }
 
   // A commit makes the folder in order to lock it, so a first run has to be refused before that.
   if not io.exists(folder) {
     var trial = Records {}
-    _ = intake.add_batch(edit trial, batch, options.amend, options.new_parts)
+    _ = intake.add_batch(edit trial, batch, permissions)
   }
 
   var message_count = 0
   history.commit(folder, saved => {
-    updated = update.apply(saved, batch, options.amend, options.new_parts)
+    updated = update.apply(saved, batch, permissions)
     io.write_stdout(updated.report) catch cause { fail Unreported { cause } }
     message_count = updated.change.messages.size
     updated.change

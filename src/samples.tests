@@ -2,7 +2,13 @@
 // lens, filter and detector, one letter each, and a fifth letter names a slide. Times are hours
 // from the start of 2027.
 import time
+import ./intake { Permissions }
 import ./records { Kind, Outcome, Part, Repair, Session, Test, microscope_kinds, slide_named }
+
+pub const no_permissions = Permissions { may_amend: false, may_add_parts: false }
+pub const amend_only = Permissions { may_amend: true, may_add_parts: false }
+pub const new_parts_only = Permissions { may_amend: false, may_add_parts: true }
+pub const amend_and_new_parts = Permissions { may_amend: true, may_add_parts: true }
 
 pub fn hour(number: Int) -> Moment {
   (time.parse("2027-01-01T00:00:00Z") else panic("that's a time")) + 1h * number

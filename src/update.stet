@@ -4,8 +4,8 @@ import ./definitions { is_doubted, is_vouched_for }
 import ./findings { Findings, Status }
 import ./history { Change, History }
 import ./intake {
-  Batch, adds_no_stray_repair, brings_in_no_part, holds_batch, is_acceptable, keeps_all,
-  leaves_the_rest, notes_every_change, strands_no_repair,
+  Batch, Permissions, adds_no_stray_repair, brings_in_no_part, holds_batch, is_acceptable,
+  keeps_all, leaves_the_rest, notes_every_change, strands_no_repair,
 }
 import ./messages { tells }
 import ./notices { Notice, Subject, is_news }
@@ -31,29 +31,24 @@ spec fn told_of(history: History, session_id: Text) -> Status {
   history.told.last(Subject { session_id, owner: session.owner })
 }
 
-pub fn apply(
-  take history: History,
-  batch: Batch,
-  may_amend: Bool,
-  may_add_parts: Bool = false,
-) -> Update {
+pub fn apply(take history: History, batch: Batch, permissions: Permissions) -> Update {
   // A run is only refused for a conflict. Otherwise it adds what it was given, and nothing else.
-  claim succeeds == is_acceptable(old history.records, batch, may_amend, may_add_parts)
+  claim succeeds == is_acceptable(old history.records, batch, permissions)
   claim if succeeds { holds_batch(result.change.history.records, batch) }
   claim if succeeds {
     leaves_the_rest(old history.records, result.change.history.records, batch)
   }
 
-  claim if succeeds and not may_amend {
+  claim if succeeds and not permissions.may_amend {
     keeps_all(old history.records, result.change.history.records)
   }
 
-  claim if succeeds and not may_add_parts {
+  claim if succeeds and not permissions.may_add_parts {
     adds_no_stray_repair(old history.records, result.change.history.records)
       and strands_no_repair(old history.records, result.change.history.records)
   }
 
-  claim if succeeds and not may_add_parts {
+  claim if succeeds and not permissions.may_add_parts {
     brings_in_no_part(old history.records, result.change.history.records)
   }
 
@@ -101,7 +96,7 @@ pub fn apply(
   before = Findings.of(old_tests, old_repairs)
   old_statuses = history.told.by_session(history.records.sessions)
 
-  tallies = intake.add_batch(edit history.records, batch, may_amend, may_add_parts)
+  tallies = intake.add_batch(edit history.records, batch, permissions)
   (tests, repairs) = (history.records.tests.values(), history.records.repairs.values())
   findings = Findings.of(tests, repairs)
   news = history.told.catch_up(old_statuses, history.records.sessions, findings)

@@ -6,7 +6,9 @@ import ./model_texts { without_suggestions }
 import ./planner { Advice }
 import ./random_runs { Step, Steps, busy_runs, letters, simple_runs }
 import ./records { Kind, Part, Records, Test, microscope_kinds }
-import ./samples { failed, hour, imaged, on_south, passed, repaired, retired, tested }
+import ./samples {
+  amend_only, failed, hour, imaged, no_permissions, on_south, passed, repaired, retired, tested,
+}
 
 // Takes each run in both the program and the model, which have to refuse the same ones and hold
 // the same records. After one that's accepted, `inspect` gets the model from before and after it.
@@ -14,7 +16,8 @@ fn replay(runs: [Run], inspect: fn(Model, Run, Model, Update)) -> (History, Mode
   var history = History.new(), model = Model {}
   for run in runs {
     batch = Batch { tests: run.tests, repairs: run.repairs, sessions: run.sessions }
-    updated = apply(history, batch, run.may_amend, run.may_add_parts) catch Conflict(conflict) {
+    permissions = Permissions { may_amend: run.may_amend, may_add_parts: run.may_add_parts }
+    updated = apply(history, batch, permissions) catch Conflict(conflict) {
       expect model.after(run) is none
       if conflict is :unseen_parts(mentions) { expect_every_unseen_name(model, run, mentions) }
       continue
@@ -201,13 +204,14 @@ test "a run that voids the only record of some spares doesn't suggest them" {
   spares = tested(1, "bbbb", :pass)
   (history, _) = outcome_of([Run { tests: [spares, tested(2, "aaaa", :fail)] }])
   correction = Batch { tests: [Test { ..spares, outcome: :void }] }
-  expect apply(history, correction, true).report.contains("north: no test of the known parts")
+  expect apply(history, correction, amend_only).report.contains("north: no test of the known parts")
 }
 
 test "a session that starts after a retirement puts the part back in both commands' suggestions" {
   (start, is_back) = each((3, false), (4, true))
   saved = Run { tests: [tested(2, "aaaa", :fail)], repairs: [retired(3, :lens, "a")] }
-  updated = apply(outcome_of([saved]).0, Batch { sessions: [imaged(start, 5, "aaaa")] }, false)
+  updated =
+    apply(outcome_of([saved]).0, Batch { sessions: [imaged(start, 5, "aaaa")] }, no_permissions)
   status = reports.status(updated.change.history.records, Findings.of(saved.tests, saved.repairs))
   for report in [updated.report, status] {
     expect report.contains("Next tests (1):\n  north: lamp a, lens a,") == is_back
