@@ -1,4 +1,5 @@
-import ./intake { Batch, add_batch }
+import ./intake { add_batch }
+import ./records { Batch }
 import ./samples { amend_and_new_parts, hour, imaged, new_parts_only, passed, repaired, retired }
 
 fn lines_for(first: Batch, correction: Batch) -> List<Text> {

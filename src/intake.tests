@@ -1,3 +1,4 @@
+import ./name_checks { Mention }
 import ./samples {
   amend_and_new_parts, amend_only, failed, imaged, new_parts_only, no_permissions, part_named,
   parts_of, passed, repaired,
@@ -16,10 +17,10 @@ fn voided(check: Test) -> Test { Test { ..check, outcome: :void } }
 test "handing in the same records again changes nothing" {
   var saved = Records {}
   expect add_batch(edit saved, batch(), no_permissions).tests
-    == Tally { new: 2, amended: Map(), known: 0 }
+    == Tally { new: 2, amended: Map(), already_saved: 0 }
   before = copy saved
   expect add_batch(edit saved, batch(), each(no_permissions, amend_only)).tests
-    == Tally { new: 0, amended: Map(), known: 2 }
+    == Tally { new: 0, amended: Map(), already_saved: 2 }
   expect saved == before
 }
 
@@ -31,8 +32,12 @@ test "a saved record is only corrected on request, and the others stay" {
     "test",
     "fail-aaaa-5",
   )
-  expect add_batch(edit saved, correction, amend_only).tests
-    == Tally { new: 0, amended: Map.of([failed(5, "aaaa")], check => (check.id, check)), known: 0 }
+  expect add_batch(edit saved, correction, amend_only).tests == Tally {
+    new: 0,
+    amended: Map.of([failed(5, "aaaa")], check => (check.id, check)),
+    already_saved: 0,
+  }
+
   expect saved.tests.values() == [passed(1, "aaaa"), voided(failed(5, "aaaa"))]
 }
 
@@ -40,7 +45,7 @@ test "one run can repeat a record, but can't give two versions of it" {
   var saved = Records {}
   check = passed(1, "aaaa")
   expect add_batch(edit saved, Batch { tests: [check, check] }, no_permissions).tests
-    == Tally { new: 1, amended: Map(), known: 0 }
+    == Tally { new: 1, amended: Map(), already_saved: 0 }
   expect add_batch(
     edit saved,
     Batch { tests: [check, voided(check)] },
@@ -48,7 +53,7 @@ test "one run can repeat a record, but can't give two versions of it" {
   ) fails :given_twice("test", "pass-aaaa-1")
 }
 
-test "a void test or a session makes a part known, until a run corrects it" {
+test "a void test or a session lets a repair in, until a run corrects it" {
   (check, session) = (voided(passed(1, "aaaa")), imaged(2, 3, "aaaa"))
   (naming, correction) = each(
     (Batch { tests: [check] }, Batch { tests: [Test { ..check, parts: parts_of("baaa") }] }),
@@ -67,13 +72,13 @@ test "a void test or a session makes a part known, until a run corrects it" {
 
   repairs = [repaired(6, :lamp, "a"), repaired(7, :lamp, "b"), repaired(8, :lamp, "a")]
   part = part_named(:lamp, "a")
-  expect add_batch(edit saved, Batch { ..correction, repairs }, amend_only) fails :unknown_part(
+  expect add_batch(edit saved, Batch { ..correction, repairs }, amend_only) fails :stray_repair(
     "lamp-a-8",
     part,
   )
 }
 
-test "a void repair of an unknown part only comes into force on request" {
+test "a void repair that would be stray only comes into force on request" {
   var saved = Records {}
   repair = repaired(6, :lamp, "a")
   _ = add_batch(edit saved, Batch { repairs: [Repair { ..repair, is_void: true }] }, no_permissions)
@@ -81,7 +86,7 @@ test "a void repair of an unknown part only comes into force on request" {
   if each(false, true) {
     expect add_batch(edit saved, revival, amend_and_new_parts).repairs.amended.size == 1
   } else {
-    expect add_batch(edit saved, revival, amend_only) fails :unknown_part("lamp-a-6", _)
+    expect add_batch(edit saved, revival, amend_only) fails :stray_repair("lamp-a-6", _)
   }
 }
 
@@ -99,7 +104,7 @@ test "a correction only strands a repair on request, and later ones needn't ask 
   var saved = with_repaired_lamp()
   repairs = [repaired(6, :lamp, "a")][..each(0, 1)]
   correction = Batch { tests: [with_other_lamp()], repairs }
-  expect add_batch(edit saved, correction, amend_only) fails :unknown_part("lamp-a-6", _)
+  expect add_batch(edit saved, correction, amend_only) fails :stray_repair("lamp-a-6", _)
 
   saved = with_repaired_lamp()
   expect add_batch(edit saved, correction, amend_and_new_parts).tests.amended.size == 1
@@ -120,7 +125,7 @@ test "a repair isn't stranded if it's mended or voided too, or its part is still
   expect add_batch(edit saved, correction, amend_only).tests.amended.size == 1
 }
 
-test "a void record makes no name known, though a history that has one isn't empty" {
+test "a void record makes no part seen, though a history that has one isn't empty" {
   (check, repair) = (passed(1, "aaaa"), repaired(6, :lamp, "a"))
   var saved = Records {}
   mistake =
@@ -130,7 +135,7 @@ test "a void record makes no name known, though a history that has one isn't emp
   expect add_batch(edit saved, Batch { tests: [check] }, amend_only) fails :unseen_parts(mentions)
 }
 
-test "a saved repair makes a name known, and one in the same run doesn't" {
+test "a saved repair makes a part seen, and one in the same run doesn't" {
   var saved = with_repaired_lamp()
   (tests, repairs) = ([passed(8, "baaa")], [repaired(7, :lamp, "b")])
   if each(false, true) {

@@ -5,10 +5,11 @@ import system
 import zone
 import ./findings { Findings }
 import ./history { Damaged, History }
-import ./intake { Batch, Conflict, Mention, Permissions }
+import ./intake { Conflict, Permissions }
+import ./name_checks { BadName, Mention }
 import ./names { plain_name }
 import ./outbox
-import ./records { Part, Records, Session }
+import ./records { Batch, Part, Records, Session }
 import ./reports
 import ./sheets { BadSheet }
 import ./update
@@ -105,9 +106,9 @@ fn main() -> u8 {
         "{noun} {id} differs from the saved one; to correct that, pass --amend; "
           + "a different record needs a new id",
       )
-      Conflict(:unknown_part(id, part)) =>
+      BadName(:stray_repair(id, part)) =>
         complain(1, "repair {id} is of {unknown(part)}; check the spelling, or pass --new-parts")
-      Conflict(:unseen_parts(mentions)) => complain(
+      BadName(:unseen_parts(mentions)) => complain(
         1,
         "no saved record names {listed(mentions)}; check the spelling, or pass --new-parts",
       )

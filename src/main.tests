@@ -489,7 +489,7 @@ fn with_clearing_sheets(scene: fn()) {
   })
 }
 
-fn unknown_part(repair: Str, part: Str) -> CommandResult {
+fn stray_repair(repair: Str, part: Str) -> CommandResult {
   refusal(
     1,
     "repair {repair} is of {part}, which no test or session names; "
@@ -508,7 +508,7 @@ test "a misspelled repair is refused, so no session is cleared across it" with s
     write_file("repairs.csv", repair_columns + row)
     for option in ["", "--amend", "--dry-run"] {
       expect run_command("{clearing_run} --repairs repairs.csv {option}")
-        == unknown_part("R1", part)
+        == stray_repair("R1", part)
     }
 
     expect read_file("microscope-history/history.json") is none and message(1) is none
@@ -532,7 +532,7 @@ test "--new-parts lets in one run's repairs, and a growing sheet doesn't need it
 
     write_file("repairs.csv", repair_columns + `R1,north,2027-01-05 15:00,,,"gfp, rfp",`)
     expect run_command("add --repairs repairs.csv --amend --dry-run")
-      == unknown_part("R1", "filter gfp, rfp on north")
+      == stray_repair("R1", "filter gfp, rfp on north")
 
     sheet += "R2,north,2027-01-06 15:00,,63x,,\n"
     write_file("repairs.csv", sheet)
@@ -548,7 +548,7 @@ test "--new-parts lets in one run's repairs, and a growing sheet doesn't need it
       """
 
     write_file("repairs.csv", sheet + "R3,north,2027-01-07 09:00,,63x,,\n")
-    expect run_command("add --repairs repairs.csv") == unknown_part("R3", "lens 63x on north")
+    expect run_command("add --repairs repairs.csv") == stray_repair("R3", "lens 63x on north")
 
     write_file(
       "repairs.csv",
@@ -574,7 +574,7 @@ test "a session isn't cleared across a repair that shared its misspelling" with 
     before = whole_disk()
     for option in ["", "--dry-run"] {
       expect run_command("{clearing_run} --amend {option}")
-        == unknown_part("R1", "lens 40× on north")
+        == stray_repair("R1", "lens 40× on north")
     }
 
     expect whole_disk() == before
@@ -637,7 +637,7 @@ test "a refused run leaves the messages of one that was cut short to the next" w
     write_file("microscope-history/outbox/.000001.draft", text)
 
     write_file("repairs.csv", repair_columns + "R1,north,2027-01-05 15:00,,40×,,")
-    expect run_command("add --repairs repairs.csv") == unknown_part("R1", "lens 40× on north")
+    expect run_command("add --repairs repairs.csv") == stray_repair("R1", "lens 40× on north")
     expect message(1) is none
     _ = output_of(clearing_run)
     expect message(1) == text
@@ -653,7 +653,7 @@ test "a first run that's refused leaves no folder behind" with scenarios {
   with_tool(() => {
     write_file("repairs.csv", repair_columns + "R1,north,2027-01-05 15:00,,40x,,")
     before = whole_disk()
-    expect run_command("add --repairs repairs.csv") == unknown_part("R1", "lens 40x on north")
+    expect run_command("add --repairs repairs.csv") == stray_repair("R1", "lens 40x on north")
     expect whole_disk() == before
   })
 }
@@ -771,7 +771,7 @@ test "a slide is suspected, ruled out on another microscope and found to have be
 
     corrected = (south_pass + south_failure).replace("20x", "25x").replace("fail", "pass")
     write_file("south.csv", slide_test_columns + corrected)
-    expect run_command("add --tests south.csv --amend") == unknown_part("R2", "lens 20x on south")
+    expect run_command("add --tests south.csv --amend") == stray_repair("R2", "lens 20x on south")
     expect output_of("slides") == "beads\tgood\t2027-01-07 08:00\ngrid\tsuspect\t2027-01-06 08:10\n"
   })
 }
@@ -812,7 +812,7 @@ test "a retirement is counted, checked and amended like any repair" with scenari
   with_clearing_sheets(() => {
     _ = output_of(clearing_run)
     write_file("repairs.csv", retirement_columns + "R1,north,2027-01-07 09:00,,40×,,,,yes")
-    expect run_command("add --repairs repairs.csv") == unknown_part("R1", "lens 40× on north")
+    expect run_command("add --repairs repairs.csv") == stray_repair("R1", "lens 40× on north")
 
     row = "R1,north,2027-01-07 09:00,,40x,,,"
     write_file("repairs.csv", "{retirement_columns}{row},yes")

@@ -12,7 +12,7 @@ import ./retirements { retired_parts }
 pub data Advice {
   failure: Failure,
   likeliest: List<Part>,
-  plan: Plan?,  // None if no combination of the known parts would help.
+  plan: Plan?,  // None if no combination of the parts in use would help.
 }
 
 pub data Plan {
@@ -66,7 +66,7 @@ pub proof fn a_pass_rules_out_what_it_says(
 // Returns advice for each microscope that has a failure left to narrow down.
 pub fn advise(
   findings: Findings,
-  known_parts: [Part],
+  seen_parts: [Part],
   sessions: Map<Text, Session>,
 ) -> List<Advice> {
   claim every advice in result {
@@ -91,7 +91,7 @@ pub fn advise(
   }
 
   retired = retired_parts(findings.evidence, sessions)
-  planner = Planner.of(findings, known_parts.filter(part => not retired.has(part)))
+  planner = Planner.of(findings, seen_parts.filter(part => not retired.has(part)))
 
   // A test uses one part of each kind, so any set of its suspects fits into one combination.
   prove every failure in findings.failures { has_one_of_a_kind(failure) }

@@ -72,8 +72,8 @@ test "a bad slide doesn't make the planner try all of a hundred million combinat
   tests = south + [failed(3, "aaaas"), failed(4, "aaaa")][..each(1, 2)]
   spares =
     microscope_kinds.flat_map(kind => List.filled_by(100, number => part_named(kind, "{number}")))
-  known = Set.of(spares + tests.flat_map(check => check.parts)).keys()
-  expect advise(Findings.of(tests, []), known, Map()).map(advice => advice.plan is none) == [true]
+  seen = Set.of(spares + tests.flat_map(check => check.parts)).keys()
+  expect advise(Findings.of(tests, []), seen, Map()).map(advice => advice.plan is none) == [true]
 }
 
 test "a retired spare isn't used until it's named again" {

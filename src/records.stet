@@ -59,6 +59,9 @@ pub data Records {
 
 pub Records is Json
 
+// The records that one run hands in.
+pub data Batch { tests: List<Test> = [], repairs: List<Repair> = [], sessions: List<Session> = [] }
+
 pub fn slide_named(name: Str) -> Part { Part { microscope: "", kind: :slide, name } }
 
 pub fn Part.is_slide(self) -> Bool { @kind is :slide }

@@ -103,13 +103,13 @@ pub fn intake_summary(tallies: Tallies) -> Text {
 
 fn tally_line<T>(heading: Str, tally: Tally<T>) -> Text {
   amended = if tally.amended.size > 0 { ", {tally.amended.size} amended" } else { "" }
-  known = if tally.known > 0 { ", {tally.known} already saved" } else { "" }
-  "{heading}: {tally.new} new{amended}{known}\n"
+  repeated = if tally.already_saved > 0 { ", {tally.already_saved} already saved" } else { "" }
+  "{heading}: {tally.new} new{amended}{repeated}\n"
 }
 
 // A misspelled name would hide a repair or a failure from the real part, and shows up here.
-pub fn new_parts(known: Set<Part>, now: Set<Part>) -> Text {
-  parts = now.difference(known)
+pub fn new_parts(seen_before: Set<Part>, seen: Set<Part>) -> Text {
+  parts = seen.difference(seen_before)
     .keys()
     .sorted_by(part => (part.microscope[..], Int(part.kind), part.name[..]))
   entries = parts
@@ -122,8 +122,8 @@ pub fn new_parts(known: Set<Part>, now: Set<Part>) -> Text {
 }
 
 pub fn changed_failures(before: Findings, now: Findings) -> Text {
-  known = Map.of(before.failures, failure => (failure.check.id, failure))
-  changed = now.failures.filter(failure => known.get(failure.check.id) != failure)
+  earlier = Map.of(before.failures, failure => (failure.check.id, failure))
+  changed = now.failures.filter(failure => earlier.get(failure.check.id) != failure)
   section("Failed tests, new or changed", changed.map(failure => failure_entry(failure)))
 }
 

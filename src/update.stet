@@ -4,11 +4,12 @@ import ./definitions { is_doubted, is_vouched_for }
 import ./findings { Findings, Status }
 import ./history { Change, History }
 import ./intake {
-  Batch, Permissions, adds_no_stray_repair, brings_in_no_part, holds_batch, is_acceptable,
-  keeps_all, leaves_the_rest, notes_every_change, strands_no_repair,
+  Permissions, holds_batch, is_acceptable, keeps_all, leaves_the_rest, notes_every_change,
 }
 import ./messages { tells }
+import ./name_checks { adds_no_stray_repair, brings_in_no_part, strands_no_repair }
 import ./notices { Notice, Subject, is_news }
+import ./records { Batch }
 import ./reports
 
 // The change's messages are `notices`, put into words.
@@ -32,7 +33,7 @@ spec fn told_of(history: History, session_id: Text) -> Status {
 }
 
 pub fn apply(take history: History, batch: Batch, permissions: Permissions) -> Update {
-  // A run is only refused for a conflict. Otherwise it adds what it was given, and nothing else.
+  // A run is only refused for a conflict or a bad name. Otherwise it adds just what it was given.
   claim succeeds == is_acceptable(old history.records, batch, permissions)
   claim if succeeds { holds_batch(result.change.history.records, batch) }
   claim if succeeds {
@@ -91,7 +92,7 @@ pub fn apply(take history: History, batch: Batch, permissions: Permissions) -> U
     result.change.messages.size == result.notices.group_by(notice => notice.subject.owner).size
   }
 
-  known_parts = history.records.parts()
+  seen_before = history.records.parts()
   (old_tests, old_repairs) = (history.records.tests.values(), history.records.repairs.values())
   before = Findings.of(old_tests, old_repairs)
   old_statuses = history.told.by_session(history.records.sessions)
@@ -102,13 +103,13 @@ pub fn apply(take history: History, batch: Batch, permissions: Permissions) -> U
   news = history.told.catch_up(old_statuses, history.records.sessions, findings)
   statuses = history.told.by_session(history.records.sessions)
 
-  parts = history.records.parts()
+  seen = history.records.parts()
   report = reports.intake_summary(tallies)
     + amendments.report(tallies, history.records)
-    + reports.new_parts(known_parts, parts)
+    + reports.new_parts(seen_before, seen)
     + reports.changed_failures(before, findings)
     + reports.changed_sessions(old_statuses, statuses, history.records.sessions, findings)
-    + reports.next_tests(parts, history.records.sessions, findings)
+    + reports.next_tests(seen, history.records.sessions, findings)
   letters = messages.compose(news, history.records.sessions, findings)
   Update { change: Change { history, messages: letters }, notices: news, report }
 }

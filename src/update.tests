@@ -1,8 +1,8 @@
 // Feeds random histories in, a run at a time and in any order of time, and compares the results
 // with a slow model that shares no code with the program.
-import ./intake { Conflict, Mention }
 import ./model { Model, Run }
 import ./model_texts { without_suggestions }
+import ./name_checks { BadName, Mention }
 import ./planner { Advice }
 import ./random_runs { Step, Steps, busy_runs, letters, simple_runs }
 import ./records { Kind, Part, Records, Test, microscope_kinds }
@@ -17,9 +17,12 @@ fn replay(runs: [Run], inspect: fn(Model, Run, Model, Update)) -> (History, Mode
   for run in runs {
     batch = Batch { tests: run.tests, repairs: run.repairs, sessions: run.sessions }
     permissions = Permissions { may_amend: run.may_amend, may_add_parts: run.may_add_parts }
-    updated = apply(history, batch, permissions) catch Conflict(conflict) {
+    updated = apply(history, batch, permissions) catch refusal {
       expect model.after(run) is none
-      if conflict is :unseen_parts(mentions) { expect_every_unseen_name(model, run, mentions) }
+      if refusal is BadName(:unseen_parts(mentions)) {
+        expect_every_unseen_name(model, run, mentions)
+      }
+
       continue
     }
 
