@@ -16,6 +16,15 @@ pub data Permissions {
 
 pub type Conflict = given_twice(noun: Text, id: Text) | differs_from_saved(noun: Text, id: Text)
 
+pub fn Conflict.message(self) -> Text {
+  match self {
+    :given_twice(noun, id) => "{noun} {id} is given in two different ways"
+    :differs_from_saved(noun, id) =>
+      "{noun} {id} differs from the saved one; to correct that, pass --amend; "
+        + "a different record needs a new id"
+  }
+}
+
 // `amended` has the records that were replaced, as they were, by id.
 pub data Tally<T> { new: Int, amended: Map<Text, T>, already_saved: Int }
 pub data Tallies { tests: Tally<Test>, repairs: Tally<Repair>, sessions: Tally<Session> }

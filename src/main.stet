@@ -6,7 +6,7 @@ import zone
 import ./findings { Findings }
 import ./history { Damaged, History }
 import ./intake { Conflict, Permissions }
-import ./name_checks { BadName, Mention }
+import ./name_checks { BadName }
 import ./names { plain_name }
 import ./outbox
 import ./records { Batch, Part, Records, Session }
@@ -55,6 +55,7 @@ type Refused { message: Text }
 // A run's report couldn't be printed, so the run wasn't saved.
 type Unreported { cause: io.Error }
 
+// Only a commit changes anything on disk, so a command that makes none only reads.
 claim never uses files except [files.read, history.commit]
 
 // Whatever the command, a history is only saved as `update.apply` left it, and only after the
@@ -80,6 +81,8 @@ claim before io.save(_, _, _) { last update.apply returned _ }
 claim before io.rename(_, _, _) { last update.apply returned _ }
 claim before io.remove(_, _) { last update.apply returned _ }
 
+// The first `never uses files` claim allows anything inside a commit. This one leaves a commit no
+// other way to change a file, such as appending to it, which the three claims above would miss.
 claim never uses files except [
   files.read,
   io.save,
@@ -90,6 +93,7 @@ claim never uses files except [
   io.sync,
 ]
 
+// A run starts from the history that it loaded, or from an empty one if none is saved.
 claim before update.apply(was, _, _) {
   last history.load returned loaded and identical(was, loaded else History.new())
 }
@@ -100,18 +104,8 @@ fn main() -> u8 {
   report = run(folder, options.command) catch e {
     return match e {
       Refused(refused) => complain(1, refused.message)
-      Conflict(:given_twice(noun, id)) => complain(1, "{noun} {id} is given in two different ways")
-      Conflict(:differs_from_saved(noun, id)) => complain(
-        1,
-        "{noun} {id} differs from the saved one; to correct that, pass --amend; "
-          + "a different record needs a new id",
-      )
-      BadName(:stray_repair(id, part)) =>
-        complain(1, "repair {id} is of {unknown(part)}; check the spelling, or pass --new-parts")
-      BadName(:unseen_parts(mentions)) => complain(
-        1,
-        "no saved record names {listed(mentions)}; check the spelling, or pass --new-parts",
-      )
+      Conflict(conflict) => complain(1, conflict.message())
+      BadName(bad_name) => complain(1, bad_name.message())
       Damaged(damaged) => complain(2, "history.json is damaged: {damaged.reason}")
       Unreported(lost) => complain(3, "nothing was saved, since the report was lost: {lost.cause}")
       io.Error(reason) => complain(2, "{reason}")
@@ -121,18 +115,6 @@ fn main() -> u8 {
 
   io.with_stdout(print => print(report)) catch e { return complain(3, "the report was lost: {e}") }
   0
-}
-
-fn unknown(part: Part) -> Text {
-  "{located(part)}, which no {if part.is_slide() { "test" } else { "test or session" }} names"
-}
-
-fn listed(mentions: [Mention]) -> Text {
-  mentions.map(mention => "{located(mention.part)} ({mention.noun} {mention.id})").join(", ")
-}
-
-fn located(part: Part) -> Text {
-  if part.is_slide() { part.label() } else { "{part.label()} on {part.microscope}" }
 }
 
 fn complain(exit_code: u8, message: Str) -> u8 {

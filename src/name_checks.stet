@@ -13,6 +13,21 @@ pub type BadName = stray_repair(id: Text, part: Part) | unseen_parts(mentions: L
 // A part, and a record that names it.
 pub data Mention { part: Part, noun: Text, id: Text }
 
+pub fn BadName.message(self) -> Text {
+  problem = match self {
+    :stray_repair(id, part) => {
+      could_name_it = if part.is_slide() { "test" } else { "test or session" }
+      "repair {id} is of {part.full_label()}, which no {could_name_it} names"
+    }
+    :unseen_parts(mentions) => {
+      names = mentions.map(mention => "{mention.part.full_label()} ({mention.noun} {mention.id})")
+      "no saved record names {names.join(", ")}"
+    }
+  }
+
+  "{problem}; check the spelling, or pass --new-parts"
+}
+
 pub spec fn is_tested_or_used(records: Records, part: Part) -> Bool {
   (any _, check in records.tests { check.parts.has(part) })
     or (any _, session in records.sessions { session.parts.has(part) })

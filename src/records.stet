@@ -68,6 +68,11 @@ pub fn Part.is_slide(self) -> Bool { @kind is :slide }
 
 pub fn Part.label(self) -> Text { "{@kind.name} {@name}" }
 
+// Also says which microscope the part belongs to, as in "lens 40x on north".
+pub fn Part.full_label(self) -> Text {
+  if @is_slide() { @label() } else { "{@label()} on {@microscope}" }
+}
+
 pub fn Test.microscope(self) -> Str { @parts[0].microscope }
 
 pub fn Session.microscope(self) -> Str { @parts[0].microscope }
