@@ -40,10 +40,18 @@ pub proof fn a_history_reads_back(history: History) {
 // The history as one run has changed it, with the messages that tell owners of the changes.
 pub data Change { history: History, messages: List<Text> }
 
-// Saves all of a change or none of it, and takes turns with other runs. If a run was cut short, the
-// next one that's accepted releases any messages that it had committed.
-pub fn commit<E>(folder: Path, change: fn(History) -> Change fails E) {
-  claim before load(_) { io.lock returned _ }
+// One run's turn to change the history. Other runs wait until it's dropped.
+pub type Turn { folder: Path, _lock: io.Lock }
+
+// This makes the folder if it's missing, in order to lock it.
+pub fn wait_for_turn(folder: Path) -> Turn {
+  io.make_folders(folder)
+  Turn { folder, _lock: io.lock("{folder}/") }
+}
+
+// Saves all of a change or none of it. It has to be a change to a history that was loaded in this
+// turn. If a run was cut short, this also releases any messages that it had committed.
+pub fn commit(turn: Turn, take change: Change) {
   claim if succeeds { save returned _ }
 
   // A run that succeeds has released its drafts.
@@ -53,28 +61,14 @@ pub fn commit<E>(folder: Path, change: fn(History) -> Change fails E) {
       and number == saved.last_message
   }
 
-  // The drafts are only ever settled by the number that the saved history has.
-  claim before outbox.settle(_, number) {
-    if save called {
-      last save(_, saved) returned _ and number == saved.last_message
-    } else {
-      last load returned loaded and number == (loaded?.last_message else 0)
-    }
-  }
-
-  io.make_folders(folder)
-  _lock = io.lock("{folder}/")
-  mail: Path = "{folder}/outbox"
-  saved = load(folder) else History.new()
-
-  // This comes first, so that a run which is refused leaves the outbox alone.
-  Change { history, messages } = change(saved)
+  Change { history, messages } = take change
+  mail: Path = "{turn.folder}/outbox"
 
   // The last run may have been killed before it made its save durable.
-  io.sync(folder)
-  outbox.settle(mail, saved.last_message)
+  io.sync(turn.folder)
+  outbox.settle(mail, history.last_message)
 
-  last_message = outbox.draft(mail, saved.last_message, messages)
-  save(folder, History { ..history, last_message })
+  last_message = outbox.draft(mail, history.last_message, messages)
+  save(turn.folder, History { ..history, last_message })
   outbox.settle(mail, last_message)
 }

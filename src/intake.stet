@@ -112,6 +112,12 @@ pub fn add_batch(edit saved: Records, batch: Batch, permissions: Permissions) ->
   tallies
 }
 
+// Fails just as `add_batch` would if nothing had been saved yet.
+pub fn check_first_batch(batch: Batch, permissions: Permissions) {
+  var nothing_saved = Records {}
+  _ = add_batch(edit nothing_saved, batch, permissions)
+}
+
 proof fn tested_or_used_after_merging(was: Records, now: Records, batch: Batch) {
   require holds_batch(now, batch) and leaves_the_rest(was, now, batch)
 

@@ -4,7 +4,7 @@ import io
 import system
 import zone
 import ./findings { Findings }
-import ./history { Damaged, History }
+import ./history { Damaged, History, Turn }
 import ./intake { Conflict, Permissions }
 import ./name_checks { BadName }
 import ./names { plain_name }
@@ -55,8 +55,8 @@ type Refused { message: Text }
 // A run's report couldn't be printed, so the run wasn't saved.
 type Unreported { cause: io.Error }
 
-// Only a commit changes anything on disk, so a command that makes none only reads.
-claim never uses files except [files.read, history.commit]
+// Only these two functions change anything on disk, so a command that calls neither only reads.
+claim never uses files except [files.read, history.wait_for_turn, history.commit]
 
 // Whatever the command, a history is only saved as `update.apply` left it, and only after the
 // messages that go with it have been drafted.
@@ -81,8 +81,8 @@ claim before io.save(_, _, _) { last update.apply returned _ }
 claim before io.rename(_, _, _) { last update.apply returned _ }
 claim before io.remove(_, _) { last update.apply returned _ }
 
-// The first `never uses files` claim allows anything inside a commit. This one leaves a commit no
-// other way to change a file, such as appending to it, which the three claims above would miss.
+// The first `never uses files` claim allows anything inside its two functions. This one leaves them
+// no other way to change a file, such as appending to it, which the three claims above would miss.
 claim never uses files except [
   files.read,
   io.save,
@@ -96,6 +96,15 @@ claim never uses files except [
 // A run starts from the history that it loaded, or from an empty one if none is saved.
 claim before update.apply(was, _, _) {
   last history.load returned loaded and identical(was, loaded else History.new())
+}
+
+// The drafts are only ever settled by the number that the saved history has.
+claim before outbox.settle(_, number) {
+  if history.save called {
+    last history.save(_, saved) returned _ and number == saved.last_message
+  } else {
+    last history.load returned loaded and number == (loaded?.last_message else 0)
+  }
 }
 
 fn main() -> u8 {
@@ -123,7 +132,9 @@ fn complain(exit_code: u8, message: Str) -> u8 {
 
 // Returns what's left to print. `add` prints its report itself, before it saves.
 fn run(folder: Path, command: Command) -> Text {
-  claim if command is not :add(_) { history.commit never called }
+  claim if command is not :add(_) {
+    history.wait_for_turn never called and history.commit never called
+  }
 
   match command {
     :add(options) => add(folder, options)
@@ -171,8 +182,12 @@ fn inspect<E>(folder: Path, report: fn(Records, Findings) -> Text fails E) -> Te
 }
 
 fn add(folder: Path, options: Add) -> Text {
-  claim if options.dry_run { history.commit never called }
+  claim if options.dry_run {
+    history.wait_for_turn never called and history.commit never called
+  }
+
   claim if succeeds and not options.dry_run { history.commit returned _ }
+  claim before history.load(_) { options.dry_run or io.lock returned _ }
   claim before update.apply(_, _, given) {
     given.may_amend == options.amend and given.may_add_parts == options.new_parts
   }
@@ -181,37 +196,33 @@ fn add(folder: Path, options: Add) -> Text {
     given.may_amend == options.amend and given.may_add_parts == options.new_parts
   }
 
+  batch = read_batch(options)
+  permissions = Permissions { may_amend: options.amend, may_add_parts: options.new_parts }
+  turn_to_save = if options.dry_run { none } else { take_turn(folder, batch, permissions) }
+  updated = update.apply(history.load(folder) else History.new(), batch, permissions)
+  turn = turn_to_save else return "{updated.report}\nThis was a dry run, so nothing was saved.\n"
+
+  io.write_stdout(updated.report) catch cause { fail Unreported { cause } }
+  message_count = updated.change.messages.size
+  history.commit(turn, updated.change)
+  if message_count == 0 { return "" }
+  "\nWrote {message_count.with_noun("message", "messages")} to {folder}/outbox.\n"
+}
+
+fn take_turn(folder: Path, batch: Batch, permissions: Permissions) -> Turn {
+  // A turn makes the folder, and a first run that's refused mustn't leave one behind.
+  if not io.exists(folder) { intake.check_first_batch(batch, permissions) }
+  history.wait_for_turn(folder)
+}
+
+fn read_batch(options: Add) -> Batch {
   clock = zone.local(system.time_zone()).to_local(Clock.now())
   now = clock.date.at(clock.time)
-  batch = Batch {
+  Batch {
     tests: read_sheets(options.tests, text => sheets.read_tests(text, now)),
     repairs: read_sheets(options.repairs, text => sheets.read_repairs(text, now)),
     sessions: read_sheets(options.sessions, text => sheets.read_sessions(text, now)),
   }
-
-  permissions = Permissions { may_amend: options.amend, may_add_parts: options.new_parts }
-  if options.dry_run {
-    saved = history.load(folder) else History.new()
-    preview = update.apply(saved, batch, permissions)
-    return "{preview.report}\nThis was a dry run, so nothing was saved.\n"
-  }
-
-  // A commit makes the folder in order to lock it, so a first run has to be refused before that.
-  if not io.exists(folder) {
-    var trial = Records {}
-    _ = intake.add_batch(edit trial, batch, permissions)
-  }
-
-  var message_count = 0
-  history.commit(folder, saved => {
-    updated = update.apply(saved, batch, permissions)
-    io.write_stdout(updated.report) catch cause { fail Unreported { cause } }
-    message_count = updated.change.messages.size
-    updated.change
-  })
-
-  if message_count == 0 { return "" }
-  "\nWrote {message_count.with_noun("message", "messages")} to {folder}/outbox.\n"
 }
 
 fn read_sheets<T: Owned>(files: [cli.File], read: fn(Str) -> List<T> fails BadSheet) -> List<T> {
