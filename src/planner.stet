@@ -142,10 +142,9 @@ type Planner {
   explained: Map<(Part, Moment?), Int>,
   // Sets of parts, in order of kind, of which at least one is known to be broken still.
   bound_to_fail: Set<List<Part>>,
-  // Each microscope's parts of each kind: the least suspected first, and then the latest to pass.
+  // The parts in use, by microscope and kind: the least suspected first, and then the latest to
+  // pass.
   stock: Map<(Text, Kind), List<Part>>,
-  // The slides, which every microscope can use, in the same order.
-  slides: List<Part>,
 }
 
 fn Planner.of(findings: Findings, usable_parts: [Part]) -> Planner {
@@ -153,7 +152,7 @@ fn Planner.of(findings: Findings, usable_parts: [Part]) -> Planner {
     if result.has_spare(part) { usable_parts.has(part) }
   }
 
-  var planner = Planner { explained: Map(), bound_to_fail: Set(), stock: Map(), slides: [] }
+  var planner = Planner { explained: Map(), bound_to_fail: Set(), stock: Map() }
   for failure in findings.failures {
     for suspect in failure.suspects {
       planner.explained.increment((suspect.part, suspect.next_repair))
@@ -171,9 +170,7 @@ fn Planner.of(findings: Findings, usable_parts: [Part]) -> Planner {
 
   prove every part in by_preference { usable_parts.has(part) }
 
-  planner.stock =
-    by_preference.filter(part => not part.is_slide()).group_by(part => (part.microscope, part.kind))
-  planner.slides = by_preference.filter(part => part.is_slide())
+  planner.stock = by_preference.group_by(part => (part.microscope, part.kind))
   prove every _, spares in planner.stock {
     every part in spares { by_preference.has(part) }
   }
@@ -182,7 +179,7 @@ fn Planner.of(findings: Findings, usable_parts: [Part]) -> Planner {
 }
 
 spec fn Planner.has_spare(self, part: Part) -> Bool {
-  @slides.has(part) or any _, spares in @stock { spares.has(part) }
+  any _, spares in @stock { spares.has(part) }
 }
 
 spec fn Planner.can_supply(self, plan: Plan, failure: Failure) -> Bool {
@@ -190,6 +187,12 @@ spec fn Planner.can_supply(self, plan: Plan, failure: Failure) -> Bool {
     @has_spare(part)
       or any suspect in failure.suspects { suspect.part == part and is_testable(suspect) }
   }
+}
+
+// A slide belongs to no microscope, and any of them can use it.
+fn Planner.spares(self, microscope: Str, kind: Kind) -> [Part] {
+  home = if kind is :slide { "" } else { microscope }
+  @stock.get((home, kind)) else []
 }
 
 fn Planner.suspicion(self, part: Part) -> Int { @explained.get((part, none)) else 0 }
@@ -203,15 +206,41 @@ fn Planner.best_advice(self, failures: [Failure]) -> Advice? {
   }
 
   failures
-    .map(failure => @advise(failure))
+    .map(failure => @consider(failure))
     .max_by(advice => (advice.plan is not none, merit_of(advice), advice.failure.check.at))
 }
 
-fn Planner.advise(self, failure: Failure) -> Advice {
+// Tries putting each set of the failure's suspects on trial, and keeps the best plan.
+fn Planner.consider(self, failure: Failure) -> Advice {
   proved require has_one_of_a_kind(failure)
 
   claim result.failure == failure
   claim if result.plan is some(plan) { separates(plan, failure) and @can_supply(plan, failure) }
+
+  likeliest = @likeliest_suspects(failure)
+  testable = failure.suspects.filter(suspect => is_testable(suspect)).map(suspect => suspect.part)
+  plans = subsets(testable).filter_map(on_trial => {
+    // A test of all the likeliest suspects would probably just fail again.
+    if on_trial.is_empty() or likeliest.all(part => on_trial.has(part)) { return none }
+
+    trial = Trial { microscope: failure.check.microscope(), on_trial, testable }
+    if @is_hopeless(trial) { return none }
+    combination = try @complete([], trial)
+    plan = Plan { combination, on_trial, merit: @merit(combination, on_trial, likeliest) }
+    prove every part in on_trial { testable.has(part) and plan.combination.has(part) }
+    prove separates(plan, failure)
+    prove @can_supply(plan, failure)
+    plan
+  })
+
+  prove every plan in plans { separates(plan, failure) }
+  Advice { failure, likeliest, plan: plans.max_by(plan => plan.merit) }
+}
+
+fn Planner.likeliest_suspects(self, failure: Failure) -> List<Part> {
+  claim every part in result {
+    any suspect in failure.suspects { suspect.part == part }
+  }
 
   counts = failure.suspects.map(suspect => @explained[(suspect.part, suspect.next_repair)])
   var likeliest = List<Part>()
@@ -223,45 +252,33 @@ fn Planner.advise(self, failure: Failure) -> Advice {
     if counts[at] == counts.max() { likeliest.push(suspect.part) }
   }
 
-  testable = failure.suspects.filter(suspect => is_testable(suspect)).map(suspect => suspect.part)
-  plans = subsets(testable).filter_map(on_trial => {
-    // A test of all the likeliest suspects would probably just fail again.
-    inside = likeliest.count(part => on_trial.has(part))
-    if on_trial.is_empty() or inside == likeliest.size { return none }
-
-    if @lacks_a_kind(failure.check.microscope()) or @lacks_a_slide(on_trial, testable) {
-      return none
-    }
-
-    combination = try @complete(failure.check.microscope(), [], on_trial, testable)
-    others = combination.filter(part => not on_trial.has(part))
-    merit = Merit {
-      split: min(inside, likeliest.size - inside),
-      trust: -others.sum(part => @suspicion(part)),
-      tried: on_trial.size,
-    }
-
-    prove any part in likeliest { not on_trial.has(part) }
-    prove every part in on_trial { testable.has(part) and combination.has(part) }
-    prove separates(Plan { combination, on_trial, merit }, failure)
-    prove @can_supply(Plan { combination, on_trial, merit }, failure)
-    Plan { combination, on_trial, merit }
-  })
-
-  prove every plan in plans { separates(plan, failure) }
-  Advice { failure, likeliest, plan: plans.max_by(plan => plan.merit) }
+  likeliest
 }
 
-// All of the microscope's parts of some kind have been retired.
-fn Planner.lacks_a_kind(self, microscope: Str) -> Bool {
-  microscope_kinds.any(kind => not @stock.has((microscope, kind)))
+fn Planner.merit(self, combination: [Part], on_trial: [Part], likeliest: [Part]) -> Merit {
+  inside = likeliest.count(part => on_trial.has(part))
+  others = combination.filter(part => not on_trial.has(part))
+  Merit {
+    split: min(inside, likeliest.size - inside),
+    trust: -others.sum(part => @suspicion(part)),
+    tried: on_trial.size,
+  }
 }
 
-// The slide is chosen last, so if none would do, `complete` would try every combination in vain.
-fn Planner.lacks_a_slide(self, on_trial: [Part], testable: [Part]) -> Bool {
+// What a search looks for: a test on this microscope that could pass, and whose only parts from
+// `testable` are those on trial.
+type Trial { microscope: Str, on_trial: [Part], testable: [Part] }
+
+// This only saves time. It spots two dead ends that `complete` would reach again for every
+// combination of the earlier kinds: a kind whose parts are all retired, and no slide that would do.
+fn Planner.is_hopeless(self, trial: Trial) -> Bool {
+  Trial { microscope, on_trial, testable } = trial
+  if microscope_kinds.any(kind => @spares(microscope, kind).is_empty()) { return true }
   if on_trial.any(part => part.is_slide()) { return @has_to_fail(on_trial) }
-  not @slides.is_empty()
-    and @slides.all(slide => testable.has(slide) or @has_to_fail(on_trial + [slide]))
+
+  slides = @spares(microscope, :slide)
+  not slides.is_empty()
+    and slides.all(slide => testable.has(slide) or @has_to_fail(on_trial + [slide]))
 }
 
 // The parts have to be in order of kind.
@@ -269,46 +286,39 @@ fn Planner.has_to_fail(self, parts: [Part]) -> Bool {
   subsets(parts).any(subset => @bound_to_fail.has(subset))
 }
 
-// Extends `chosen`, a kind at a time, to a test that could pass and whose only parts from
-// `testable` are those on trial.
-fn Planner.complete(
-  self,
-  microscope: Str,
-  chosen: [Part],
-  on_trial: [Part],
-  testable: [Part],
-) -> List<Part>? {
-  proved require every one in on_trial {
-    every other in on_trial { one.kind != other.kind or one == other }
+// Extends `chosen`, a kind at a time, to the first test that fits the trial.
+fn Planner.complete(self, chosen: [Part], trial: Trial) -> List<Part>? {
+  proved require every one in trial.on_trial {
+    every other in trial.on_trial { one.kind != other.kind or one == other }
   }
 
   claim if result is some(combination) {
     (every part in chosen { combination.has(part) })
-      and (every part in on_trial { Int(part.kind) < chosen.size or combination.has(part) })
+      and (every part in trial.on_trial { Int(part.kind) < chosen.size or combination.has(part) })
       and every part in combination {
-        chosen.has(part) or on_trial.has(part) or not testable.has(part)
+        chosen.has(part) or trial.on_trial.has(part) or not trial.testable.has(part)
       }
   }
 
   claim if result is some(combination) {
-    every part in combination { chosen.has(part) or on_trial.has(part) or @has_spare(part) }
+    every part in combination {
+      chosen.has(part) or trial.on_trial.has(part) or @has_spare(part)
+    }
   }
 
   if @has_to_fail(chosen) { return none }
   kind = Kind.all.get(chosen.size) else return chosen
-  if on_trial.first_where(part => part.kind == kind) is some(suspect) {
-    return @complete(microscope, chosen + [suspect], on_trial, testable)
+  if trial.on_trial.first_where(part => part.kind == kind) is some(suspect) {
+    return @complete(chosen + [suspect], trial)
   }
 
   // Until a slide has been seen, or if all are retired, tests are suggested without one.
-  if kind is :slide and @slides.is_empty() { return chosen }
+  spares = @spares(trial.microscope, kind)
+  if kind is :slide and spares.is_empty() { return chosen }
 
-  spares = if kind is :slide { @slides } else { @stock[(microscope, kind)] }
   for spare in spares {
-    if testable.has(spare) { continue }
-    if @complete(microscope, chosen + [spare], on_trial, testable) is some(combination) {
-      return combination
-    }
+    if trial.testable.has(spare) { continue }
+    if @complete(chosen + [spare], trial) is some(combination) { return combination }
   }
 
   none
