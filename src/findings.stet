@@ -147,17 +147,28 @@ fn Findings.doubting_failure(self, part: Part, session: Session) -> Moment? {
   claim if result is some(failed) { @is_reason_for_doubt(part, session, failed) }
 
   if @blame_times.last_until(part, session.start) is some(failed)
-      and not @has_pass_or_repair(part, failed + 1us, session.start) {
+      and not @shields(part, session, failed) {
     return failed
   }
 
   failed = try @blame_times.first_from(part, session.start)
-  if @has_pass_or_repair(part, session.end, failed - 1us) { none } else { failed }
+  if @shields(part, session, failed) { none } else { failed }
 }
 
-fn Findings.has_pass_or_repair(self, part: Part, from: Moment, until: Moment) -> Bool {
-  @evidence.pass_times.has_between(part, from, until)
-    or @evidence.repair_times.has_between(part, from, until)
+fn Findings.shields(self, part: Part, session: Session, failed: Moment) -> Bool {
+  claim result == is_shielded(@evidence.tests, @evidence.repairs, part, session, failed)
+
+  comes_between(@evidence.pass_times, part, session, failed)
+    or comes_between(@evidence.repair_times, part, session, failed)
+}
+
+// An event at the very time of the failure may have come on either side of it, so it doesn't count.
+fn comes_between(events: Timelines, part: Part, session: Session, failed: Moment) -> Bool {
+  if failed <= session.start {
+    events.last_until(part, session.start) is some(at) and failed < at
+  } else {
+    events.first_from(part, session.end) is some(at) and at < failed
+  }
 }
 
 // Pictures that were taken through a broken part are never cleared.
