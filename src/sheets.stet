@@ -7,8 +7,17 @@ import ./wall_clock
 
 pub data BadSheet { line: Int, problem: Text }
 
+// The header of one kind of sheet, besides the id, microscope and parts that every sheet has.
+data Columns { required: List<Text>, refused: List<Text> = [] }
+
+const test_sheet = Columns { required: ["time", "result"] }
+const session_sheet = Columns { required: ["owner", "start", "end", "pictures"] }
+
+// A sheet of tests has every column that this one needs, so only its result gives it away.
+const repair_sheet = Columns { required: ["time"], refused: ["result"] }
+
 pub fn read_tests(text: Str, now: Moment) -> List<Test> {
-  read_rows(text, ["time", "result"], [], row => {
+  read_rows(text, test_sheet, row => {
     for kind in microscope_kinds {
       if row.names(kind).size != 1 { fail row.problem("a test uses exactly one {kind.name}") }
     }
@@ -24,8 +33,7 @@ pub fn read_tests(text: Str, now: Moment) -> List<Test> {
 }
 
 pub fn read_repairs(text: Str, now: Moment) -> List<Repair> {
-  // A sheet of tests has every column that this one needs, so only its result gives it away.
-  read_rows(text, ["time"], ["result"], row => {
+  read_rows(text, repair_sheet, row => {
     slides = row.slides()
     has_slides_alone =
       not slides.is_empty() and microscope_kinds.all(kind => row.names(kind).is_empty())
@@ -37,7 +45,7 @@ pub fn read_repairs(text: Str, now: Moment) -> List<Repair> {
 }
 
 pub fn read_sessions(text: Str, now: Moment) -> List<Session> {
-  read_rows(text, ["owner", "start", "end", "pictures"], [], row => {
+  read_rows(text, session_sheet, row => {
     // A part that was left out would never be checked, so the session could be cleared wrongly.
     for kind in microscope_kinds {
       if row.names(kind).is_empty() { fail row.problem("the {kind.name} is blank") }
@@ -58,11 +66,9 @@ pub fn read_sessions(text: Str, now: Moment) -> List<Session> {
 
 type Row { line: Int, columns: [Text], cells: [Text] }
 
-// Every sheet has an id, a microscope and a column for each kind of part, besides its own columns.
 fn read_rows<T: Owned>(
   text: Str,
-  own_columns: [Str],
-  foreign_columns: [Str],
+  columns: Columns,
   read_row: fn(Row) -> T fails BadSheet,
 ) -> List<T> {
   if line_that_swallows_a_row(text) is some(line) {
@@ -77,21 +83,7 @@ fn read_rows<T: Owned>(
   {
     var reader = csv.named_reader(text, ',')
     reader.rename_columns(name => plain_name(name))
-    for column in foreign_columns {
-      if reader.names.has(column) {
-        fail BadSheet {
-          line: 1,
-          problem: "the column called {column} belongs in another kind of sheet",
-        }
-      }
-    }
-
-    for column in ["id", "microscope", "lamp", "lens", "filter", "detector"] + own_columns {
-      if not reader.names.has(column) {
-        fail BadSheet { line: 1, problem: "there's no column called {column}" }
-      }
-    }
-
+    columns.check(reader.names)
     while reader.next() {
       // Spreadsheets export their empty rows as a line of commas.
       if reader.row.all(cell => cell.is_blank()) { continue }
@@ -102,6 +94,21 @@ fn read_rows<T: Owned>(
   }
 
   records
+}
+
+fn Columns.check(self, header: [Text]) {
+  if @refused.first_where(column => header.has(column)) is some(foreign) {
+    fail BadSheet {
+      line: 1,
+      problem: "the column called {foreign} belongs in another kind of sheet",
+    }
+  }
+
+  needed: List<Text> =
+    ["id", "microscope"] + microscope_kinds.map(kind => Text(kind.name)) + @required
+  if needed.first_where(column => not header.has(column)) is some(missing) {
+    fail BadSheet { line: 1, problem: "there's no column called {missing}" }
+  }
 }
 
 // To CSV, all that lies between two ditto marks is one cell, so the second one's row would vanish.
