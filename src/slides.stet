@@ -2,7 +2,7 @@
 import ./definitions {
   Fault, is_possible, is_retired, is_ruled_out, passed_at, repaired_at, spoils_test,
 }
-import ./evidence { Failure, is_diagnosis }
+import ./evidence { Failure }
 import ./findings { Findings }
 import ./records { Part, Repair, Test }
 import ./retirements { retired_parts }
@@ -17,8 +17,8 @@ pub fn states(slides: [Part], findings: Findings) -> List<State> {
   claim every index, slide in slides { result[index] == state_of(tests, repairs, slide) }
 
   retired = retired_parts(findings.evidence, sessions: Map())  // Sessions use no slide.
-  bad = unrepaired_suspects(findings, only_if_alone: true)
-  suspected = unrepaired_suspects(findings, only_if_alone: false)
+  bad = unrepaired_culprits(findings)
+  suspected = unrepaired_suspects(findings)
   slides.map(slide => {
     if retired.has(slide) { return State.retired }
     if bad.has(slide) { return State.bad }
@@ -39,47 +39,54 @@ pub fn are_all_in_use_bad(slides: [Part], findings: Findings) -> Bool {
   found.has(:bad) and found.all(state => state is :bad | :retired)
 }
 
-fn unrepaired_suspects(findings: Findings, only_if_alone: Bool) -> Set<Part> {
+fn unrepaired_suspects(findings: Findings) -> Set<Part> {
   spec tests = findings.evidence.tests
   spec repairs = findings.evidence.repairs
   claim every part: Part {
     result.has(part) == any check in tests {
-      check.outcome is :fail and is_unrepaired_suspect(tests, repairs, check, part, only_if_alone)
+      check.outcome is :fail and is_unrepaired_suspect(tests, repairs, check, part)
     }
   }
 
-  prove every failure in findings.failures {
-    every part: Part {
-      still_accuses(failure, part, only_if_alone)
-        == is_unrepaired_suspect(tests, repairs, failure.check, part, only_if_alone)
-    }
-  } by {
-    accuses_as_defined(tests, repairs, failure, only_if_alone)
-  }
-
-  Set.of(
-    findings.failures.flat_map(
-      failure => failure.check.parts.filter(part => still_accuses(failure, part, only_if_alone))
-    )
-  )
+  proof failures_accuse_as_defined(findings)
+  parts_where(findings.failures, (failure, part) => still_accuses(failure, part))
 }
 
-fn still_accuses(failure: Failure, part: Part, only_if_alone: Bool) -> Bool {
-  failure.suspects.any(suspect => suspect.part == part and suspect.next_repair is none)
-    and (not only_if_alone or failure.suspects.all(suspect => suspect.part == part))
-}
-
-proof fn accuses_as_defined(
-  tests: [Test],
-  repairs: [Repair],
-  failure: Failure,
-  only_if_alone: Bool,
-) {
-  require is_diagnosis(tests, repairs, failure)
-
+// A culprit is the only suspect of a failure.
+fn unrepaired_culprits(findings: Findings) -> Set<Part> {
+  spec tests = findings.evidence.tests
+  spec repairs = findings.evidence.repairs
   claim every part: Part {
-    still_accuses(failure, part, only_if_alone)
-      == is_unrepaired_suspect(tests, repairs, failure.check, part, only_if_alone)
+    result.has(part) == any check in tests {
+      check.outcome is :fail and is_unrepaired_culprit(tests, repairs, check, part)
+    }
+  }
+
+  proof failures_accuse_as_defined(findings)
+  parts_where(findings.failures, (failure, part) => still_convicts(failure, part))
+}
+
+fn parts_where(failures: [Failure], is_wanted: fn(Failure, Part) -> Bool) -> Set<Part> {
+  Set.of(failures.flat_map(failure => failure.check.parts.filter(part => is_wanted(failure, part))))
+}
+
+fn still_accuses(failure: Failure, part: Part) -> Bool {
+  failure.suspects.any(suspect => suspect.part == part and suspect.next_repair is none)
+}
+
+fn still_convicts(failure: Failure, part: Part) -> Bool {
+  still_accuses(failure, part) and failure.suspects.all(suspect => suspect.part == part)
+}
+
+proof fn failures_accuse_as_defined(findings: Findings) {
+  spec tests = findings.evidence.tests
+  spec repairs = findings.evidence.repairs
+  claim every failure in findings.failures {
+    every part: Part {
+      still_accuses(failure, part) == is_unrepaired_suspect(tests, repairs, failure.check, part)
+        and still_convicts(failure, part)
+          == is_unrepaired_culprit(tests, repairs, failure.check, part)
+    }
   }
 }
 
@@ -87,13 +94,11 @@ spec fn state_of(tests: [Test], repairs: [Repair], slide: Part) -> State {
   if is_retired(tests, repairs, Map(), slide) { return :retired }
 
   is_bad = any check in tests {
-    check.outcome is :fail
-      and is_unrepaired_suspect(tests, repairs, check, slide, only_if_alone: true)
+    check.outcome is :fail and is_unrepaired_culprit(tests, repairs, check, slide)
   }
 
   is_suspect = any check in tests {
-    check.outcome is :fail
-      and is_unrepaired_suspect(tests, repairs, check, slide, only_if_alone: false)
+    check.outcome is :fail and is_unrepaired_suspect(tests, repairs, check, slide)
   }
 
   is_good = any at: Moment {
@@ -107,19 +112,16 @@ spec fn is_repaired_since(repairs: [Repair], part: Part, from: Moment) -> Bool {
   any at: Moment { repaired_at(repairs, part, at) and at >= from }
 }
 
-spec fn is_unrepaired_suspect(
-  tests: [Test],
-  repairs: [Repair],
-  check: Test,
-  part: Part,
-  only_if_alone: Bool,
-) -> Bool {
+spec fn is_unrepaired_suspect(tests: [Test], repairs: [Repair], check: Test, part: Part) -> Bool {
   check.parts.has(part)
     and not is_ruled_out(tests, repairs, part, check.at)
     and not is_repaired_since(repairs, part, check.at)
-    and (not only_if_alone or every other in check.parts {
-      other == part or is_ruled_out(tests, repairs, other, check.at)
-    })
+}
+
+spec fn is_unrepaired_culprit(tests: [Test], repairs: [Repair], check: Test, part: Part) -> Bool {
+  is_unrepaired_suspect(tests, repairs, check, part) and every other in check.parts {
+    other == part or is_ruled_out(tests, repairs, other, check.at)
+  }
 }
 
 // If each failure comes from a fault that lasts until it's repaired, a slide that's called bad has
