@@ -8,53 +8,19 @@ import ./model { Model, Run }
 import ./model_texts { without_suggestions }
 import ./random_runs { busy_runs, owners }
 import ./random_sheets
+import ./scenes/facility {
+  clearing_run, differs, first_run, first_sessions, history_file, message, output_of, refusal,
+  remove_file, repair_columns, retirement_columns, second_run, session_between,
+  slide_repair_columns, slide_test_columns, stray_repair, test_columns, two_passes, unseen_names,
+  unverified_run, whole_disk, write_usual_sheets,
+}
 
-const test_columns = "id,microscope,time,lamp,lens,filter,detector,result\n"
-const repair_columns = "id,microscope,time,lamp,lens,filter,detector\n"
-
-const first_tests = """
-  id,microscope,time,lamp,lens,filter,detector,result
-  T1,north,2020-01-06 08:00,led,40x,gfp,cam,pass
-  T2,north,2020-01-06 08:00,arc,20x,rfp,pmt,pass
-  T3,north,2020-01-08 08:00,led,40x,gfp,cam,fail
-  """
-
-const first_sessions = """
-  id,microscope,owner,start,end,lamp,lens,filter,detector,pictures
-  S1,north,Ana,2020-01-07 09:00,2020-01-07 11:00,led,40x,gfp,cam,fin1.tif;fin2.tif
-  S2,north,Ben,2020-01-07 13:00,2020-01-07 14:00,led,20x,gfp,cam,eye.tif
-  """
-
-const first_run = "add --tests first.csv --sessions sessions.csv"
-const second_run = "add --tests second.csv"
-
-fn with_tool(scene: fn()) {
+// Runs the scene on a machine that has the facility's sheets, and no history yet.
+pub fn with_tool(scene: fn()) {
   scenarios.run(main, autostart: false, () => {
-    write_file("first.csv", first_tests)
-    write_file("sessions.csv", first_sessions)
-    write_file("second.csv", test_columns + "T4,north,2020-01-08 09:00,led,20x,gfp,cam,pass")
-    write_file("void.csv", test_columns + "T3,north,2020-01-08 08:00,led,40x,gfp,cam,void")
+    write_usual_sheets()
     scene()
   })
-}
-
-// Runs a command that has to succeed, and returns what it prints.
-fn output_of(command: Str) -> Text {
-  result = run_command(command)
-  expect (result.exit_code, result.stderr) == (0, "")
-  result.stdout
-}
-
-fn refusal(exit_code: Int, message: Str) -> CommandResult {
-  CommandResult { exit_code, stderr: "doubt: {message}\n" }
-}
-
-fn differs(record: Str) -> CommandResult {
-  refusal(
-    1,
-    "{record} differs from the saved one; to correct that, pass --amend; "
-      + "a different record needs a new id",
-  )
 }
 
 // In these sheets, the 40x lens is repaired between Ana's two sessions, and then fails.
@@ -201,7 +167,7 @@ test "voiding a repair lets a failure reach back to the session before it" with 
 test "a second run narrows the failure down, and reports only what changed" with scenarios {
   with_tool(() => {
     first = output_of(first_run)
-    expect first.contains("T3 on north at 2020-01-08 08:00: 4 suspects\n")
+    expect first.contains("T3 on north at 2027-01-06 08:00: 4 suspects\n")
     expect first.contains("Sessions newly in doubt (2):\n")
     expect first.contains(
       "  north: lamp arc, lamp led, lens 20x, lens 40x, filter gfp, filter rfp,"
@@ -212,11 +178,11 @@ test "a second run narrows the failure down, and reports only what changed" with
       Sessions: 0 new
 
       Failed tests, new or changed (1):
-        T3 on north at 2020-01-08 08:00: 1 suspect
-          lens 40x: last known good at 2020-01-06 08:00; not repaired
+        T3 on north at 2027-01-06 08:00: 1 suspect
+          lens 40x: last known good at 2027-01-04 08:00; not repaired
 
       Sessions newly cleared (1):
-        S2 by Ben on north, 2020-01-07 13:00 to 2020-01-07 14:00
+        S2 by Ben on north, 2027-01-05 13:00 to 2027-01-05 14:00
 
       Wrote 1 message to microscope-history/outbox.
 
@@ -227,11 +193,11 @@ test "a second run narrows the failure down, and reports only what changed" with
       Sessions: 0 unverified, 1 cleared, 1 in doubt
 
       Failed tests (1):
-        T3 on north at 2020-01-08 08:00: 1 suspect
-          lens 40x: last known good at 2020-01-06 08:00; not repaired
+        T3 on north at 2027-01-06 08:00: 1 suspect
+          lens 40x: last known good at 2027-01-04 08:00; not repaired
 
       Sessions in doubt (1):
-        S1 by Ana on north, 2020-01-07 09:00 to 2020-01-07 11:00
+        S1 by Ana on north, 2027-01-05 09:00 to 2027-01-05 11:00
           lens 40x: the only suspect in failed test T3
           pictures: fin1.tif, fin2.tif
 
@@ -242,17 +208,17 @@ test "a second run narrows the failure down, and reports only what changed" with
 test "a refused run or a dry run saves nothing, and a correction needs --amend" with scenarios {
   with_tool(() => {
     expect output_of("{first_run} --dry-run").contains("Sessions newly in doubt (2)")
-    expect read_file("microscope-history/history.json") is none and message(1) is none
+    expect read_file(history_file) is none and message(1) is none
     _ = output_of(first_run)
-    saved = read_file("microscope-history/history.json")
-    write_file("bad.csv", test_columns + "T9,north,soon,led,40x,gfp,cam,pass")
+    saved = read_file(history_file)
+    write_file("bad.csv", test_columns + "T9,north,soon,led,40x,gfp,camera,pass")
     expect run_command("{second_run} --tests bad.csv")
       == refusal(1, "bad.csv:2: the time has to look like 2027-01-04 09:30")
     expect run_command("{second_run} --tests void.csv") == differs("test T3")
     expect run_command("{first_run} --tests void.csv --amend")
       == refusal(1, "test T3 is given in two different ways")
     expect output_of("{second_run} --dry-run").contains("Sessions newly cleared (1)")
-    expect read_file("microscope-history/history.json") == saved
+    expect read_file(history_file) == saved
 
     expect output_of("add --tests void.csv --amend").contains("Sessions newly unverified (2)")
   })
@@ -270,14 +236,6 @@ test "a missing or damaged file is reported, and a damaged history is left alone
   })
 }
 
-fn message(number: Int) -> Text? {
-  read_file("microscope-history/outbox/{number.zero_pad(6)}.txt")
-}
-
-fn remove_file(path: Str) {
-  main_host().edit_disk(disk => { _ = disk.files.swap_remove(path) })
-}
-
 test "each owner gets a message for a change, and none comes back once it's sent" with scenarios {
   with_tool(() => {
     _ = output_of(first_run)
@@ -291,7 +249,7 @@ test "each owner gets a message for a change, and none comes back once it's sent
       Subject: 1 session has changed status
 
       S2 was in doubt, and is now cleared. Every part passed before and after it.
-        S2 by Ben on north, 2020-01-07 13:00 to 2020-01-07 14:00
+        S2 by Ben on north, 2027-01-05 13:00 to 2027-01-05 14:00
           pictures: eye.tif
 
       """
@@ -302,7 +260,7 @@ test "an older history doesn't overwrite messages that are still waiting" with s
   with_tool(() => {
     _ = output_of(first_run)
     waiting = message(1)
-    remove_file("microscope-history/history.json")
+    remove_file(history_file)
     _ = output_of("{first_run} --tests second.csv")
     expect message(1) == waiting and message(4) is not none
   })
@@ -376,11 +334,11 @@ test "both commands suggest a test, or say that none would help" with scenarios 
       Next tests (1):
         north: lamp led, lens 40x, filter rfp, detector pmt
           a pass would rule out lamp led, lens 40x for T3
-          that would leave filter gfp, detector cam
+          that would leave filter gfp, detector camera
       """
     expect output_of(first_run).contains(suggestion) and output_of("status").contains(suggestion)
 
-    write_file("south.csv", test_columns + "T9,south,2020-01-08 08:00,led,40x,gfp,cam,fail")
+    write_file("south.csv", test_columns + "T9,south,2027-01-06 08:00,led,40x,gfp,camera,fail")
     expect output_of("add --tests south.csv --new-parts")
       .contains("  south: no test of the known parts is likely to narrow down T9\n")
   })
@@ -403,12 +361,9 @@ test "an owner can look up a session, and list the pictures in doubt" with scena
 test "a saved test whose parts aren't one combination counts as damage" with scenarios {
   with_tool(() => {
     _ = output_of(first_run)
-    saved = read_file("microscope-history/history.json") else panic("it was saved")
+    saved = read_file(history_file) else panic("it was saved")
     damage = each(`"south","kind":"detector"`, `"north","kind":"lens"`)
-    write_file(
-      "microscope-history/history.json",
-      saved.replace(`"north","kind":"detector"`, damage),
-    )
+    write_file(history_file, saved.replace(`"north","kind":"detector"`, damage))
     expect run_command("status").stderr.starts_with("doubt: history.json is damaged: ")
   })
 }
@@ -448,7 +403,7 @@ test "a repair stops a clearing, even if an invisible character was pasted with 
   with_tool(() => {
     write_file(
       "repairs.csv",
-      "id,microscope,time,lamp,lens,filter,detector\nR1,north,2020-01-07 18:00,,20x\u{200b},,",
+      "id,microscope,time,lamp,lens,filter,detector\nR1,north,2027-01-05 18:00,,20x\u{200b},,",
     )
     _ = output_of("{first_run} --tests second.csv --repairs repairs.csv")
     expect output_of("session S2").starts_with("S2 is unverified.")
@@ -458,43 +413,13 @@ test "a repair stops a clearing, even if an invisible character was pasted with 
 test "a history from before names were made plain is read with plain names" with scenarios {
   with_tool(() => {
     _ = output_of("{first_run} --tests second.csv")
-    saved = read_file("microscope-history/history.json") else panic("it was saved")
+    saved = read_file(history_file) else panic("it was saved")
     pasted = saved.replace("north", "north\u{200b}").replace("40x", "\u{feff}40x")
-    write_file("microscope-history/history.json", pasted)
+    write_file(history_file, pasted)
     expect output_of(first_run)
       == "Tests: 0 new, 3 already saved\nRepairs: 0 new\nSessions: 0 new, 2 already saved\n"
-    expect read_file("microscope-history/history.json") == saved
+    expect read_file(history_file) == saved
   })
-}
-
-const two_passes = """
-  id,microscope,time,lamp,lens,filter,detector,result
-  T1,north,2027-01-04 08:00,led,40x,gfp,camera,pass
-  T2,north,2027-01-06 08:00,led,40x,gfp,camera,pass
-  """
-
-const session_between = """
-  id,microscope,owner,start,end,lamp,lens,filter,detector,pictures
-  S1,north,Ana,2027-01-05 09:00,2027-01-05 11:00,led,40x,gfp,camera,fin.tif
-  """
-
-const clearing_run = "add --tests tests.csv --sessions sessions.csv"
-
-// Writes the sheets for `clearing_run`, which by themselves would clear Ana's session.
-fn with_clearing_sheets(scene: fn()) {
-  with_tool(() => {
-    write_file("tests.csv", two_passes)
-    write_file("sessions.csv", session_between)
-    scene()
-  })
-}
-
-fn stray_repair(repair: Str, part: Str) -> CommandResult {
-  refusal(
-    1,
-    "repair {repair} is of {part}, which no test or session names; "
-      + "check the spelling, or pass --new-parts",
-  )
 }
 
 test "a misspelled repair is refused, so no session is cleared across it" with scenarios {
@@ -504,20 +429,20 @@ test "a misspelled repair is refused, so no session is cleared across it" with s
     ("R1,nort,2027-01-05 15:00,,40x,,", "lens 40x on nort"),
     ("R1,north,2027-01-05 15:00,led,,40x,", "filter 40x on north"),
   )
-  with_clearing_sheets(() => {
+  with_tool(() => {
     write_file("repairs.csv", repair_columns + row)
     for option in ["", "--amend", "--dry-run"] {
       expect run_command("{clearing_run} --repairs repairs.csv {option}")
         == stray_repair("R1", part)
     }
 
-    expect read_file("microscope-history/history.json") is none and message(1) is none
+    expect read_file(history_file) is none and message(1) is none
   })
 }
 
 test "--new-parts lets in one run's repairs, and a growing sheet doesn't need it again"
     with scenarios {
-  with_clearing_sheets(() => {
+  with_tool(() => {
     var sheet = repair_columns + "R1,north,2027-01-05 15:00,,40x,,\n"
     write_file("repairs.csv", sheet)
     expect output_of("{clearing_run} --repairs repairs.csv") == """
@@ -565,21 +490,21 @@ test "--new-parts lets in one run's repairs, and a growing sheet doesn't need it
 }
 
 test "a session isn't cleared across a repair that shared its misspelling" with scenarios {
-  with_clearing_sheets(() => {
+  with_tool(() => {
+    command = "add --tests two_passes.csv --sessions sessions.csv"
     write_file("sessions.csv", session_between.replace("40x", "40×"))
     write_file("repairs.csv", repair_columns + "R1,north,2027-01-05 15:00,,40×,,")
-    _ = output_of("{clearing_run} --repairs repairs.csv")
+    _ = output_of("{command} --repairs repairs.csv")
 
     write_file("sessions.csv", session_between)
     before = whole_disk()
     for option in ["", "--dry-run"] {
-      expect run_command("{clearing_run} --amend {option}")
-        == stray_repair("R1", "lens 40× on north")
+      expect run_command("{command} --amend {option}") == stray_repair("R1", "lens 40× on north")
     }
 
     expect whole_disk() == before
     write_file("repairs.csv", repair_columns + "R1,north,2027-01-05 15:00,,40x,,")
-    _ = output_of("{clearing_run} --repairs repairs.csv --amend")
+    _ = output_of("{command} --repairs repairs.csv --amend")
     expect output_of("session S1").starts_with("S1 is unverified.")
   })
 }
@@ -592,9 +517,9 @@ const marked_void = """
   """
 
 test "a test with yes under void clears nothing and casts no doubt" with scenarios {
-  with_clearing_sheets(() => {
+  with_tool(() => {
     write_file("tests.csv", marked_void)
-    expect output_of(clearing_run) == """
+    expect output_of("add --tests tests.csv --sessions between.csv") == """
       Tests: 3 new
       Repairs: 0 new
       Sessions: 1 new
@@ -608,21 +533,22 @@ test "a test with yes under void clears nothing and casts no doubt" with scenari
 }
 
 test "marking a saved test as void needs --amend" with scenarios {
-  with_clearing_sheets(() => {
+  with_tool(() => {
     _ = output_of(clearing_run)
     write_file("tests.csv", marked_void)
-    expect run_command(clearing_run) == differs("test T2")
-    _ = output_of("{clearing_run} --amend")
+    command = "add --tests tests.csv --sessions between.csv"
+    expect run_command(command) == differs("test T2")
+    _ = output_of("{command} --amend")
     expect message(2) is some(text) and text.contains("S1 was cleared, and is now unverified.")
   })
 }
 
 test "a sheet of tests isn't taken for repairs, whatever the options" with scenarios {
-  with_clearing_sheets(() => {
+  with_tool(() => {
     _ = output_of(clearing_run)
     for options in ["", "--new-parts", "--amend", "--dry-run"] {
-      expect run_command("add --repairs tests.csv {options}")
-        == refusal(1, "tests.csv:1: the column called result belongs in another kind of sheet")
+      expect run_command("add --repairs two_passes.csv {options}")
+        == refusal(1, "two_passes.csv:1: the column called result belongs in another kind of sheet")
     }
 
     expect output_of("session S1").starts_with("S1 is cleared.") and message(2) is none
@@ -630,7 +556,7 @@ test "a sheet of tests isn't taken for repairs, whatever the options" with scena
 }
 
 test "a refused run leaves the messages of one that was cut short to the next" with scenarios {
-  with_clearing_sheets(() => {
+  with_tool(() => {
     _ = output_of(clearing_run)
     text = message(1) else panic("Ana was told")
     remove_file("microscope-history/outbox/000001.txt")
@@ -642,11 +568,6 @@ test "a refused run leaves the messages of one that was cut short to the next" w
     _ = output_of(clearing_run)
     expect message(1) == text
   })
-}
-
-// Returns every file with its contents, and every folder.
-fn whole_disk() -> (Map<Text, List<u8>>, Map<Text, Bool>) {
-  main_host().edit_disk(disk => (copy disk.files, copy disk.folders))
 }
 
 test "a first run that's refused leaves no folder behind" with scenarios {
@@ -665,14 +586,11 @@ const bleached_slide = """
   T3,north,2027-01-06 08:10,led,40x,gfp,camera,grid,pass
   """
 
-const slide_test_columns = "id,microscope,time,lamp,lens,filter,detector,slide,result\n"
-const slide_repair_columns = "id,microscope,time,lamp,lens,filter,detector,slide\n"
-
 test "a slide is suspected, ruled out on another microscope and found to have been remade"
     with scenarios {
-  with_clearing_sheets(() => {
+  with_tool(() => {
     write_file("tests.csv", bleached_slide)
-    expect output_of(clearing_run) == """
+    expect output_of("add --tests tests.csv --sessions between.csv") == """
       Tests: 3 new
       Repairs: 0 new
       Sessions: 1 new
@@ -806,10 +724,8 @@ test "adding or changing a saved test's slide needs --amend" with scenarios {
   })
 }
 
-const retirement_columns = "id,microscope,time,lamp,lens,filter,detector,slide,retire\n"
-
 test "a retirement is counted, checked and amended like any repair" with scenarios {
-  with_clearing_sheets(() => {
+  with_tool(() => {
     _ = output_of(clearing_run)
     write_file("repairs.csv", retirement_columns + "R1,north,2027-01-07 09:00,,40×,,,,yes")
     expect run_command("add --repairs repairs.csv") == stray_repair("R1", "lens 40× on north")
@@ -947,9 +863,9 @@ test "lenses and slides are retired one by one, and a slide is bought again" wit
 
 test "a session isn't cleared by retiring a part, nor said to be waiting for its pass"
     with scenarios {
-  with_clearing_sheets(() => {
+  with_tool(() => {
     write_file("tests.csv", two_passes.replace("06 08:00,led,40x", "06 08:00,led,20x"))
-    _ = output_of(clearing_run)
+    _ = output_of("add --tests tests.csv --sessions between.csv")
     expect output_of("session S1").contains("lens 40x: waiting for a pass after the session\n")
 
     write_file("repairs.csv", retirement_columns + "R1,north,2027-01-06 09:00,,40x,,,,yes")
@@ -978,7 +894,7 @@ const history_before_slides: [u8] = embed "../test/history-before-slides.json"
 
 test "a history from before slides has the same statuses, report and suggestion" with scenarios {
   with_tool(() => {
-    write_file("microscope-history/history.json", history_before_slides)
+    write_file(history_file, history_before_slides)
     expect output_of("status") == """
       Sessions: 0 unverified, 0 cleared, 1 in doubt
 
@@ -1005,7 +921,7 @@ test "a history from before slides has the same statuses, report and suggestion"
       """
     expect output_of("slides") == ""
     _ = output_of("add")
-    expect read_file("microscope-history/history.json")
+    expect read_file(history_file)
       == history_before_slides.utf8_lossy().replace(`,"is_void":false`, "")
     expect message(each(1, 2)) is none
   })
@@ -1016,7 +932,7 @@ const history_before_retirements: [u8] = embed "../test/history-before-retiremen
 
 test "in a history from before retirements, a repaired slide is still suggested" with scenarios {
   with_tool(() => {
-    write_file("microscope-history/history.json", history_before_retirements)
+    write_file(history_file, history_before_retirements)
     expect output_of("status") == """
       Sessions: 0 unverified, 0 cleared, 0 in doubt
 
@@ -1038,23 +954,9 @@ test "in a history from before retirements, a repaired slide is still suggested"
   })
 }
 
-const one_pass = test_columns + "T1,north,2027-01-04 08:00,led,40x,gfp,camera,pass\n"
-
-// The history has one pass, and Ana's session on the day after it.
-fn with_unverified_session(scene: fn()) {
-  with_clearing_sheets(() => {
-    write_file("tests.csv", one_pass)
-    _ = output_of(clearing_run)
-    scene()
-  })
-}
-
-fn unseen_names(names: Str) -> CommandResult {
-  refusal(1, "no saved record names {names}; check the spelling, or pass --new-parts")
-}
-
 test "a misspelled failure is refused, so the next pass can't clear the session" with scenarios {
-  with_unverified_session(() => {
+  with_tool(() => {
+    _ = output_of(unverified_run)
     write_file("tests.csv", two_passes + "\nT3,north,2027-01-05 10:00,led,40×,gfp,camera,fail")
     before = whole_disk()
     for option in ["", "--amend", "--dry-run"] {
@@ -1067,31 +969,34 @@ test "a misspelled failure is refused, so the next pass can't clear the session"
 }
 
 test "each unseen name is given once, with a record, and --new-parts lets them in" with scenarios {
-  with_unverified_session(() => {
+  with_tool(() => {
+    command = "add --tests tests.csv --sessions sessions.csv"
+    _ = output_of(unverified_run)
     rows = "T2,north,2027-01-06 08:00,led,20x,gfp,camera,beads,pass\n"
       + "T3,north,2027-01-06 09:00,arc,20x,gfp,camera,beads,fail\n"
       + "T4,north,2027-01-06 10:00,led,63x,gfp,camera,grid,void\n"
     write_file("tests.csv", slide_test_columns + rows)
     write_file("sessions.csv", session_between.replace("gfp", `"gfp, rfp"`))
-    expect run_command("{clearing_run} --amend") == unseen_names(
+    expect run_command("{command} --amend") == unseen_names(
       "lens 20x on north (test T2), slide beads (test T2), lamp arc on north (test T3), "
         + "filter gfp, rfp on north (session S1)"
     )
 
-    _ = output_of("{clearing_run} --amend --new-parts")
-    expect output_of(clearing_run).starts_with("Tests: 0 new, 3 already saved\n")
+    _ = output_of("{command} --amend --new-parts")
+    expect output_of(command).starts_with("Tests: 0 new, 3 already saved\n")
   })
 }
 
 test "any names may start a history that was saved with no records" with scenarios {
-  with_clearing_sheets(() => {
+  with_tool(() => {
     _ = output_of("add")
     expect output_of(clearing_run).contains("Sessions newly cleared (1):")
   })
 }
 
 test "a correction that replaces a failure says what it replaced" with scenarios {
-  with_unverified_session(() => {
+  with_tool(() => {
+    _ = output_of(unverified_run)
     write_file("tests.csv", test_columns + "T2,north,2027-01-06 08:00,led,40x,gfp,camera,fail")
     _ = output_of("add --tests tests.csv")
     write_file("tests.csv", test_columns + "T2,north,2027-01-07 08:00,led,40x,gfp,camera,pass")
@@ -1116,6 +1021,7 @@ test "a correction that replaces a failure says what it replaced" with scenarios
 test "notes with a line break or many commas are read, and corrections of two kinds are listed"
     with scenarios {
   with_tool(() => {
+    command = "add --tests tests.csv --sessions sessions.csv"
     write_file(
       "tests.csv",
       """
@@ -1133,7 +1039,7 @@ test "notes with a line break or many commas are read, and corrections of two ki
         S2,north,Ben,2027-01-05 13:00,2027-01-05 14:00,led,40x,gfp,camera,eye.tif
         """,
     )
-    expect output_of(clearing_run) == """
+    expect output_of(command) == """
       Tests: 2 new
       Repairs: 0 new
       Sessions: 2 new
@@ -1186,7 +1092,7 @@ test "notes with a line break or many commas are read, and corrections of two ki
         S1,north,Ana,2027-01-05 09:00,2027-01-05 11:00,led,40x,gfp,camera,fin.tif;tail.tif
         """,
     )
-    expect output_of("{clearing_run} --amend") == """
+    expect output_of("{command} --amend") == """
       Tests: 0 new, 1 amended
       Repairs: 0 new
       Sessions: 0 new, 2 amended
@@ -1211,7 +1117,8 @@ test "notes with a line break or many commas are read, and corrections of two ki
 }
 
 test "a sheet in which ditto marks would swallow a failure is refused" with scenarios {
-  with_unverified_session(() => {
+  with_tool(() => {
+    _ = output_of(unverified_run)
     sheet = """
       id,microscope,time,lamp,lens,filter,detector,result,notes
       T2,north,2027-01-04 09:00,led,40x,gfp,camera,pass,weekly
@@ -1243,7 +1150,8 @@ test "pictures lists those of every owner that's named, once each" with scenario
 
 test "when no test would help, the advice says that the slides are bad, or a suspect is retired"
     with scenarios {
-  with_unverified_session(() => {
+  with_tool(() => {
+    _ = output_of(unverified_run)
     rows = """
       T3,north,2027-01-07 09:00,led,40x,gfp,camera,beads,fail
       T4,north,2027-01-07 09:10,led,40x,gfp,camera,,pass
