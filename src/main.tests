@@ -205,10 +205,19 @@ test "a second run narrows the failure down, and reports only what changed" with
   })
 }
 
-test "a refused run or a dry run saves nothing, and a correction needs --amend" with scenarios {
+test "a dry run saves nothing, whether it's the first run or a later one" with scenarios {
   with_tool(() => {
     expect output_of("{first_run} --dry-run").contains("Sessions newly in doubt (2)")
     expect read_file(history_file) is none and message(1) is none
+    _ = output_of(first_run)
+    saved = read_file(history_file)
+    expect output_of("{second_run} --dry-run").contains("Sessions newly cleared (1)")
+    expect read_file(history_file) == saved
+  })
+}
+
+test "a run that's refused for one sheet saves none of the others" with scenarios {
+  with_tool(() => {
     _ = output_of(first_run)
     saved = read_file(history_file)
     write_file("bad.csv", test_columns + "T9,north,soon,led,40x,gfp,camera,pass")
@@ -217,17 +226,27 @@ test "a refused run or a dry run saves nothing, and a correction needs --amend" 
     expect run_command("{second_run} --tests void.csv") == differs("test T3")
     expect run_command("{first_run} --tests void.csv --amend")
       == refusal(1, "test T3 is given in two different ways")
-    expect output_of("{second_run} --dry-run").contains("Sessions newly cleared (1)")
     expect read_file(history_file) == saved
+  })
+}
 
+test "voiding a failure needs --amend, and lifts the doubt that it cast" with scenarios {
+  with_tool(() => {
+    _ = output_of(first_run)
+    expect run_command("add --tests void.csv") == differs("test T3")
     expect output_of("add --tests void.csv --amend").contains("Sessions newly unverified (2)")
   })
 }
 
-test "a missing or damaged file is reported, and a damaged history is left alone" with scenarios {
+test "a missing history or sheet is reported" with scenarios {
   with_tool(() => {
     expect run_command("--data lab status") == refusal(1, "there's no history in lab yet")
     expect run_command("add --tests x") == refusal(2, "\"x\": no such file or folder")
+  })
+}
+
+test "a damaged history is reported, and left alone" with scenarios {
+  with_tool(() => {
     _ = output_of("{first_run} --data lab")
     write_file("lab/history.json", "[")
     result = run_command("{second_run} --data lab")
@@ -344,17 +363,23 @@ test "both commands suggest a test, or say that none would help" with scenarios 
   })
 }
 
-test "an owner can look up a session, and list the pictures in doubt" with scenarios {
+test "an owner can look up a session" with scenarios {
+  with_tool(() => {
+    for command in [first_run, second_run] { _ = output_of(command) }
+    expect output_of("session S2").starts_with("S2 is cleared.\n  S2 by Ben on north")
+    expect output_of("session S1").contains("lens 40x: the only suspect in failed test T3")
+    expect run_command("session S3") == refusal(1, "there's no session S3")
+  })
+}
+
+test "an owner can list the pictures in doubt" with scenarios {
   with_tool(() => {
     _ = output_of(first_run)
     expect output_of("pictures") == "S1\tAna\tfin1.tif\nS1\tAna\tfin2.tif\nS2\tBen\teye.tif\n"
     expect output_of("pictures --owner ben") == "S2\tBen\teye.tif\n"
     _ = output_of(second_run)
     expect output_of("pictures --owner Ben") == ""
-    expect output_of("session S2").starts_with("S2 is cleared.\n  S2 by Ben on north")
-    expect output_of("session S1").contains("lens 40x: the only suspect in failed test T3")
     expect run_command("pictures --owner Bem") == refusal(1, "no session belongs to Bem")
-    expect run_command("session S3") == refusal(1, "there's no session S3")
   })
 }
 
@@ -1018,10 +1043,8 @@ test "a correction that replaces a failure says what it replaced" with scenarios
   })
 }
 
-test "notes with a line break or many commas are read, and corrections of two kinds are listed"
-    with scenarios {
+test "notes with a line break or many commas are read" with scenarios {
   with_tool(() => {
-    command = "add --tests tests.csv --sessions sessions.csv"
     write_file(
       "tests.csv",
       """
@@ -1031,15 +1054,8 @@ test "notes with a line break or many commas are read, and corrections of two ki
         T2,north,2027-01-06 08:00,led,40x,gfp,camera,fail,"dim, dim, dim, dim, dim, dim, dim, dim, dim"
         """,
     )
-    write_file(
-      "sessions.csv",
-      """
-        id,microscope,owner,start,end,lamp,lens,filter,detector,pictures
-        S1,north,Ana,2027-01-05 09:00,2027-01-05 11:00,led,40x,gfp,camera,fin.tif
-        S2,north,Ben,2027-01-05 13:00,2027-01-05 14:00,led,40x,gfp,camera,eye.tif
-        """,
-    )
-    expect output_of(command) == """
+    write_file("sessions.csv", first_sessions.replace("20x", "40x"))
+    expect output_of("add --tests tests.csv --sessions sessions.csv") == """
       Tests: 2 new
       Repairs: 0 new
       Sessions: 2 new
@@ -1060,7 +1076,7 @@ test "notes with a line break or many commas are read, and corrections of two ki
           lens 40x: a suspect in failed test T2
           filter gfp: a suspect in failed test T2
           detector camera: a suspect in failed test T2
-          pictures: fin.tif
+          pictures: fin1.tif, fin2.tif
         S2 by Ben on north, 2027-01-05 13:00 to 2027-01-05 14:00
           lamp led: a suspect in failed test T2
           lens 40x: a suspect in failed test T2
@@ -1076,6 +1092,14 @@ test "notes with a line break or many commas are read, and corrections of two ki
       Wrote 2 messages to microscope-history/outbox.
 
       """
+  })
+}
+
+test "one run's corrections of a test and two sessions are all listed" with scenarios {
+  with_tool(() => {
+    write_file("tests.csv", test_columns + "T2,north,2027-01-06 08:00,led,40x,gfp,camera,fail")
+    write_file("sessions.csv", first_sessions.replace("20x", "40x"))
+    _ = output_of("add --tests one_pass.csv --tests tests.csv --sessions sessions.csv")
 
     write_file(
       "tests.csv",
@@ -1089,10 +1113,10 @@ test "notes with a line break or many commas are read, and corrections of two ki
       """
         id,microscope,owner,start,end,lamp,lens,filter,detector,pictures
         S2,north,Ben,2027-01-05 13:00,2027-01-05 14:00,led,40x,gfp,camera,
-        S1,north,Ana,2027-01-05 09:00,2027-01-05 11:00,led,40x,gfp,camera,fin.tif;tail.tif
+        S1,north,Ana,2027-01-05 09:00,2027-01-05 11:00,led,40x,gfp,camera,fin1.tif;fin2.tif;tail.tif
         """,
     )
-    expect output_of("{command} --amend") == """
+    expect output_of("add --tests tests.csv --sessions sessions.csv --amend") == """
       Tests: 0 new, 1 amended
       Repairs: 0 new
       Sessions: 0 new, 2 amended
@@ -1102,7 +1126,7 @@ test "notes with a line break or many commas are read, and corrections of two ki
           time: was 2027-01-06 08:00, now 2027-01-07 08:00
           result: was fail, now pass
         session S1
-          pictures: was fin.tif, now fin.tif;tail.tif
+          pictures: was fin1.tif;fin2.tif, now fin1.tif;fin2.tif;tail.tif
         session S2
           pictures: was eye.tif, now -
 
