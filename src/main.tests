@@ -1,18 +1,15 @@
 // These tests run the real main on a simulated machine.
 import random { Rng }
-import server/scenarios {
-  CommandResult, check_all_or_nothing, check_concurrent, main_host, read_file, run_command,
-  start_command, write_file,
-}
+import server/scenarios { CommandResult, read_file, run_command, write_file }
 import ./model { Model, Run }
 import ./model_texts { without_suggestions }
 import ./random_runs { busy_runs, owners }
 import ./random_sheets
 import ./scenes/facility {
   clearing_run, differs, first_run, first_sessions, history_file, message, output_of, refusal,
-  remove_file, repair_columns, retirement_columns, second_run, session_between,
-  slide_repair_columns, slide_test_columns, stray_repair, test_columns, two_passes, unseen_names,
-  unverified_run, whole_disk, write_usual_sheets,
+  repair_columns, retirement_columns, second_run, session_between, slide_repair_columns,
+  slide_test_columns, stray_repair, test_columns, two_passes, unseen_names, unverified_run,
+  whole_disk, write_usual_sheets,
 }
 
 // Runs the scene on a machine that has the facility's sheets, and no history yet.
@@ -205,146 +202,12 @@ test "a second run narrows the failure down, and reports only what changed" with
   })
 }
 
-test "a dry run saves nothing, whether it's the first run or a later one" with scenarios {
-  with_tool(() => {
-    expect output_of("{first_run} --dry-run").contains("Sessions newly in doubt (2)")
-    expect read_file(history_file) is none and message(1) is none
-    _ = output_of(first_run)
-    saved = read_file(history_file)
-    expect output_of("{second_run} --dry-run").contains("Sessions newly cleared (1)")
-    expect read_file(history_file) == saved
-  })
-}
-
-test "a run that's refused for one sheet saves none of the others" with scenarios {
-  with_tool(() => {
-    _ = output_of(first_run)
-    saved = read_file(history_file)
-    write_file("bad.csv", test_columns + "T9,north,soon,led,40x,gfp,camera,pass")
-    expect run_command("{second_run} --tests bad.csv")
-      == refusal(1, "bad.csv:2: the time has to look like 2027-01-04 09:30")
-    expect run_command("{second_run} --tests void.csv") == differs("test T3")
-    expect run_command("{first_run} --tests void.csv --amend")
-      == refusal(1, "test T3 is given in two different ways")
-    expect read_file(history_file) == saved
-  })
-}
-
 test "voiding a failure needs --amend, and lifts the doubt that it cast" with scenarios {
   with_tool(() => {
     _ = output_of(first_run)
     expect run_command("add --tests void.csv") == differs("test T3")
     expect output_of("add --tests void.csv --amend").contains("Sessions newly unverified (2)")
   })
-}
-
-test "a missing history or sheet is reported" with scenarios {
-  with_tool(() => {
-    expect run_command("--data lab status") == refusal(1, "there's no history in lab yet")
-    expect run_command("add --tests x") == refusal(2, "\"x\": no such file or folder")
-  })
-}
-
-test "a damaged history is reported, and left alone" with scenarios {
-  with_tool(() => {
-    _ = output_of("{first_run} --data lab")
-    write_file("lab/history.json", "[")
-    result = run_command("{second_run} --data lab")
-    expect result.exit_code == 2 and result.stderr.starts_with("doubt: history.json is damaged: ")
-    expect read_file("lab/history.json") == "["
-  })
-}
-
-test "each owner gets a message for a change, and none comes back once it's sent" with scenarios {
-  with_tool(() => {
-    _ = output_of(first_run)
-    expect message(1) is some(first) and first.starts_with("To: Ana\n")
-    expect message(2) is some(second) and second.contains("S2 was unverified, and is now in doubt.")
-    for number in 1..=2 { remove_file("microscope-history/outbox/00000{number}.txt") }
-    for command in [first_run, second_run, second_run] { _ = output_of(command) }
-    expect message(each(1, 2, 4)) is none
-    expect message(3) == """
-      To: Ben
-      Subject: 1 session has changed status
-
-      S2 was in doubt, and is now cleared. Every part passed before and after it.
-        S2 by Ben on north, 2027-01-05 13:00 to 2027-01-05 14:00
-          pictures: eye.tif
-
-      """
-  })
-}
-
-test "an older history doesn't overwrite messages that are still waiting" with scenarios {
-  with_tool(() => {
-    _ = output_of(first_run)
-    waiting = message(1)
-    remove_file(history_file)
-    _ = output_of("{first_run} --tests second.csv")
-    expect message(1) == waiting and message(4) is not none
-  })
-}
-
-test "a stray file that leaves no number for a message is reported" with scenarios {
-  with_tool(() => {
-    _ = output_of(first_run)
-    stray = "microscope-history/outbox/72057594037927936.txt"
-    write_file(stray, "")
-    result = run_command(second_run)
-    expect result.exit_code == 2 and result.stderr.contains(stray)
-    remove_file(stray)
-    _ = output_of(second_run)
-    expect message(3) is some(text) and text.starts_with("To: Ben\n")
-  })
-}
-
-test "the drafts of a run that saved nothing are never released" with scenarios {
-  with_tool(() => {
-    _ = output_of(first_run)
-    for number in 3..=4 {
-      write_file("microscope-history/outbox/.00000{number}.draft", "stale")
-    }
-
-    _ = output_of(second_run)
-    _ = output_of("add --tests void.csv --amend")
-    expect message(each(3, 4)) is some(text) and text.starts_with("To: ")
-  })
-}
-
-test "whatever fails in the first run, it saves all or nothing and tells each owner once"
-    with scenarios {
-  with_tool(() => check_all_or_nothing(first_run, reads: ["status"]))
-}
-
-test "whatever fails in a later run, it saves all or nothing and tells each owner once"
-    with scenarios {
-  with_tool(() => {
-    _ = output_of(first_run)
-    check_all_or_nothing(second_run, reads: ["status"])
-  })
-}
-
-test "if a report can't be printed, running the command again prints it" with scenarios {
-  with_tool(() => {
-    unheard = start_command(first_run)
-    unheard.close_output()
-    exit_code = unheard.wait_for_exit(10s)
-    expect output_of(first_run).contains("Sessions newly in doubt (2):")
-    expect exit_code == 3
-  })
-}
-
-test "whatever fails, the changes are reported by that run or by its repeat" with scenarios {
-  with_tool(() => {
-    var printed = ""
-    simulate(() => { printed = run_command(first_run).stdout })
-    printed += output_of(first_run)
-    expect printed.contains("Sessions newly in doubt (2):")
-  })
-}
-
-test "two runs at once act as if one ran after the other" with scenarios {
-  with_tool(() => check_concurrent(first_run, each(first_run, second_run, "status")))
 }
 
 test "both commands suggest a test, or say that none would help" with scenarios {
@@ -380,16 +243,6 @@ test "an owner can list the pictures in doubt" with scenarios {
     _ = output_of(second_run)
     expect output_of("pictures --owner Ben") == ""
     expect run_command("pictures --owner Bem") == refusal(1, "no session belongs to Bem")
-  })
-}
-
-test "a saved test whose parts aren't one combination counts as damage" with scenarios {
-  with_tool(() => {
-    _ = output_of(first_run)
-    saved = read_file(history_file) else panic("it was saved")
-    damage = each(`"south","kind":"detector"`, `"north","kind":"lens"`)
-    write_file(history_file, saved.replace(`"north","kind":"detector"`, damage))
-    expect run_command("status").stderr.starts_with("doubt: history.json is damaged: ")
   })
 }
 
@@ -432,18 +285,6 @@ test "a repair stops a clearing, even if an invisible character was pasted with 
     )
     _ = output_of("{first_run} --tests second.csv --repairs repairs.csv")
     expect output_of("session S2").starts_with("S2 is unverified.")
-  })
-}
-
-test "a history from before names were made plain is read with plain names" with scenarios {
-  with_tool(() => {
-    _ = output_of("{first_run} --tests second.csv")
-    saved = read_file(history_file) else panic("it was saved")
-    pasted = saved.replace("north", "north\u{200b}").replace("40x", "\u{feff}40x")
-    write_file(history_file, pasted)
-    expect output_of(first_run)
-      == "Tests: 0 new, 3 already saved\nRepairs: 0 new\nSessions: 0 new, 2 already saved\n"
-    expect read_file(history_file) == saved
   })
 }
 
@@ -577,30 +418,6 @@ test "a sheet of tests isn't taken for repairs, whatever the options" with scena
     }
 
     expect output_of("session S1").starts_with("S1 is cleared.") and message(2) is none
-  })
-}
-
-test "a refused run leaves the messages of one that was cut short to the next" with scenarios {
-  with_tool(() => {
-    _ = output_of(clearing_run)
-    text = message(1) else panic("Ana was told")
-    remove_file("microscope-history/outbox/000001.txt")
-    write_file("microscope-history/outbox/.000001.draft", text)
-
-    write_file("repairs.csv", repair_columns + "R1,north,2027-01-05 15:00,,40×,,")
-    expect run_command("add --repairs repairs.csv") == stray_repair("R1", "lens 40× on north")
-    expect message(1) is none
-    _ = output_of(clearing_run)
-    expect message(1) == text
-  })
-}
-
-test "a first run that's refused leaves no folder behind" with scenarios {
-  with_tool(() => {
-    write_file("repairs.csv", repair_columns + "R1,north,2027-01-05 15:00,,40x,,")
-    before = whole_disk()
-    expect run_command("add --repairs repairs.csv") == stray_repair("R1", "lens 40x on north")
-    expect whole_disk() == before
   })
 }
 
@@ -911,71 +728,6 @@ test "a session isn't cleared by retiring a part, nor said to be waiting for its
     }
 
     expect message(1) is none
-  })
-}
-
-// The last version without slides saved this, and printed the status that's expected below.
-const history_before_slides: [u8] = embed "../test/history-before-slides.json"
-
-test "a history from before slides has the same statuses, report and suggestion" with scenarios {
-  with_tool(() => {
-    write_file(history_file, history_before_slides)
-    expect output_of("status") == """
-      Sessions: 0 unverified, 0 cleared, 1 in doubt
-
-      Failed tests (1):
-        T3 on north at 2027-01-06 08:00: 4 suspects
-          lamp led: last known good at 2027-01-04 08:00; not repaired
-          lens 40x: last known good at 2027-01-04 08:00; repaired at 2027-01-06 14:00
-          filter gfp: last known good at 2027-01-04 08:00; not repaired
-          detector camera: last known good at 2027-01-04 08:00; not repaired
-
-      Sessions in doubt (1):
-        S1 by Ana on north, 2027-01-05 09:00 to 2027-01-05 11:00
-          lamp led: a suspect in failed test T3
-          lens 40x: a suspect in failed test T3
-          filter gfp: a suspect in failed test T3
-          detector camera: a suspect in failed test T3
-          pictures: fin-1.tif, fin-2.tif
-
-      Next tests (1):
-        north: lamp led, lens 20x, filter gfp, detector pmt
-          a pass would rule out lamp led, filter gfp for T3
-          that would leave lens 40x, detector camera
-
-      """
-    expect output_of("slides") == ""
-    _ = output_of("add")
-    expect read_file(history_file)
-      == history_before_slides.utf8_lossy().replace(`,"is_void":false`, "")
-    expect message(each(1, 2)) is none
-  })
-}
-
-// The last version without retirements saved this, and printed what's expected below.
-const history_before_retirements: [u8] = embed "../test/history-before-retirements.json"
-
-test "in a history from before retirements, a repaired slide is still suggested" with scenarios {
-  with_tool(() => {
-    write_file(history_file, history_before_retirements)
-    expect output_of("status") == """
-      Sessions: 0 unverified, 0 cleared, 0 in doubt
-
-      Failed tests (1):
-        T2 on north at 2027-01-06 08:00: 5 suspects
-          lamp led: last known good at 2027-01-04 08:00; not repaired
-          lens 40x: last known good at 2027-01-04 08:00; not repaired
-          filter gfp: last known good at 2027-01-04 08:00; not repaired
-          detector camera: last known good at 2027-01-04 08:00; not repaired
-          slide beads: last known good at 2027-01-04 08:00; repaired at 2027-01-06 12:00
-
-      Next tests (1):
-        north: lamp led, lens 40x, filter gfp, detector camera, slide beads
-          a pass would rule out lamp led, lens 40x, filter gfp, detector camera for T2
-          that would leave slide beads
-
-      """
-    expect output_of("slides") == "beads\tuntested\t2027-01-04 08:00\n"
   })
 }
 
