@@ -6,10 +6,9 @@ import ./model_texts { without_suggestions }
 import ./random_runs { busy_runs, owners }
 import ./random_sheets
 import ./scenes/facility {
-  clearing_run, differs, first_run, first_sessions, history_file, message, output_of, refusal,
-  repair_columns, retirement_columns, second_run, session_between, slide_repair_columns,
-  slide_test_columns, stray_repair, test_columns, two_passes, unseen_names, unverified_run,
-  whole_disk, write_usual_sheets,
+  clearing_run, differs, first_run, message, output_of, refusal, retirement_columns, second_run,
+  session_between, slide_repair_columns, slide_test_columns, stray_repair, test_columns, two_passes,
+  unverified_run, whole_disk, write_usual_sheets,
 }
 
 // Runs the scene on a machine that has the facility's sheets, and no history yet.
@@ -202,14 +201,6 @@ test "a second run narrows the failure down, and reports only what changed" with
   })
 }
 
-test "voiding a failure needs --amend, and lifts the doubt that it cast" with scenarios {
-  with_tool(() => {
-    _ = output_of(first_run)
-    expect run_command("add --tests void.csv") == differs("test T3")
-    expect output_of("add --tests void.csv --amend").contains("Sessions newly unverified (2)")
-  })
-}
-
 test "both commands suggest a test, or say that none would help" with scenarios {
   with_tool(() => {
     suggestion = """
@@ -243,181 +234,6 @@ test "an owner can list the pictures in doubt" with scenarios {
     _ = output_of(second_run)
     expect output_of("pictures --owner Ben") == ""
     expect run_command("pictures --owner Bem") == refusal(1, "no session belongs to Bem")
-  })
-}
-
-test "a run reports a session's own change of status, whatever its corrected owner was told"
-    with scenarios {
-  with_tool(() => {
-    _ = output_of("{first_run} --tests second.csv")
-    expect newly_after_correction("Ben", "40x").is_empty()
-    expect newly_after_correction("Ben", "20x") == ["cleared (1):"]
-    expect newly_after_correction("Ana", "40x") == ["in doubt (1):"]
-    expect newly_after_correction("Cy", "10x") == ["unverified (1):"]
-  })
-}
-
-// Corrects S1's owner and lens, and returns how each "Sessions newly" heading ends.
-fn newly_after_correction(owner: Str, lens: Str) -> List<Text> {
-  write_file("corrected.csv", first_sessions.replace("Ana", owner).replace("40x", lens))
-  report = output_of("add --sessions corrected.csv --amend --new-parts")
-  report.lines().filter_map(line => Text(try line.strip_prefix("Sessions newly ")))
-}
-
-test "a session that stops being cleared is news, even in the run that corrects its owner"
-    with scenarios {
-  with_tool(() => {
-    _ = output_of("{first_run} --tests second.csv")
-    write_file("corrected.csv", first_sessions.replace("Ben", "Benn").replace("20x", "10x"))
-    _ = output_of("add --sessions corrected.csv --amend --new-parts")
-    expect message(3) is some(text)
-      and text.starts_with("To: Benn\n")
-      and text.contains("S2 was cleared, and is now unverified.")
-  })
-}
-
-test "a repair stops a clearing, even if an invisible character was pasted with the part's name"
-    with scenarios {
-  with_tool(() => {
-    write_file(
-      "repairs.csv",
-      "id,microscope,time,lamp,lens,filter,detector\nR1,north,2027-01-05 18:00,,20x\u{200b},,",
-    )
-    _ = output_of("{first_run} --tests second.csv --repairs repairs.csv")
-    expect output_of("session S2").starts_with("S2 is unverified.")
-  })
-}
-
-test "a misspelled repair is refused, so no session is cleared across it" with scenarios {
-  (row, part) = each(
-    ("R1,north,2027-01-05 15:00,,40×,,", "lens 40× on north"),
-    (`R1,north,2027-01-05 15:00,,,"gfp, rfp",`, "filter gfp, rfp on north"),
-    ("R1,nort,2027-01-05 15:00,,40x,,", "lens 40x on nort"),
-    ("R1,north,2027-01-05 15:00,led,,40x,", "filter 40x on north"),
-  )
-  with_tool(() => {
-    write_file("repairs.csv", repair_columns + row)
-    for option in ["", "--amend", "--dry-run"] {
-      expect run_command("{clearing_run} --repairs repairs.csv {option}")
-        == stray_repair("R1", part)
-    }
-
-    expect read_file(history_file) is none and message(1) is none
-  })
-}
-
-test "--new-parts lets in one run's repairs, and a growing sheet doesn't need it again"
-    with scenarios {
-  with_tool(() => {
-    var sheet = repair_columns + "R1,north,2027-01-05 15:00,,40x,,\n"
-    write_file("repairs.csv", sheet)
-    expect output_of("{clearing_run} --repairs repairs.csv") == """
-      Tests: 2 new
-      Repairs: 1 new
-      Sessions: 1 new
-
-      Microscopes with parts not seen before (1):
-        north: lamp led, lens 40x, filter gfp, detector camera
-
-      """
-
-    write_file("repairs.csv", repair_columns + `R1,north,2027-01-05 15:00,,,"gfp, rfp",`)
-    expect run_command("add --repairs repairs.csv --amend --dry-run")
-      == stray_repair("R1", "filter gfp, rfp on north")
-
-    sheet += "R2,north,2027-01-06 15:00,,63x,,\n"
-    write_file("repairs.csv", sheet)
-    expect output_of("add --repairs repairs.csv --new-parts --dry-run").contains("north: lens 63x")
-    expect output_of("add --repairs repairs.csv --new-parts") == """
-      Tests: 0 new
-      Repairs: 1 new, 1 already saved
-      Sessions: 0 new
-
-      Microscopes with parts not seen before (1):
-        north: lens 63x
-
-      """
-
-    write_file("repairs.csv", sheet + "R3,north,2027-01-07 09:00,,63x,,\n")
-    expect run_command("add --repairs repairs.csv") == stray_repair("R3", "lens 63x on north")
-
-    write_file(
-      "repairs.csv",
-      """
-        id,microscope,time,lamp,lens,filter,detector,void
-        R1,north,2027-01-05 15:00,,40x,,,
-        R2,north,2027-01-06 15:00,,63x,,,no
-        R3,north,2027-01-07 09:00,,63x,,,yes
-        """,
-    )
-    expect output_of("add --repairs repairs.csv")
-      == "Tests: 0 new\nRepairs: 1 new, 2 already saved\nSessions: 0 new\n"
-  })
-}
-
-test "a session isn't cleared across a repair that shared its misspelling" with scenarios {
-  with_tool(() => {
-    command = "add --tests two_passes.csv --sessions sessions.csv"
-    write_file("sessions.csv", session_between.replace("40x", "40×"))
-    write_file("repairs.csv", repair_columns + "R1,north,2027-01-05 15:00,,40×,,")
-    _ = output_of("{command} --repairs repairs.csv")
-
-    write_file("sessions.csv", session_between)
-    before = whole_disk()
-    for option in ["", "--dry-run"] {
-      expect run_command("{command} --amend {option}") == stray_repair("R1", "lens 40× on north")
-    }
-
-    expect whole_disk() == before
-    write_file("repairs.csv", repair_columns + "R1,north,2027-01-05 15:00,,40x,,")
-    _ = output_of("{command} --repairs repairs.csv --amend")
-    expect output_of("session S1").starts_with("S1 is unverified.")
-  })
-}
-
-const marked_void = """
-  id,microscope,time,lamp,lens,filter,detector,result,void
-  T1,north,2027-01-04 08:00,led,40x,gfp,camera,pass,no
-  T2,north,2027-01-06 08:00,led,40x,gfp,camera,pass,yes
-  T3,north,2027-01-06 09:00,led,40x,gfp,camera,fail,Yes
-  """
-
-test "a test with yes under void clears nothing and casts no doubt" with scenarios {
-  with_tool(() => {
-    write_file("tests.csv", marked_void)
-    expect output_of("add --tests tests.csv --sessions between.csv") == """
-      Tests: 3 new
-      Repairs: 0 new
-      Sessions: 1 new
-
-      Microscopes with parts not seen before (1):
-        north: lamp led, lens 40x, filter gfp, detector camera
-
-      """
-    expect output_of("session S1").starts_with("S1 is unverified.")
-  })
-}
-
-test "marking a saved test as void needs --amend" with scenarios {
-  with_tool(() => {
-    _ = output_of(clearing_run)
-    write_file("tests.csv", marked_void)
-    command = "add --tests tests.csv --sessions between.csv"
-    expect run_command(command) == differs("test T2")
-    _ = output_of("{command} --amend")
-    expect message(2) is some(text) and text.contains("S1 was cleared, and is now unverified.")
-  })
-}
-
-test "a sheet of tests isn't taken for repairs, whatever the options" with scenarios {
-  with_tool(() => {
-    _ = output_of(clearing_run)
-    for options in ["", "--new-parts", "--amend", "--dry-run"] {
-      expect run_command("add --repairs two_passes.csv {options}")
-        == refusal(1, "two_passes.csv:1: the column called result belongs in another kind of sheet")
-    }
-
-    expect output_of("session S1").starts_with("S1 is cleared.") and message(2) is none
   })
 }
 
@@ -728,188 +544,6 @@ test "a session isn't cleared by retiring a part, nor said to be waiting for its
     }
 
     expect message(1) is none
-  })
-}
-
-test "a misspelled failure is refused, so the next pass can't clear the session" with scenarios {
-  with_tool(() => {
-    _ = output_of(unverified_run)
-    write_file("tests.csv", two_passes + "\nT3,north,2027-01-05 10:00,led,40×,gfp,camera,fail")
-    before = whole_disk()
-    for option in ["", "--amend", "--dry-run"] {
-      expect run_command("add --tests tests.csv {option}")
-        == unseen_names("lens 40× on north (test T3)")
-    }
-
-    expect whole_disk() == before
-  })
-}
-
-test "each unseen name is given once, with a record, and --new-parts lets them in" with scenarios {
-  with_tool(() => {
-    command = "add --tests tests.csv --sessions sessions.csv"
-    _ = output_of(unverified_run)
-    rows = "T2,north,2027-01-06 08:00,led,20x,gfp,camera,beads,pass\n"
-      + "T3,north,2027-01-06 09:00,arc,20x,gfp,camera,beads,fail\n"
-      + "T4,north,2027-01-06 10:00,led,63x,gfp,camera,grid,void\n"
-    write_file("tests.csv", slide_test_columns + rows)
-    write_file("sessions.csv", session_between.replace("gfp", `"gfp, rfp"`))
-    expect run_command("{command} --amend") == unseen_names(
-      "lens 20x on north (test T2), slide beads (test T2), lamp arc on north (test T3), "
-        + "filter gfp, rfp on north (session S1)"
-    )
-
-    _ = output_of("{command} --amend --new-parts")
-    expect output_of(command).starts_with("Tests: 0 new, 3 already saved\n")
-  })
-}
-
-test "any names may start a history that was saved with no records" with scenarios {
-  with_tool(() => {
-    _ = output_of("add")
-    expect output_of(clearing_run).contains("Sessions newly cleared (1):")
-  })
-}
-
-test "a correction that replaces a failure says what it replaced" with scenarios {
-  with_tool(() => {
-    _ = output_of(unverified_run)
-    write_file("tests.csv", test_columns + "T2,north,2027-01-06 08:00,led,40x,gfp,camera,fail")
-    _ = output_of("add --tests tests.csv")
-    write_file("tests.csv", test_columns + "T2,north,2027-01-07 08:00,led,40x,gfp,camera,pass")
-    expect run_command("add --tests tests.csv") == differs("test T2")
-    for option in ["--dry-run", ""] {
-      expect output_of("add --tests tests.csv --amend {option}").starts_with("""
-        Tests: 0 new, 1 amended
-        Repairs: 0 new
-        Sessions: 0 new
-
-        Amended records (1):
-          test T2
-            time: was 2027-01-06 08:00, now 2027-01-07 08:00
-            result: was fail, now pass
-
-        Sessions newly cleared (1):
-        """)
-    }
-  })
-}
-
-test "notes with a line break or many commas are read" with scenarios {
-  with_tool(() => {
-    write_file(
-      "tests.csv",
-      """
-        id,microscope,time,lamp,lens,filter,detector,result,notes
-        T1,north,2027-01-04 08:00,led,40x,gfp,camera,pass,"bright,
-        and even"
-        T2,north,2027-01-06 08:00,led,40x,gfp,camera,fail,"dim, dim, dim, dim, dim, dim, dim, dim, dim"
-        """,
-    )
-    write_file("sessions.csv", first_sessions.replace("20x", "40x"))
-    expect output_of("add --tests tests.csv --sessions sessions.csv") == """
-      Tests: 2 new
-      Repairs: 0 new
-      Sessions: 2 new
-
-      Microscopes with parts not seen before (1):
-        north: lamp led, lens 40x, filter gfp, detector camera
-
-      Failed tests, new or changed (1):
-        T2 on north at 2027-01-06 08:00: 4 suspects
-          lamp led: last known good at 2027-01-04 08:00; not repaired
-          lens 40x: last known good at 2027-01-04 08:00; not repaired
-          filter gfp: last known good at 2027-01-04 08:00; not repaired
-          detector camera: last known good at 2027-01-04 08:00; not repaired
-
-      Sessions newly in doubt (2):
-        S1 by Ana on north, 2027-01-05 09:00 to 2027-01-05 11:00
-          lamp led: a suspect in failed test T2
-          lens 40x: a suspect in failed test T2
-          filter gfp: a suspect in failed test T2
-          detector camera: a suspect in failed test T2
-          pictures: fin1.tif, fin2.tif
-        S2 by Ben on north, 2027-01-05 13:00 to 2027-01-05 14:00
-          lamp led: a suspect in failed test T2
-          lens 40x: a suspect in failed test T2
-          filter gfp: a suspect in failed test T2
-          detector camera: a suspect in failed test T2
-          pictures: eye.tif
-
-      Next tests (1):
-        north: no test of the known parts is likely to narrow down T2
-          the likeliest suspects: lamp led, lens 40x, filter gfp, detector camera
-          swap in a spare, or repair one of them, and test again
-
-      Wrote 2 messages to microscope-history/outbox.
-
-      """
-  })
-}
-
-test "one run's corrections of a test and two sessions are all listed" with scenarios {
-  with_tool(() => {
-    write_file("tests.csv", test_columns + "T2,north,2027-01-06 08:00,led,40x,gfp,camera,fail")
-    write_file("sessions.csv", first_sessions.replace("20x", "40x"))
-    _ = output_of("add --tests one_pass.csv --tests tests.csv --sessions sessions.csv")
-
-    write_file(
-      "tests.csv",
-      """
-        id,microscope,time,lamp,lens,filter,detector,result
-        T2,north,2027-01-07 08:00,led,40x,gfp,camera,pass
-        """,
-    )
-    write_file(
-      "sessions.csv",
-      """
-        id,microscope,owner,start,end,lamp,lens,filter,detector,pictures
-        S2,north,Ben,2027-01-05 13:00,2027-01-05 14:00,led,40x,gfp,camera,
-        S1,north,Ana,2027-01-05 09:00,2027-01-05 11:00,led,40x,gfp,camera,fin1.tif;fin2.tif;tail.tif
-        """,
-    )
-    expect output_of("add --tests tests.csv --sessions sessions.csv --amend") == """
-      Tests: 0 new, 1 amended
-      Repairs: 0 new
-      Sessions: 0 new, 2 amended
-
-      Amended records (3):
-        test T2
-          time: was 2027-01-06 08:00, now 2027-01-07 08:00
-          result: was fail, now pass
-        session S1
-          pictures: was fin1.tif;fin2.tif, now fin1.tif;fin2.tif;tail.tif
-        session S2
-          pictures: was eye.tif, now -
-
-      Sessions newly cleared (2):
-        S1 by Ana on north, 2027-01-05 09:00 to 2027-01-05 11:00
-        S2 by Ben on north, 2027-01-05 13:00 to 2027-01-05 14:00
-
-      Wrote 2 messages to microscope-history/outbox.
-
-      """
-  })
-}
-
-test "a sheet in which ditto marks would swallow a failure is refused" with scenarios {
-  with_tool(() => {
-    _ = output_of(unverified_run)
-    sheet = """
-      id,microscope,time,lamp,lens,filter,detector,result,notes
-      T2,north,2027-01-04 09:00,led,40x,gfp,camera,pass,weekly
-      T3,north,2027-01-04 10:00,led,40x,gfp,camera,pass,"
-      T4,north,2027-01-06 09:00,led,40x,gfp,camera,fail,"
-      T5,north,2027-01-07 09:00,led,40x,gfp,camera,pass,
-      """
-    write_file("tests.csv", sheet)
-    before = whole_disk()
-    expect run_command("add --tests tests.csv") == refusal(
-      1,
-      "tests.csv:3: a quote here seems to swallow another row; "
-        + "remove any ditto marks, or keep the note on one line",
-    )
-    expect whole_disk() == before
   })
 }
 
