@@ -33,6 +33,22 @@ test "a run that's refused for one sheet saves none of the others" with scenario
   })
 }
 
+test "an id that's given in two ways, or a missing sheet, stops the whole run" with scenarios {
+  with_tool(() => {
+    _ = output_of("{first_run} --data lab")
+    saved = read_file("lab/history.json")
+    row = "T5,north,2027-01-07 08:00,led,20x,rfp,camera"
+    write_file("more.csv", "{test_columns}{row},pass\n{row},fail\n")
+    expect run_command("add --data lab --tests more.csv --amend")
+      == refusal(1, "test T5 is given in two different ways")
+
+    write_file("more.csv", "{test_columns}{row},pass\n")
+    expect run_command("add --data lab --tests more.csv --repairs missing.csv")
+      == refusal(2, "\"missing.csv\": no such file or folder")
+    expect read_file("lab/history.json") == saved
+  })
+}
+
 test "a first run that's refused leaves no folder behind" with scenarios {
   with_tool(() => {
     write_file("repairs.csv", repair_columns + "R1,north,2027-01-05 15:00,,40x,,")
