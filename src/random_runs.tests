@@ -207,6 +207,31 @@ fn Dice.corrected_session(edit self, session: Session) -> Session {
   if @rng.chance(0.5) { Session { ..session, owner: @pick(owners) } } else { @session(session.id) }
 }
 
+test "the busy runs amend every column of every kind of record" {
+  var columns = Map<Text, Set<Text>>()
+  for seed in 0..100 {
+    var saved = Model {}
+    for run in busy_runs(u64(seed)) {
+      now = saved.after(run) else continue
+      for entry in amended_records(saved, now) {
+        [title, ..] = entry.words().list() else panic("an entry has a title")
+        changed = entry.lines()[1..].map(line => Text(line.trim().cut(':').0))
+        columns.get_or_insert(title, Set()).extend(changed)
+      }
+
+      saved = now
+    }
+  }
+
+  (noun, own_columns) = each(
+    ("test", "time slide result"),
+    ("repair", "time slide void retire"),
+    ("session", "owner start end pictures"),
+  )
+  expected = "microscope lamp lens filter detector {own_columns}"
+  expect columns[noun] == Set.of(expected.words().map(column => Text(column)))
+}
+
 test "the busy runs reach each case that they're meant to" {
   var reached = Map<Text, Int>()
   for seed in 0..100 {
@@ -248,85 +273,69 @@ test "the busy runs reach each case that they're meant to" {
   ]
 }
 
-test "the busy runs amend every column of every kind of record" {
-  var columns = Map<Text, Set<Text>>()
-  for seed in 0..100 {
-    var saved = Model {}
-    for run in busy_runs(u64(seed)) {
-      now = saved.after(run) else continue
-      for entry in amended_records(saved, now) {
-        [title, ..] = entry.words().list() else panic("an entry has a title")
-        changed = entry.lines()[1..].map(line => Text(line.trim().cut(':').0))
-        columns.get_or_insert(title, Set()).extend(changed)
-      }
-
-      saved = now
-    }
-  }
-
-  (noun, own_columns) = each(
-    ("test", "time slide result"),
-    ("repair", "time slide void retire"),
-    ("session", "owner start end pictures"),
-  )
-  expected = "microscope lamp lens filter detector {own_columns}"
-  expect columns[noun] == Set.of(expected.words().map(column => Text(column)))
-}
+// A case's name, and whether a run reaches it.
+type Case = (Text, Bool)
 
 fn cases_in(saved: Model, run: Run) -> List<Text> {
-  needs_new_parts = saved.after(Run { ..run, may_add_parts: false }) is none
-    and saved.after(Run { ..run, may_add_parts: true }) is not none
-  var cases = List<Text>()
-  if saved.after(Run { ..run, may_add_parts: true }) is some(next)
-      and saved.strands_a_repair(next) {
-    cases.push("a stranded repair")
+  var cases = intake_cases(saved, run)
+  if saved.after(run) is some(now) {
+    cases += session_cases(saved, now) + failure_cases(now) + part_cases(now)
   }
 
-  unseen = saved.unseen_names(run)
-  if needs_new_parts and not run.may_add_parts {
-    cases += Set.of(unseen.map(((_, record)) => "an unseen name in a {record.cut(' ').0}")).keys()
-    return cases + ["refused without --new-parts"]
-  }
+  cases.filter(((_, is_reached)) => is_reached).map(((name, _)) => name)
+}
 
-  now = saved.after(run)
-    else return ["refused {if run.may_amend { "with" } else { "without" }} --amend"]
+fn intake_cases(saved: Model, run: Run) -> List<Case> {
+  with_new_parts = saved.after(Run { ..run, may_add_parts: true })
+  has_conflict = with_new_parts is none
+  needs_new_parts = not has_conflict and saved.after(Run { ..run, may_add_parts: false }) is none
+  has_bad_name = needs_new_parts and not run.may_add_parts
+  is_accepted = not has_conflict and not has_bad_name
+  unseen_in = saved.unseen_names(run).map(((_, record)) => Text(record.cut(' ').0))
+  [
+    ("refused with --amend", has_conflict and run.may_amend),
+    ("refused without --amend", has_conflict and not run.may_amend),
+    ("refused without --new-parts", has_bad_name),
+    ("an unseen name in a test", has_bad_name and unseen_in.has("test")),
+    ("an unseen name in a session", has_bad_name and unseen_in.has("session")),
+    ("a stranded repair", with_new_parts is some(next) and saved.strands_a_repair(next)),
+    ("a repair of a new part", is_accepted and needs_new_parts and unseen_in.is_empty()),
+    ("a void repair", is_accepted and run.repairs.any(repair => repair.is_void)),
+  ]
+}
+
+fn session_cases(saved: Model, now: Model) -> List<Case> {
   changed = now.sessions.filter(session => saved.last_heard(session) != now.status(session))
+  cleared = changed.filter(session => now.status(session) == "cleared")
+  changed.map(session => ("{saved.last_heard(session)} to {now.status(session)}", true)) + [
+    ("news for several owners", Set.of(changed.map(session => session.owner)).size > 1),
+    ("cleared with two parts of a kind", cleared.any(session => session.parts.size > 4)),
+  ]
+}
+
+fn failure_cases(now: Model) -> List<Case> {
   failed = now.failed_tests()
-  cases += changed.map(session => "{saved.last_heard(session)} to {now.status(session)}")
-  cases += now.slides().map(slide => "a slide that's {now.slide_state(slide)}")
-  if Set.of(changed.map(session => session.owner)).size > 1 {
-    cases.push("news for several owners")
-  }
-
-  if changed.any(session => session.parts.size > 4 and now.status(session) == "cleared") {
-    cases.push("cleared with two parts of a kind")
-  }
-
-  if needs_new_parts and unseen.is_empty() { cases.push("a repair of a new part") }
-  if run.repairs.any(repair => repair.is_void) { cases.push("a void repair") }
-  if failed.any(check => now.suspects(check).is_empty()) { cases.push("a contradictory test") }
-  if failed.any(check => check.parts.size == 5 and now.suspects(check).is_empty()) {
-    cases.push("a contradictory test with a slide")
-  }
-
-  if failed.any(
+  contradictory = failed.filter(check => now.suspects(check).is_empty())
+  microscopes = Set.of(failed.map(check => check.parts[0].microscope))
+  has_retired_suspect = failed.any(
     check => now.suspects(check).any(part => now.retirements(part).any(at => at >= check.at))
-  ) {
-    cases.push("a suspect that was retired")
-  }
+  )
+  [
+    ("a contradictory test", not contradictory.is_empty()),
+    ("a contradictory test with a slide", contradictory.any(check => check.parts.size == 5)),
+    ("failures on both microscopes", microscopes.size > 1),
+    ("a suspect that was retired", has_retired_suspect),
+  ]
+}
 
-  if now.parts().any(part => not now.retirements(part).is_empty() and not now.is_retired(part)) {
-    cases.push("a part that came back")
-  }
-
-  wanted = failed.filter(check => now.is_open(check)).map(check => check.parts[0].microscope)
-  if now.parts().any(part => wanted.has(part.microscope) and now.is_retired(part)) {
-    cases.push("a retired part where a test is wanted")
-  }
-
-  if Set.of(failed.map(check => check.parts[0].microscope)).size > 1 {
-    cases.push("failures on both microscopes")
-  }
-
-  cases
+fn part_cases(now: Model) -> List<Case> {
+  wanted =
+    now.failed_tests().filter(check => now.is_open(check)).map(check => check.parts[0].microscope)
+  ever_retired = now.parts().filter(part => not now.retirements(part).is_empty())
+  still_retired = ever_retired.filter(part => now.is_retired(part))
+  is_missed = still_retired.any(part => wanted.has(part.microscope))
+  now.slides().map(slide => ("a slide that's {now.slide_state(slide)}", true)) + [
+    ("a part that came back", still_retired.size < ever_retired.size),
+    ("a retired part where a test is wanted", is_missed),
+  ]
 }
