@@ -32,8 +32,7 @@ test "a part that passes after its repair stays a suspect, even if the times tie
 }
 
 test "void records and other microscopes count for nothing" {
-  var elsewhere = passed(3, "aaaa")
-  elsewhere.parts = elsewhere.parts.map(part => Part { ..part, microscope: "south" })
+  elsewhere = on_south(passed(3, "aaaa"))
   expect suspects([failed(2, "aaaa"), tested(3, "aaaa", :void), elsewhere]) == [all_four]
   mistake = Repair { ..repaired(3, :lamp, "a"), is_void: true }
   expect suspects([failed(2, "aaaa"), passed(4, "aaaa")], [mistake]) == [""]

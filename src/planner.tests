@@ -5,11 +5,16 @@ fn advice_for(tests: [Test], repairs: [Repair] = []) -> List<Advice> {
   advise(Findings.of(tests, repairs), Set.of(tests.flat_map(check => check.parts)).keys(), Map())
 }
 
-fn letters(parts: [Part]) -> Text { parts.map(part => part.name).join("") }
+fn names_of(parts: [Part]) -> Text { parts.map(part => part.name).join("") }
 
 fn suggested(tests: [Test], repairs: [Repair] = []) -> List<Text> {
   advice_for(tests, repairs)
-    .map(advice => advice.plan.map(plan => letters(plan.combination)) else "stuck")
+    .map(advice => advice.plan.map(plan => names_of(plan.combination)) else "stuck")
+}
+
+// Returns two tests on the other microscope, which leave the slide as a failure's only suspect.
+fn bad_slide(name: Str) -> List<Test> {
+  [on_south(failed(1, "aaaa{name}")), on_south(passed(2, "aaaa"))]
 }
 
 test "four suspects are split in half, with the spares that passed last" {
@@ -38,8 +43,7 @@ test "with no spare parts, only a repair lets the same test say more" {
 }
 
 test "each microscope gets its own advice, from its own parts" {
-  var south = failed(3, "aaaa")
-  south.parts = south.parts.map(part => Part { ..part, microscope: "south" })
+  south = on_south(failed(3, "aaaa"))
   expect suggested([passed(1, "bbbb"), failed(2, "aaaa"), south]) == ["aabb", "stuck"]
 }
 
@@ -56,20 +60,18 @@ test "a slide can be the only suspect on trial" {
 
 test "a slide that fails on two microscopes is the likeliest suspect on both" {
   tests = [passed(1, "aaaat"), failed(3, "aaaas"), on_south(failed(4, "aaaas"))]
-  expect advice_for(tests).map(advice => letters(advice.likeliest)) == ["s", "s"]
+  expect advice_for(tests).map(advice => names_of(advice.likeliest)) == ["s", "s"]
   expect suggested(tests) == ["aaaat", "aaaat"]
 }
 
 test "a slide that's known to be bad isn't used on any microscope until it's remade" {
-  south = [failed(1, "aaaas"), passed(2, "aaaa")].map(check => on_south(check))
-  tests = south + [passed(1, "bbbb"), failed(3, "aaaa")]
+  tests = bad_slide("s") + [passed(1, "bbbb"), failed(3, "aaaa")]
   expect suggested(tests) == ["stuck"]
   expect suggested(tests, [repaired(4, :slide, "s")]) == ["aabbs"]
 }
 
 test "a bad slide doesn't make the planner try all of a hundred million combinations" {
-  south = [failed(1, "aaaas"), passed(2, "aaaa")].map(check => on_south(check))
-  tests = south + [failed(3, "aaaas"), failed(4, "aaaa")][..each(1, 2)]
+  tests = bad_slide("s") + [failed(3, "aaaas"), failed(4, "aaaa")][..each(1, 2)]
   spares =
     microscope_kinds.flat_map(kind => List.filled_by(100, number => part_named(kind, "{number}")))
   seen = Set.of(spares + tests.flat_map(check => check.parts)).keys()
@@ -96,9 +98,8 @@ test "tests are suggested without a slide if all are retired, but not if the res
   tests = [passed(1, "bbbbs"), failed(3, "aaaa")]
   binned = [retired(4, :slide, "s")]
   expect suggested(tests, binned) == ["aabb"]
-  south = [failed(1, "aaaat"), passed(2, "aaaa")].map(check => on_south(check))
-  expect suggested(tests + south, binned) == ["stuck"]
-  expect suggested(tests + south, binned + [retired(4, :slide, "t")]) == ["aabb"]
+  expect suggested(tests + bad_slide("t"), binned) == ["stuck"]
+  expect suggested(tests + bad_slide("t"), binned + [retired(4, :slide, "t")]) == ["aabb"]
 }
 
 // Runs each suggested test on a microscope whose broken parts are known only to this function.
@@ -111,7 +112,7 @@ fn follow_advice(broken: [Part], most_tests: Int, kinds: Size = 4) -> List<Test>
   for run in 0..=most_tests {
     plan = advice_for(tests).first()?.plan else return tests
     outcome: Outcome = if plan.combination.any(part => broken.has(part)) { :fail } else { :pass }
-    tests.push(tested(4 + run, letters(plan.combination), outcome))
+    tests.push(tested(4 + run, names_of(plan.combination), outcome))
   }
 
   panic("the advice didn't end")

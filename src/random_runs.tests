@@ -21,7 +21,8 @@ pub type Step =
 
 pub type Steps = List<Step> where it.size <= 16
 
-pub fn letters(combination: Combination) -> Text {
+// Gives the combination as the samples write it, from "aaaa" for 0 to "bbbb" for 15.
+fn spelled(combination: Combination) -> Text {
   (combination + 16).to_radix(2, 5)[1..].replace("0", "a").replace("1", "b")
 }
 
@@ -30,17 +31,17 @@ pub fn simple_runs(steps: [Step]) -> List<Run> { steps.map(step => run_of(step))
 
 fn run_of(step: Step) -> Run {
   match step {
-    :pass(at, used) => Run { tests: [tested(at, letters(used), :pass)] }
+    :pass(at, used) => Run { tests: [tested(at, spelled(used), :pass)] }
     :pass_everything(at) => Run { tests: [tested(at, "aaaa", :pass), tested(at, "bbbb", :pass)] }
-    :fail(at, used) => Run { tests: [tested(at, letters(used), :fail)] }
+    :fail(at, used) => Run { tests: [tested(at, spelled(used), :fail)] }
     :void_failure(at, used) => Run {
-      tests: [Test { ..tested(at, letters(used), :fail), outcome: :void }],
+      tests: [Test { ..tested(at, spelled(used), :fail), outcome: :void }],
     }
     :repair(at, kind) => Run { repairs: [repaired(at, kind, "a")] }
     :retire(at, kind, is_spare) => Run {
       repairs: [retired(at, kind, if is_spare { "b" } else { "a" })],
     }
-    :session(at, length, used) => Run { sessions: [imaged(at, at + length, letters(used))] }
+    :session(at, length, used) => Run { sessions: [imaged(at, at + length, spelled(used))] }
   }
 }
 
