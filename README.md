@@ -1,23 +1,141 @@
 # doubt
 
-Remembers microscope checks and imaging sessions, narrows a failed check down to the parts or
-slide that could explain it, lists the pictures affected, and suggests the next test.
+`doubt` tells an imaging facility whose pictures can't be trusted after a microscope fails a test.
 
-## Try it
-    stet build
-    tmp/main add --tests example/tests.csv --sessions example/sessions.csv
-    tmp/main add --tests example/retests.csv --repairs example/repairs.csv
-    tmp/main status
-    tmp/main session S2
-    tmp/main pictures --owner Ana --owner Ben
-    tmp/main add --tests example/slides.csv --new-parts
-    tmp/main slides
-    tmp/main add --repairs example/retired.csv
+The facility tests its microscopes with reference slides, and each test uses one lamp, lens, filter
+and detector. You give `doubt` CSV sheets of those tests, of repairs and of researchers' imaging
+sessions, and it adds them to a saved history. It compares the passes with the failures to work out
+which part went wrong and when, and it suggests what to test next. It also writes a message to the
+owner of each session whose status changes.
 
-The first run finds four suspects, puts both sessions in doubt and suggests a test. The second
-narrows that down to the 40x lens, and clears Ben's session, which used the other lens. The third
-finds a bleached slide, and the last retires it.
+## An example
+Build the program with `stet build`, which writes it to `tmp/main`. Then run these commands from the
+project's folder. To start again, remove the `microscope-history` folder that they make.
 
+On the microscope called north, two tests passed on 4 January, and one failed on the 6th. Ana and
+Ben took pictures on the day between.
+```console
+$ cat example/tests.csv
+id,microscope,time,lamp,lens,filter,detector,result
+T1,north,2027-01-04 08:00,led,40x,gfp,camera,pass
+T2,north,2027-01-04 08:00,arc,20x,rfp,pmt,pass
+T3,north,2027-01-06 08:00,led,40x,gfp,camera,fail
+$ cat example/sessions.csv
+id,microscope,owner,start,end,lamp,lens,filter,detector,pictures
+S1,north,Ana,2027-01-05 09:00,2027-01-05 11:00,led,40x,gfp,camera,fin-1.tif;fin-2.tif
+S2,north,Ben,2027-01-05 13:00,2027-01-05 14:00,led,20x,gfp;rfp,camera,eye.tif
+```
+
+The `add` command saves those records, and reports what has changed. Any of four parts could have
+caused the failure, so both sessions are in doubt. The suggested test would halve the suspects.
+```console
+$ tmp/main add --tests example/tests.csv --sessions example/sessions.csv
+Tests: 3 new
+Repairs: 0 new
+Sessions: 2 new
+
+Microscopes with parts not seen before (1):
+  north: lamp arc, lamp led, lens 20x, lens 40x, filter gfp, filter rfp, detector camera, detector pmt
+
+Failed tests, new or changed (1):
+  T3 on north at 2027-01-06 08:00: 4 suspects
+    lamp led: last known good at 2027-01-04 08:00; not repaired
+    lens 40x: last known good at 2027-01-04 08:00; not repaired
+    filter gfp: last known good at 2027-01-04 08:00; not repaired
+    detector camera: last known good at 2027-01-04 08:00; not repaired
+
+Sessions newly in doubt (2):
+  S1 by Ana on north, 2027-01-05 09:00 to 2027-01-05 11:00
+    lamp led: a suspect in failed test T3
+    lens 40x: a suspect in failed test T3
+    filter gfp: a suspect in failed test T3
+    detector camera: a suspect in failed test T3
+    pictures: fin-1.tif, fin-2.tif
+  S2 by Ben on north, 2027-01-05 13:00 to 2027-01-05 14:00
+    lamp led: a suspect in failed test T3
+    lens 20x: waiting for a pass after the session
+    filter gfp: a suspect in failed test T3
+    filter rfp: waiting for a pass after the session
+    detector camera: a suspect in failed test T3
+    pictures: eye.tif
+
+Next tests (1):
+  north: lamp led, lens 40x, filter rfp, detector pmt
+    a pass would rule out lamp led, lens 40x for T3
+    that would leave filter gfp, detector camera
+
+Wrote 2 messages to microscope-history/outbox.
+```
+
+That test fails too, but two more pass without the 40x lens, which is then repaired. Ben used the
+other lens, so his session is cleared.
+```console
+$ cat example/retests.csv
+id,microscope,time,lamp,lens,filter,detector,result
+T4,north,2027-01-06 09:00,led,40x,rfp,pmt,fail
+T5,north,2027-01-06 09:30,led,20x,gfp,camera,pass
+T6,north,2027-01-06 10:00,arc,20x,rfp,pmt,pass
+$ cat example/repairs.csv
+id,microscope,time,lamp,lens,filter,detector
+R1,north,2027-01-06 14:00,,40x,,
+$ tmp/main add --tests example/retests.csv --repairs example/repairs.csv
+Tests: 3 new
+Repairs: 1 new
+Sessions: 0 new
+
+Failed tests, new or changed (2):
+  T3 on north at 2027-01-06 08:00: 1 suspect
+    lens 40x: last known good at 2027-01-04 08:00; repaired at 2027-01-06 14:00
+  T4 on north at 2027-01-06 09:00: 1 suspect
+    lens 40x: last known good at 2027-01-04 08:00; repaired at 2027-01-06 14:00
+
+Sessions newly cleared (1):
+  S2 by Ben on north, 2027-01-05 13:00 to 2027-01-05 14:00
+
+Wrote 1 message to microscope-history/outbox.
+```
+
+Ben's message is now waiting in the outbox, and Ana's pictures are still in doubt.
+```console
+$ cat microscope-history/outbox/000003.txt
+To: Ben
+Subject: 1 session has changed status
+
+S2 was in doubt, and is now cleared. Every part passed before and after it.
+  S2 by Ben on north, 2027-01-05 13:00 to 2027-01-05 14:00
+    pictures: eye.tif
+$ tmp/main pictures
+S1	Ana	fin-1.tif
+S1	Ana	fin-2.tif
+```
+
+A slide can be at fault too. These sheets show that one called beads is bad, and then retire it.
+```console
+$ cat example/slides.csv
+id,microscope,time,lamp,lens,filter,detector,slide,result
+T7,north,2027-01-07 08:00,led,20x,gfp,camera,beads,fail
+T8,north,2027-01-07 08:10,led,20x,gfp,camera,grid,pass
+$ cat example/retired.csv
+id,microscope,time,lamp,lens,filter,detector,slide,retire
+R2,,2027-01-07 09:00,,,,,beads,yes
+$ tmp/main add --tests example/slides.csv --repairs example/retired.csv --new-parts
+Tests: 2 new
+Repairs: 1 new
+Sessions: 0 new
+
+Slides not seen before (2):
+  beads
+  grid
+
+Failed tests, new or changed (1):
+  T7 on north at 2027-01-07 08:00: 1 suspect
+    slide beads: no earlier pass; retired at 2027-01-07 09:00
+$ tmp/main slides
+beads	retired	-
+grid	good	2027-01-07 08:10
+```
+
+## Commands
 The history is kept in `microscope-history/`, or in the folder that `--data` names. Each run writes
 one message for each owner with news, as `outbox/000001.txt` and so on in that folder. Send the
 `.txt` files on in order, and remove them if you like. If a run is cut short, run it again.
@@ -205,6 +323,7 @@ what it says of them.
   the microscope's parts and the slides that aren't retired: one is suggested whenever one would
   help, it could pass, and no other splits the likeliest suspects more evenly. In set examples,
   following the suggestions finds one or two broken parts, or a bad slide.
+- That the example above prints what it shows.
 - Size. With ten years of ten microscopes (134,000 tests and 67,000 sessions), a command takes up to
   two seconds and about 600 MB. A script checks the answers, and those figures are measured by hand.
 
