@@ -136,20 +136,30 @@ grid	good	2027-01-07 08:10
 ```
 
 ## Commands
-The history is kept in `microscope-history/`, or in the folder that `--data` names. Each run writes
-one message for each owner with news, as `outbox/000001.txt` and so on in that folder. Send the
-`.txt` files on in order, and remove them if you like. If a run is cut short, run it again.
+| Command | What it does |
+|-|-|
+| `add` | It adds the sheets named by `--tests`, `--repairs` and `--sessions` to the history. |
+| `status` | It lists every failed test, and every session that isn't cleared. |
+| `session ID` | It shows one session's status, and the reasons for it. |
+| `pictures` | It lists the pictures in doubt, for everyone or for each `--owner NAME`. |
+| `slides` | It lists each reference slide, with its state and its latest pass. |
+
+The history is kept in `microscope-history/`, or in the folder that `--data` names. Each `add`
+writes one message for each owner with news, as `outbox/000001.txt` and so on in that folder. The
+program sends nothing itself, so send the `.txt` files on in order, and remove them if you like.
 
 `add` prints its report first, and saves nothing if it can't, so no report is lost. To page through
-a long one, send it to a file, and not to `head` or `less`.
+a long one, send it to a file, and not to `head` or `less`. If a run is cut short, run it again. To
+see the report without saving anything, pass `--dry-run`.
 
 The exit code is 1 if a record or a name is refused, 2 for a wrong option or a file that can't be
 used, and 3 if the report can't be printed. A closed pipe that leaves nothing unsaved gives 141, as
 in other tools. A failed test isn't an error.
 
 ## The sheets
-They're CSV files with a header, like those in `example/`. Every sheet has the columns `id`,
-`microscope`, `lamp`, `lens`, `filter` and `detector`. Times are local, as in `2027-01-04 09:30`.
+A sheet is a CSV file with a header. Every sheet has the columns `id`, `microscope`, `lamp`, `lens`,
+`filter` and `detector`. Times are local, as in `2027-01-04 09:30`. Put `;` between several parts,
+slides or pictures in a cell.
 
 | Sheet | Other columns | Parts |
 |-|-|-|
@@ -157,59 +167,53 @@ They're CSV files with a header, like those in `example/`. Every sheet has the c
 | `--repairs` | `time`, and optionally `slide`, `retire` and `void` | those repaired, replaced or retired |
 | `--sessions` | `owner`, `start`, `end`, `pictures` | all that it used |
 
-Under `void`, write yes, no or nothing. For a test, yes is exactly like a result of void, and
-otherwise the result stands. A repairs sheet with a column called `result` is refused, since it's
-probably a sheet of tests. Other unused columns are ignored.
+Other columns are ignored, except that a repairs sheet with a column called `result` is refused,
+since it's probably a sheet of tests. Records may come in any order, and rows that are already saved
+are passed over, so you can hand in the same growing sheets every day.
 
-Don't use a bare `"` as a ditto mark, since CSV takes all that lies between two of them as one cell.
-A sheet is refused if any cell, even in an unused column, has both a line break and at least as many
-commas as separate the header's columns. **That refuses a real note of that shape too,** so keep it
-on one line, or use fewer commas. And a swallowed row that leaves fewer commas in the cell still
-goes unseen. That can happen with ditto marks in three columns at once, or a stray quote in the
-header, so check the report's counts.
+### Correcting a record
+To correct a saved row, change it and pass `--amend`. The report then lists each amended record,
+with the old and new value of each column that changed. A different record needs a new id, or it
+would replace the saved one.
 
+To cancel a test or a repair that was entered by mistake, correct it to have yes under `void`. That
+column takes yes, no or nothing. For a test, yes means exactly the same as a result of void.
+
+### New parts and slides
+A misspelled name could hide a failure or a repair from the real part, so `add` refuses names that
+look wrong. If a part or a slide really is new, pass `--new-parts`, which skips these two checks for
+that run.
+
+- A new or amended test or session may only name parts and slides that some record named before the
+  run. A saved repair counts for that, and a void record doesn't. If the history has no records yet,
+  any names pass this check.
+- A new or amended repair may only name parts that a test or a session on that microscope names, and
+  slides that a test names. The run's own records count for that, and so does a void test, but
+  another repair doesn't. Nor may a correction *strand* a saved repair, by taking away the last such
+  mention of its part or slide.
+
+A void record is never refused for its names.
+
+### Slides
 Under `slide`, a test has its reference slide's name, or nothing. One name is one slide on every
 microscope. A repair lists there the slides that were remade or replaced. If it names no part as
 well, its microscope is ignored and may be blank. Giving a saved test its slide needs `--amend`.
 
-Put `;` between several parts, slides or pictures in a cell. Records may come in any order, and rows
-that are already saved are passed over, so you can hand in the same growing sheets every day. To
-correct a row, or to void a test or a repair, change it and pass `--amend`. The report then lists
-each amended record, with the old and new value of each column that changed. A different record
-needs a new id, or it would replace the saved one. `--dry-run` previews a run.
+### Retiring a part or a slide
+To throw something out, record a repair with yes under `retire`, which is read like `void`. That
+retires all that the row names, and no suggested test uses them until a strictly later test, session
+or ordinary repair names them again. Void records don't count, and a session goes by its start. A
+suspect's line ends `retired at` if that was its first repair since the failure.
 
-A new or amended repair is refused, unless it's void, if it names a part that no test or session on
-that microscope names, or a slide that no test names. That goes by the history as the run would
-leave it. A void test counts, and another repair doesn't. If the part or slide really is new, pass
-`--new-parts` for that run. A correction is refused in the same way if it would strand a repair, by
-taking away the last mention of its part or slide.
-
-A new or amended test or session needs `--new-parts` too, if it names a part or slide that no record
-named before the run. The refusal gives every such name. Here a saved repair counts. A void record
-doesn't, and is never refused for this.
-
-**A history with no records takes any names,** and so does a run with `--new-parts`. A misspelling
-there makes a new part or slide, which later runs accept, and which only the report's lists of new
-ones show, so look at those. When you mend one, mend any repair with the same spelling too.
-A misspelling that a void test and a repair share gets in as well, even without `--new-parts`.
-
-To throw out a part or a slide, record a repair with yes under `retire`, which is read like `void`.
-It retires all that the row names, and no suggested test uses them until a strictly later test,
-session or ordinary repair names them again. Void records don't count, and a session goes by its
-start. A suspect's line ends `retired at` if that was its first repair since the failure.
-
-Otherwise a retirement is a repair like any other, and never stands in for a pass. **So test a part
-once more before you retire it,** or the sessions that used it since its last pass can never be
-cleared. Like any repair's, its date can explain a contradictory test, and so clear a session.
-
-Don't test in the hour that repeats when the clocks go back. Times are taken as written, so a pass
-at the first 02:40 could clear a session that ended at the second 02:30.
+In every other way a retirement is a repair, and it never stands in for a pass. Like any repair's,
+its date can explain a contradictory test, and so clear a session.
 
 ## How it reasons
-It takes it that a test fails when one of its parts is broken or its slide is bad, and that either
-stays so until it's repaired. So a failed test's **suspects** are those of its parts and its slide
-that haven't passed since, without a repair first. A slide's passes on every microscope count. If
-there are no suspects, the test is **contradictory**. A session, which uses no slide, is:
+The program assumes that a test fails when one of its parts is broken or its slide is bad, and that
+either stays so until it's repaired. So a part or slide is ruled out if it has passed since the
+failure, with no repair in between, and the rest are that test's **suspects**. A slide's passes on
+every microscope count. If there are no suspects, the test is **contradictory**. A session, which
+uses no slide, is:
 
 - **in doubt** if it used a suspect, or a part of a contradictory test, and no pass or repair of
   that part lies between the session and the failure;
@@ -230,10 +234,43 @@ It then says to replace a slide if every one in use is bad, or else to swap or r
 - otherwise **good** if it has a pass that's later than all of its repairs;
 - otherwise **untested**.
 
-A fault that comes and goes may be blamed on a slide, and then holds no session back. So try a bad
-slide once more before replacing it.
-
 NOTES.md has the finer rules.
+
+## Warnings and limits
+**Keeping the history**
+- Restoring an older `history.json` can leave an owner believing "cleared", since the program
+  forgets what it has told them since. Undo a mistake with `--amend` instead.
+- With a wrong `--data`, or in another working folder, `add` starts a new history. If `--data` is
+  given twice, the last one counts.
+
+**Filling in the sheets**
+- A misspelling in the first run, or in one with `--new-parts`, makes a new part or slide that later
+  runs accept. Only the report's lists of new ones show it, so look at those. When you mend one,
+  mend any repair with the same spelling too.
+- A void test lets a repair of its parts in. So if those two share a misspelling, later tests and
+  sessions can use it without being refused.
+- A date with too early a year is taken as written, which can clear a session wrongly. Only a time
+  in the future is refused.
+- A session has one owner, even if the name has a `;`. "Ana;Ben" is neither Ana nor Ben.
+- Adding pictures to a session in doubt sends no message, so tell its owner yourself.
+- A misspelled optional column is ignored. With the heading `retired`, nothing is retired.
+- Leave `slide` blank if none was recorded. Anything else, even `n/a`, is a slide's name.
+- Don't use a bare `"` as a ditto mark, since CSV takes all that lies between two of them as one
+  cell, which can swallow a row. A sheet is refused if any cell, even in an unused column, has both
+  a line break and at least as many commas as separate the header's columns. That refuses a real
+  note of that shape too, so keep it on one line, or use fewer commas.
+- A swallowed row that leaves fewer commas in the cell goes unseen. That can happen with ditto marks
+  in three columns at once, or a stray quote in the header, so check the report's counts.
+
+**Testing the microscopes**
+- Test a part once more before you retire it, or the sessions that used it since its last pass can
+  never be cleared.
+- Don't test in the hour that repeats when the clocks go back. Times are taken as written, so a pass
+  at the first 02:40 could clear a session that ended at the second 02:30.
+- A fault that comes and goes may be blamed on a slide, and then holds no session back. So try a bad
+  slide once more before replacing it.
+- If every test fails, as with a broken stage, the suggestions can go through every combination. The
+  program only ever suspects a lamp, lens, filter, detector or slide.
 
 ## What's proved
 These hold for any records, taken as they're written, so a misspelled part counts as another part.
@@ -269,9 +306,8 @@ what it says of them.
 
 **A run of `add`**
 - Its records are refused if it gives one id in two ways, or would change a saved record without
-  `--amend`. Without `--new-parts`, they're also refused if it would repair an unknown part or
-  slide, strand a repair, or add a test or session with a new name to a history that has records.
-  Otherwise they're accepted.
+  `--amend`. Without `--new-parts`, they're also refused if they fail either check under "New parts
+  and slides". Otherwise they're accepted.
 - So once the history has records, a run without `--new-parts` leaves no test or session with a part
   or slide that no record named before it. Void records count on neither side.
 - Nor does a run without `--new-parts` leave a repair in force for a part or slide that no test or
@@ -304,29 +340,34 @@ what it says of them.
   works it out from the latest records is only tested.
 
 ## What's only tested
-- Reading the sheets, and the text of the reports and messages. Random histories are compared with a
-  slow model, word for word: all that `add`, `status`, `session`, `pictures` and `slides` report,
-  and each owner's messages. That includes which of a suspect's dates are printed, and which
-  failures and sessions a run calls new or changed. The histories have several owners, two
-  microscopes, shared slides, mixed and refused runs, corrections, void records, misspelled and
-  stranded repairs, unseen names, retirements, and sessions with two parts of a kind.
-- That the refusal for new names prints each of them, with a record that has it, and comes last.
-- That stray quotes in one or two columns of notes never hide a row, unless one is in the header.
-- Loading the history: that the right file is read, that a damaged one is never taken for an empty
-  one, and that nothing changes but an earlier version's spellings. A history from before slides, or
+- Reading the sheets is only tested, and so is the text of the reports and messages. Random
+  histories are compared with a slow model, word for word: all that `add`, `status`, `session`,
+  `pictures` and `slides` report, and each owner's messages. That includes which of a suspect's
+  dates are printed, and which failures and sessions a run calls new or changed. The histories have
+  several owners, two microscopes, shared slides, mixed and refused runs, corrections, void records,
+  misspelled and stranded repairs, unseen names, retirements, and sessions with two parts of a kind.
+- The refusal for new names prints each of them, with a record that has it, and comes last.
+- Stray quotes in one or two columns of notes never hide a row, unless one is in the header.
+- The history is loaded from the right file, a damaged one is never taken for an empty one, and
+  loading changes nothing but an earlier version's spellings. A history from before slides, or
   before retirements, opens with the same statuses, report and suggestion.
-- That a run saves all or nothing, that it or its repeat reports the changes, and that each message
-  reaches the outbox once. This is tried under simulated kills, power cuts and disk failures, and
-  the saving with two runs at once.
-- The choice of the suggested test, and that it has one part of each kind from the right microscope,
-  and a slide if there's one to use. On the random histories it's compared with every combination of
-  the microscope's parts and the slides that aren't retired: one is suggested whenever one would
-  help, it could pass, and no other splits the likeliest suspects more evenly. In set examples,
-  following the suggestions finds one or two broken parts, or a bad slide.
-- That the example above prints what it shows.
-- Size. With ten years of ten microscopes (134,000 tests and 67,000 sessions), a command takes up to
-  two seconds and about 600 MB. A script checks the answers, and those figures are measured by hand.
+- A run saves all or nothing, it or its repeat reports the changes, and each message reaches the
+  outbox once. This is tried under simulated kills, power cuts and disk failures, and the saving is
+  tried with two runs at once.
+- A suggested test has one part of each kind from the right microscope, and a slide if there's one
+  to use. On the random histories it's compared with every combination of the microscope's parts and
+  the slides that aren't retired: one is suggested whenever one would help, it could pass, and no
+  other splits the likeliest suspects more evenly. In set examples, following the suggestions finds
+  one or two broken parts, or a bad slide.
+- The example above prints what it shows.
+- With ten years of ten microscopes (134,000 tests and 67,000 sessions), a command takes up to two
+  seconds and about 600 MB. A script checks the answers, and those figures are measured by hand.
 
 ## What's checked as it runs
 A saved history's shape is checked each time it's read, and one that fails is reported and left as
 it is.
+
+## Checking a change
+Run `stet prove --thorough`, and then `stet test --thorough --scripts`. The claims are beside the
+code in `src/`, and their main terms are defined in `src/definitions.stet`. The slow model is in
+`src/model.tests`, and the tests of whole commands are in `src/scenes/`, by topic.

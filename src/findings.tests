@@ -54,6 +54,12 @@ test "a contradictory failure holds back the sessions between the same passes" {
   expect status_with(tests + [passed(15, "aaaa")]) == :cleared
 }
 
+test "a retirement's date can explain a contradictory test, and so clear a session" {
+  tests = [passed(1, "aaaa"), failed(20, "baaa"), passed(22, "baaa"), passed(22, "aaaa")]
+  expect status_with(tests) == :in_doubt
+  expect status_with(tests, [retired(21, :lamp, "b")]) == :cleared
+}
+
 test "a part's standing says what's missing" {
   findings = Findings.of([passed(5, "aaab"), failed(20, "bbab")], [repaired(13, :lens, "a")])
   session = imaged(10, 12, "aaaa")
