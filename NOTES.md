@@ -27,33 +27,21 @@
     use is bad.
 
 ## Other rules
-- A contradictory failure holds sessions back, even if their parts passed before and after them.
-  They're in doubt until that test is voided or other records explain it.
-- A slide is a suspect by the same rules as a part, going by its passes on every microscope. A
-  failure whose only suspect is its slide holds no session back.
 - A slide has been seen once a test or a repair that isn't void names it.
 - A history whose records are all void still has records, so its first real names need
   `--new-parts`. So does taking a test out of void, if no other record has its names.
-- The refusal for new names comes after every other. It gives each name once, with the first test
-  that has it, or else the first session.
+- The refusal for new names gives each once, with the first test that has it, or else the first
+  session.
 - A slide that's repaired at the very time of a test counts as repaired since. That failure doesn't
   make it `bad` or `suspect`, and that pass doesn't make it `good`.
-- Sessions can't be void and use no slide, so those columns are ignored in a sessions sheet.
 - A cell that could hold a swallowed row is refused even in the header, and ahead of its sheet's
   other faults, unless the CSV is broken before that row ends. A lone CR counts as a line break.
-- Messages are files in the outbox. Sending them on is the facility's job.
 - A part belongs to one microscope. A lens that is moved counts as two parts, and a failure on one
   microscope puts no session on the other in doubt.
-- A retirement never stands in for a pass, so throwing a part out clears no session and lifts no
-  doubt. Its sessions stay unverified or in doubt, and get no status of their own. Only its date
-  counts, as any repair's does: it can come between a session and a later failure, or explain a
-  contradictory test, if the name is used again.
-- A retirement is a repair in every other way. It's only called a retirement at the end of a
-  suspect's line, if it's the first repair since the failure, or at the same time as the first.
-  That stays so if the name comes back into use.
-- A part or slide stays retired until a strictly later test, session or ordinary repair names it.
-  Void records don't count, and a session goes by its start.
-- Only a repair can retire anything, so a `retire` column is ignored in the other sheets.
+- A retirement explains a contradictory test if it's dated between the failure and the next pass of
+  that name. What it retired is then a suspect, and the test's other parts cast no more doubt.
+- A suspect's line ends `retired at` even if an ordinary repair came at the same time, or the name
+  has since come back into use. A session's entry calls a retirement a repair.
 - A part that was repaired after a failed test stays a suspect in that test for good, since no later
   pass can say what state it was in.
 - A failure reaches back no further than a part's last repair, which may have been a replacement.
@@ -75,8 +63,8 @@
 - The names of microscopes, parts, slides and columns ignore case, invisible characters, and the
   kind and number of spaces between words. They're printed in lower case. Ids and owners are exact,
   except that `pictures --owner` ignores those things too.
-- `pictures` lists the pictures of every owner that `--owner` names, once each, in the usual order.
-  If any of those names has no session, it lists none, and the error gives the first such name.
+- `pictures` lists each picture once, in the usual order, however `--owner` is repeated. If any of
+  those names has no session, it lists none, and the error gives the first such name.
 - If a run is cut short after saving, its messages wait for the next `add` that isn't refused.
 - What owners were told is kept in history.json, so restoring an older copy, or removing it, makes
   the next runs repeat the messages since.
@@ -86,13 +74,12 @@
   filter, detector, slide, result, void, retire, pictures.
 - Their values are shown as saved, with `;` between several and `-` for none. A void test has the
   result `void`, and a repair of slides alone has no microscope. Reordering pictures is a change.
-- Times are taken as written, with no zone. One in the future is refused, by the computer's zone.
+- The computer's time zone decides whether a time is in the future.
 - A session has to end after it starts, and to name at least one part of each kind.
 - A suggestion may combine any parts that were ever recorded on that microscope and aren't retired.
   It prefers spares that aren't unrepaired suspects, and then those that passed most recently.
-- Each suggested test ends with a slide, chosen like a part from those that have been seen and
-  aren't retired, unless there are none. So while all of those are `bad`, no test is suggested on
-  any microscope.
+- A suggested test's slide comes last, and is chosen like a part. So while every slide in use is
+  `bad`, no test is suggested on any microscope.
 - No test is suggested that would have to fail, or whose pass would rule out all of a failure's
   likeliest suspects.
 - Every slide in use is bad if at least one is `bad` and the rest are `bad` or `retired`. Each entry
