@@ -40,7 +40,7 @@ pub proof fn a_history_reads_back(history: History) {
 // The history as one run has changed it, with the messages that tell owners of the changes.
 pub data Change { history: History, messages: List<Text> }
 
-// One run's turn to change the history. Other runs wait until it's dropped.
+// One run's turn to change the history. It holds the folder's lock until it's dropped.
 pub type Turn { folder: Path, _lock: io.Lock }
 
 // This makes the folder if it's missing, in order to lock it.
