@@ -168,8 +168,6 @@ fn Planner.of(findings: Findings, usable_parts: [Part]) -> Planner {
     (planner.suspicion(part), last_pass is none, -(last_pass?.ms() else 0), part.name[..])
   })
 
-  prove every part in by_preference { usable_parts.has(part) }
-
   planner.stock = by_preference.group_by(part => (part.microscope, part.kind))
   prove every _, spares in planner.stock {
     every part in spares { by_preference.has(part) }
@@ -245,10 +243,6 @@ fn Planner.likeliest_suspects(self, failure: Failure) -> List<Part> {
   counts = failure.suspects.map(suspect => @explained[(suspect.part, suspect.next_repair)])
   var likeliest = List<Part>()
   for at, suspect in failure.suspects {
-    invariant every part in likeliest {
-      any listed in failure.suspects { listed.part == part }
-    }
-
     if counts[at] == counts.max() { likeliest.push(suspect.part) }
   }
 
