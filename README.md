@@ -110,6 +110,7 @@ S1	Ana	fin-2.tif
 ```
 
 A slide can be at fault too. These sheets show that one called beads is bad, and then retire it.
+The run needs `--new-parts`, because no earlier record names these slides.
 ```console
 $ cat example/slides.csv
 id,microscope,time,lamp,lens,filter,detector,slide,result
@@ -238,8 +239,8 @@ NOTES.md has the finer rules.
 
 ## Warnings and limits
 **Keeping the history**
-- Restoring an older `history.json` can leave an owner believing "cleared", since the program
-  forgets what it has told them since. Undo a mistake with `--amend` instead.
+- Restoring an older `history.json` can leave an owner believing "cleared", because the program
+  forgets its later messages. Undo a mistake with `--amend` instead.
 - With a wrong `--data`, or in another working folder, `add` starts a new history. If `--data` is
   given twice, the last one counts.
 
@@ -360,8 +361,8 @@ what it says of them.
   other splits the likeliest suspects more evenly. In set examples, following the suggestions finds
   one or two broken parts, or a bad slide.
 - The example above prints what it shows.
-- With ten years of ten microscopes (134,000 tests and 67,000 sessions), a command takes up to two
-  seconds and about 600 MB. A script checks the answers, and those figures are measured by hand.
+- With ten years of ten microscopes (134,000 tests and 67,000 sessions), a command takes up to about
+  three seconds and 600 MB. A script checks the answers, and those figures are measured by hand.
 
 ## What's checked as it runs
 A saved history's shape is checked each time it's read, and one that fails is reported and left as
